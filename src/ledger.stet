@@ -1,0 +1,96 @@
+// Entries, the service's monthly totals, and the check that the two agree.
+import csv
+import json { Json }
+import time { Date, YearMonth }
+
+pub data Entry is Json {
+  id: Text,
+  date: Date,
+  account: Text,
+  memo: Text = "",
+  debit_cents: Int,
+  credit_cents: Int,
+}
+
+// What the service says that one month holds. `revision` changes at every edit, including one that
+// leaves the sums alone, such as moving an entry to another account.
+pub data Totals is Json {
+  month: YearMonth,
+  revision: Text,
+  count: u32,
+  debit_cents: Int,
+  credit_cents: Int,
+}
+
+// A month whose entries match its totals.
+pub type VerifiedMonth { pub readonly totals: Totals, pub readonly entries: List<Entry> }
+  claim adds_up(@entries, @totals)
+
+pub spec fn adds_up(entries: [Entry], totals: Totals) -> Bool {
+  entries.size == totals.count
+    and entries.sum(entry => entry.debit_cents) == totals.debit_cents
+    and entries.sum(entry => entry.credit_cents) == totals.credit_cents
+}
+
+pub fn verify(totals: Totals, take entries: List<Entry>) -> VerifiedMonth? {
+  claim if result is some(month) { month.totals == totals and month.entries == old entries }
+  claim (result is not none)
+    == (adds_up(old entries, totals) and are_distinct_and_within(old entries, totals.month))
+
+  if not sums_match(entries, totals) { return none }
+  if not are_distinct_and_within(entries, totals.month) { return none }
+  VerifiedMonth { totals, entries }
+}
+
+fn sums_match(entries: [Entry], totals: Totals) -> Bool {
+  claim result == adds_up(entries, totals)
+
+  var debits: i128 = 0, credits: i128 = 0
+  for at, entry in entries {
+    invariant debits == entries[..at].sum(each => each.debit_cents)
+    invariant credits == entries[..at].sum(each => each.credit_cents)
+
+    debits += entry.debit_cents
+    credits += entry.credit_cents
+  }
+
+  entries.size == totals.count and debits == totals.debit_cents and credits == totals.credit_cents
+}
+
+// An edit between two pages can shift an entry onto both, in place of another of the same amount.
+fn are_distinct_and_within(entries: [Entry], month: YearMonth) -> Bool {
+  Set.of(entries.map(entry => entry.id)).size == entries.size
+    and entries.all(entry => entry.date.year == month.year and entry.date.month == month.month)
+}
+
+// A client's complete books. Only `complete` makes one.
+pub type Ledger { pub readonly months: List<VerifiedMonth> }
+
+// Returns none unless these are exactly the months that the service's `latest` totals describe.
+pub fn complete(take months: List<VerifiedMonth>, latest: [Totals]) -> Ledger? {
+  claim (result is not none) == ((old months).map(month => month.totals) == latest)
+
+  // No month is missing from a complete ledger, and none is off by a cent or an entry.
+  claim if result is some(ledger) {
+    ledger.months.size == latest.size
+      and every at in 0..latest.size { adds_up(ledger.months[at].entries, latest[at]) }
+  }
+
+  if months.map(month => month.totals) == latest { Ledger { months } } else { none }
+}
+
+type Amount = Decimal(2)
+
+pub fn Ledger.to_csv(self) -> Text {
+  var out = csv.Writer.for_people(',')
+  out.write_row(["id", "date", "account", "memo", "debit", "credit"])
+  for month in @months {
+    for entry in month.entries {
+      debit = Amount.units(entry.debit_cents)
+      credit = Amount.units(entry.credit_cents)
+      out.write_row([entry.id, "{entry.date}", entry.account, entry.memo, "{debit}", "{credit}"])
+    }
+  }
+
+  out.take_text()
+}
