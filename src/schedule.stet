@@ -1,0 +1,171 @@
+// Decides whose request goes next. Each client has a lane, which carries one request at a time, and
+// the lanes are in order of deadline. The time is passed in, so this can also be run ahead.
+import backoff
+import ./quota { Limit, Window }
+
+pub type Need =
+  | sizing         // one request, for the record counts
+  | requests(Int)  // including any that's in flight
+  | recheck        // one request, to see whether a saved ledger is still current
+  | nothing
+
+// A lower stage goes first, whatever the deadlines.
+table stage(need: Need) -> Int {
+  :sizing      => 0
+  :requests(_) => 1
+  :recheck     => 2
+  :nothing     => 3
+}
+
+pub type Lane {
+  pub readonly need: Need,
+  pub readonly own: Window,
+  pub readonly paused_until: MonotonicTime,
+  pub readonly sent_at: MonotonicTime? = none,
+  pub readonly failures: Size = 0,  // in a row
+}
+
+fn Lane.is_ready(self, now: MonotonicTime) -> Bool {
+  @need is not :nothing and @sent_at is none and @paused_until <= now and @own.room() > 0
+}
+
+pub type Schedule {
+  pub readonly firm: Window,
+  pub readonly paused_until: MonotonicTime,
+  pub readonly lanes: List<Lane>,
+}
+
+pub fn Schedule.new(
+  firm_limit: Limit,
+  client_limit: Limit,
+  needs: [Need],
+  now: MonotonicTime,
+) -> Schedule {
+  firm = Window(firm_limit, now)
+  lanes = needs.map(need => Lane { need, own: Window(client_limit, now), paused_until: now })
+  Schedule { firm, paused_until: now, lanes }
+}
+
+pub fn Schedule.now(self) -> MonotonicTime { @firm.now }
+
+pub fn Schedule.has_work(self) -> Bool { @lanes.any(lane => lane.need is not :nothing) }
+
+pub fn Schedule.set_need(edit self, client: Size, need: Need) { @lanes[client].need = need }
+
+pub fn Schedule.advance(edit self, now: MonotonicTime) {
+  @firm.advance(now)
+  for edit lane in @lanes { lane.own.advance(now) }
+}
+
+// Returns the client whose request may be sent now.
+pub fn Schedule.next(self) -> Size? {
+  claim if result is some(client) { client < @lanes.size and @may_send(client) }
+
+  // Nobody is passed over for a client that's less urgent.
+  claim if result is some(client) {
+    every other in 0..@lanes.size {
+      if @goes_before(other, client) { not @may_send(other) }
+    }
+  }
+
+  if @paused_until > @now() or @firm.room() <= 0 { return none }
+  @first_ready()
+}
+
+fn Schedule.first_ready(self) -> Size? {
+  for wanted in 0..stage(:nothing) {
+    found = @lanes.find_where(lane => stage(lane.need) == wanted and lane.is_ready(@now()))
+    if found is not none { return found }
+  }
+
+  none
+}
+
+spec fn Schedule.may_send(self, client: Int) -> Bool {
+  lane = @lanes[client]
+  lane.need is not :nothing
+    and lane.sent_at is none
+    and lane.paused_until <= @now()
+    and @paused_until <= @now()
+    and lane.own.used() < lane.own.limit.requests
+    and @firm.used() < @firm.limit.requests
+}
+
+spec fn Schedule.goes_before(self, first: Int, second: Int) -> Bool {
+  (stage(@lanes[first].need), first) < (stage(@lanes[second].need), second)
+}
+
+// Gives the next client its turn, which counts against both limits until it's ended.
+pub fn Schedule.start_next(edit self) -> Size? {
+  claim result == (old self).next()
+
+  // Counting this request, neither limit is exceeded.
+  claim if result is some(client) {
+    @firm.in_flight == old @firm.in_flight + 1
+      and @firm.is_within_limit()
+      and @lanes[client].own.in_flight == (old @lanes)[client].own.in_flight + 1
+      and @lanes[client].own.is_within_limit()
+  }
+
+  client = try @next()
+  @firm.start()
+  @lanes[client].own.start()
+  @lanes[client].sent_at = @now()
+  client
+}
+
+fn Schedule.end_turn(edit self, client: Size, arrived_by: MonotonicTime) {
+  @firm.finish(arrived_by)
+  @lanes[client].own.finish(arrived_by)
+  @lanes[client].sent_at = none
+}
+
+pub fn Schedule.end_in_success(edit self, client: Size, answered_at: MonotonicTime) {
+  @end_turn(client, answered_at)
+  @lanes[client].failures = 0
+}
+
+// Pauses this client alone, for longer after each failure, and at least for as long as `wait`.
+pub fn Schedule.end_in_failure(
+  edit self,
+  client: Size,
+  arrived_by: MonotonicTime,
+  wait: Duration = 0s,
+) {
+  @end_turn(client, arrived_by)
+  now = @now()
+  edit lane = @lanes[client]
+  lane.failures += 1
+  lane.paused_until = now + max(wait, backoff.delay_after(lane.failures, 1s, 1m))
+}
+
+// The service says that the firm is over its limit, which is no fault of this client's.
+pub fn Schedule.end_in_firm_pause(
+  edit self,
+  client: Size,
+  answered_at: MonotonicTime,
+  wait: Duration,
+) {
+  @end_turn(client, answered_at)
+  @paused_until = max(@paused_until, @now() + wait)
+}
+
+// The first time at which `next` may have another answer, if no turn ends before then.
+pub fn Schedule.next_change(self) -> MonotonicTime {
+  var alarm = Alarm { now: @now() }
+  alarm.set(@firm.next_expiry())
+  alarm.set(@paused_until)
+  for lane in @lanes {
+    if lane.need is :nothing { continue }
+    alarm.set(lane.own.next_expiry())
+    alarm.set(lane.paused_until)
+  }
+
+  alarm.earliest
+}
+
+type Alarm { now: MonotonicTime, earliest: MonotonicTime = MonotonicTime.distant_future() }
+
+fn Alarm.set(edit self, time: MonotonicTime?) {
+  if time is some(at) and at > @now { @earliest = min(@earliest, at) }
+}

@@ -1,0 +1,101 @@
+import ./quota { Positive }
+
+fn per_minute(requests: Positive) -> Limit { Limit { requests, seconds: 60 } }
+
+fn schedule_of(firm: Limit, client: Limit, needs: [Need]) -> Schedule {
+  Schedule(firm, client, needs, Clock.monotonic())
+}
+
+// Starts all that may start now.
+fn Schedule.start_all(edit self) -> List<Size> {
+  var started = List<Size>()
+  while @start_next() is some(client) { started.push(client) }
+  started
+}
+
+// The same, but each is answered at once.
+fn Schedule.serve_all(edit self) -> List<Size> {
+  var served = List<Size>()
+  while @start_next() is some(client) {
+    served.push(client)
+    @end_in_success(client, @now())
+    @set_need(client, match @lanes[client].need {
+      :requests(left) if left > 1 => :requests(left - 1)
+      else => :nothing
+    })
+  }
+
+  served
+}
+
+test "sizing comes first, then pulls by deadline, and then rechecks" {
+  needs: List<Need> = [:recheck, :requests(2), :nothing, :requests(1), :sizing]
+  var schedule = schedule_of(per_minute(99), per_minute(99), needs)
+  expect schedule.serve_all() == [4, 1, 1, 3, 0]
+  expect not schedule.has_work()
+}
+
+test "what one client can't use goes to the next, up to the firm's limit" {
+  var schedule = schedule_of(per_minute(5), per_minute(2), [:requests(9); 4])
+  for _ in 0..2 {
+    expect schedule.serve_all() == [0, 0, 1, 1, 2]
+    expect schedule.next_change() == schedule.now() + 1m
+    schedule.advance(schedule.next_change())
+  }
+}
+
+test "a failure pauses one client, and the firm's pause stops them all" {
+  var schedule = schedule_of(per_minute(99), per_minute(9), [:requests(5); 2])
+  start = schedule.now()
+  expect schedule.start_next() == 0
+  schedule.end_in_failure(0, start, wait: 20s)
+  expect schedule.start_all() == [1]
+
+  schedule.end_in_firm_pause(1, start, 10s)
+  expect schedule.next() is none and schedule.next_change() == start + 10s
+  schedule.advance(start + 10s)
+  expect schedule.start_all() == [1] and schedule.next_change() == start + 20s
+}
+
+type Small = Int where 1 <= it <= 4
+type Client = Int where 0 <= it <= 2
+
+type Step =
+  | start
+  | pass(seconds: Small)
+  | answer(Client, arrived_at_once: Bool)
+  | lose(Client, Small)
+
+fn fits(arrivals: [MonotonicTime], limit: Limit) -> Bool {
+  arrivals.all(
+    first => arrivals.count(at => first <= at < first + 1s * limit.seconds) <= limit.requests
+  )
+}
+
+test "whenever the requests arrive, the service sees neither limit exceeded" (
+  sizes: [Small; 4],
+  steps: List<Step>,
+) {
+  firm = Limit { requests: sizes[0], seconds: sizes[1] }
+  own = Limit { requests: sizes[2], seconds: sizes[3] }
+  var schedule = schedule_of(firm, own, [:requests(2); 3])
+  var arrivals = List.filled(3, List<MonotonicTime>())
+  for step in steps {
+    now = schedule.now()
+    match step {
+      :start => _ = schedule.start_all()
+      :pass(seconds) => schedule.advance(now + 1s * seconds)
+      :answer(client, arrived_at_once) => if schedule.lanes[client].sent_at is some(sent_at) {
+        arrivals[client].push(if arrived_at_once { sent_at } else { now })
+        schedule.end_in_success(client, now)
+      }
+      :lose(client, delay) => if schedule.lanes[client].sent_at is not none {
+        arrivals[client].push(now + 1s * delay)
+        schedule.end_in_failure(client, now + 4s)
+      }
+    }
+  }
+
+  expect arrivals.all(times => fits(times, own))
+  expect fits(arrivals.flat_map(times => times), firm)
+}
