@@ -4,7 +4,8 @@
 // before it's sent until a whole period after the last moment that it could have arrived.
 import json { Json }
 
-pub type Positive = Int where 1 <= it <= 0xffff_ffff
+// The product of two of these fits in an Int.
+pub type Positive = Int where 1 <= it <= 2_000_000_000
 
 // At most `requests` in any `seconds`.
 pub data Limit is Json { requests: Positive, seconds: Positive }

@@ -20,6 +20,8 @@ table stage(need: Need) -> Int {
 pub type Lane {
   pub readonly need: Need,
   pub readonly own: Window,
+  share: Window,                        // this client's part of the firm's window
+  pub readonly latency: Duration = 0s,  // a moving average, or 0s before the first answer
   pub readonly paused_until: MonotonicTime,
   pub readonly sent_at: MonotonicTime? = none,
   pub readonly failures: Size = 0,  // in a row
@@ -27,6 +29,41 @@ pub type Lane {
 
 fn Lane.is_ready(self, now: MonotonicTime) -> Bool {
   @need is not :nothing and @sent_at is none and @paused_until <= now and @own.room() > 0
+}
+
+// When the request in flight will have taken so long that the client counts as blocked.
+fn Lane.overdue_at(self) -> MonotonicTime? { @sent_at.map(sent => sent + 2s + @latency * 2) }
+
+// How much of the firm's room is kept for this client. Without that, the others would use it all up
+// while this one waited for an answer. It's only what the client can really use in one of the
+// firm's periods, so that nothing is wasted.
+fn Lane.reserve(self, now: MonotonicTime) -> Int {
+  claim 0 <= result <= @share.limit.requests
+  claim if @is_blocked(now) or @need is :nothing | :recheck { result == 0 }
+
+  if @failures > 0 or (@overdue_at() is some(at) and at <= now) { return 0 }
+  by_need = match @need {
+    :sizing => Int.max_value()
+    :requests(left) => left - @own.in_flight
+    :recheck | :nothing => return 0
+  }
+
+  by_speed = @share.limit.period() / max(@latency, 1ms) - @share.used()
+  min(by_need, min(by_speed, @allowance())).clamp(0, @share.limit.requests)
+}
+
+// How many more requests the client's own limit allows within the firm's window.
+fn Lane.allowance(self) -> Int {
+  periods = @share.limit.seconds.ceil_div(@own.limit.seconds)
+  if periods == 1 { @own.room() } else { @own.limit.requests * periods - @share.used() }
+}
+
+// Its last request failed, or its answer is overdue, or it has used up a limit of its own that
+// lasts at least as long as the firm's.
+spec fn Lane.is_blocked(self, now: MonotonicTime) -> Bool {
+  @failures > 0
+    or (@sent_at is some(sent) and sent + 2s + @latency * 2 <= now)
+    or (@own.used() >= @own.limit.requests and @own.limit.seconds >= @share.limit.seconds)
 }
 
 pub type Schedule {
@@ -42,7 +79,8 @@ pub fn Schedule.new(
   now: MonotonicTime,
 ) -> Schedule {
   firm = Window(firm_limit, now)
-  lanes = needs.map(need => Lane { need, own: Window(client_limit, now), paused_until: now })
+  lanes =
+    needs.map(need => Lane { need, own: Window(client_limit, now), share: firm, paused_until: now })
   Schedule { firm, paused_until: now, lanes }
 }
 
@@ -68,8 +106,20 @@ pub fn Schedule.next(self) -> Size? {
     }
   }
 
+  // Nobody is held up by clients that are blocked.
+  claim every client in 0..@lanes.size {
+    if @may_send(client) and @are_all_blocked_before(client) { result is not none }
+  }
+
   if @paused_until > @now() or @firm.room() <= 0 { return none }
-  @first_ready()
+  client = try @first_ready()
+  ahead = match @lanes[client].need {
+    :sizing => 0
+    :requests(_) => client
+    :recheck | :nothing => @lanes.size
+  }
+
+  if @firm.room() > @lanes[..ahead].sum(lane => lane.reserve(@now())) { client } else { none }
 }
 
 fn Schedule.first_ready(self) -> Size? {
@@ -95,6 +145,12 @@ spec fn Schedule.goes_before(self, first: Int, second: Int) -> Bool {
   (stage(@lanes[first].need), first) < (stage(@lanes[second].need), second)
 }
 
+spec fn Schedule.are_all_blocked_before(self, client: Int) -> Bool {
+  every other in 0..@lanes.size {
+    if @goes_before(other, client) { @lanes[other].is_blocked(@now()) }
+  }
+}
+
 // Gives the next client its turn, which counts against both limits until it's ended.
 pub fn Schedule.start_next(edit self) -> Size? {
   claim result == (old self).next()
@@ -110,6 +166,7 @@ pub fn Schedule.start_next(edit self) -> Size? {
   client = try @next()
   @firm.start()
   @lanes[client].own.start()
+  @lanes[client].share.start()
   @lanes[client].sent_at = @now()
   client
 }
@@ -117,12 +174,16 @@ pub fn Schedule.start_next(edit self) -> Size? {
 fn Schedule.end_turn(edit self, client: Size, arrived_by: MonotonicTime) {
   @firm.finish(arrived_by)
   @lanes[client].own.finish(arrived_by)
+  @lanes[client].share.finish(arrived_by)
   @lanes[client].sent_at = none
 }
 
 pub fn Schedule.end_in_success(edit self, client: Size, answered_at: MonotonicTime) {
+  edit lane = @lanes[client]
+  taken = answered_at - (lane.sent_at else panic("only a turn that was started can end"))
+  lane.latency = if lane.latency == 0s { taken } else { (lane.latency * 3 + taken) / 4 }
+  lane.failures = 0
   @end_turn(client, answered_at)
-  @lanes[client].failures = 0
 }
 
 // Pauses this client alone, for longer after each failure, and at least for as long as `wait`.
@@ -159,6 +220,7 @@ pub fn Schedule.next_change(self) -> MonotonicTime {
     if lane.need is :nothing { continue }
     alarm.set(lane.own.next_expiry())
     alarm.set(lane.paused_until)
+    alarm.set(lane.overdue_at())
   }
 
   alarm.earliest

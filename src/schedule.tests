@@ -54,7 +54,49 @@ test "a failure pauses one client, and the firm's pause stops them all" {
   schedule.end_in_firm_pause(1, start, 10s)
   expect schedule.next() is none and schedule.next_change() == start + 10s
   schedule.advance(start + 10s)
-  expect schedule.start_all() == [1] and schedule.next_change() == start + 20s
+  expect schedule.start_all() == [1]
+  schedule.end_in_success(1, start + 10s)
+  expect schedule.next_change() == start + 20s
+}
+
+test "room is kept for an urgent client while it waits for an answer, but only what it needs" {
+  var tight = schedule_of(per_minute(5), per_minute(9), [:requests(5); 3])
+  expect tight.start_all() == [0]
+  var ample = schedule_of(per_minute(6), per_minute(9), [:requests(5); 3])
+  expect ample.start_all() == [0, 1]
+}
+
+test "a daily quota is kept for an urgent client that waits out its limit for each minute" {
+  daily = Limit { requests: 7, seconds: 86_400 }
+  var schedule = schedule_of(daily, per_minute(2), [:requests(6); 3])
+  expect schedule.serve_all() == [0, 0, 1]
+  schedule.advance(schedule.next_change())
+  expect schedule.serve_all() == [0, 0]
+}
+
+test "no room is kept for a client that has used up its day" {
+  daily = Limit { requests: 2, seconds: 86_400 }
+  var schedule = schedule_of(per_minute(3), daily, [:requests(6); 3])
+  expect schedule.serve_all() == [0, 0, 1]
+  schedule.advance(schedule.next_change())
+  expect schedule.serve_all() == [1, 2, 2]
+}
+
+test "a client that hangs loses its room after two seconds" {
+  var schedule = schedule_of(per_minute(5), per_minute(9), [:requests(5); 2])
+  expect schedule.start_all() == [0]
+  expect schedule.next_change() == schedule.now() + 2s
+  schedule.advance(schedule.next_change())
+  expect schedule.start_all() == [1]
+}
+
+test "a slow client keeps only the room that it has time to use" {
+  var schedule = schedule_of(per_minute(5), per_minute(9), [:requests(9); 2])
+  expect schedule.start_next() == 0
+  schedule.advance(schedule.now() + 20s)
+  schedule.end_in_success(0, schedule.now())
+  expect schedule.start_next() == 0
+  expect schedule.serve_all() == [1, 1]
 }
 
 type Small = Int where 1 <= it <= 4
