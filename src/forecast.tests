@@ -1,0 +1,32 @@
+import ./quota { Limit }
+
+// The firm may make 5 requests a minute, and each client 3.
+fn schedule_of(needs: [schedule.Need]) -> Schedule {
+  firm = Limit { requests: 5, seconds: 60 }
+  Schedule(firm, Limit { requests: 3, seconds: 60 }, needs, Clock.monotonic())
+}
+
+test "both limits shape the forecast" {
+  expect estimates(schedule_of([:requests(7), :requests(4), :nothing, :requests(5)]))
+    == [:done_in(2m), :done_in(1m), :done_in(0s), :done_in(3m)]
+}
+
+test "a paused client is expected late, and the others aren't" {
+  var paused = schedule_of([:requests(3), :requests(3)])
+  expect paused.start_next() == 0
+  paused.end_in_failure(0, paused.now(), wait: 1h)
+  expect estimates(paused) == [:done_in(1h), :done_in(0s)]
+}
+
+test "the time that answers have taken counts for every client" {
+  var slow = schedule_of([:requests(2), :requests(2)])
+  expect slow.start_next() == 0
+  slow.advance(slow.now() + 1s)
+  slow.end_in_success(0, slow.now())
+  expect estimates(slow) == [:done_in(2s), :done_in(2s)]
+}
+
+test "a client of unknown or absurd size only gets a lower bound" {
+  expect estimates(schedule_of([:sizing, :requests(1 << 40)]), step_limit: 5)
+    == [:more_than(0s), :more_than(1m)]
+}
