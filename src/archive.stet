@@ -1,0 +1,76 @@
+// One client's files. Each is saved whole, so a crash leaves the old one or the new.
+//
+//     ledgers/PERIOD/CLIENT.csv          the complete ledger
+//     months/CLIENT/2026-01.json         a verified month
+//     months/CLIENT/totals-PERIOD.json   the latest totals, which a ledger always matches
+import io
+import json { Json }
+import time { YearMonth }
+import ./ledger { Entry, Ledger, Totals, VerifiedMonth }
+
+pub type Archive { months_folder: Path, totals_file: Path, ledgers_folder: Path, ledger_file: Path }
+
+data SavedMonth { totals: Totals, entries: List<Entry> }
+data SavedTotals { months: List<Totals> }
+
+SavedMonth is Json { is_saved = true }
+SavedTotals is Json { is_saved = true }
+
+pub fn Archive.new(folder: Path, client: Str, first: YearMonth, last: YearMonth) -> Archive {
+  period = "{first}_{last}"
+  Archive {
+    months_folder: "{folder}/months/{client}",
+    totals_file: "{folder}/months/{client}/totals-{period}.json",
+    ledgers_folder: "{folder}/ledgers/{period}",
+    ledger_file: "{folder}/ledgers/{period}/{client}.csv",
+  }
+}
+
+// A damaged file counts as missing, since the service can send all of it again.
+fn load<T: Json + Owned>(file: Path) -> T? {
+  contents = io.read(file) catch io.Error { reason: :missing, .. } { return none }
+  json.try_decode<T>(try contents.utf8())
+}
+
+// The month is verified again, in case the file has been altered.
+pub fn Archive.load_month(self, month: YearMonth) -> VerifiedMonth? {
+  SavedMonth { totals, entries } = try load<SavedMonth>("{@months_folder}/{month.text()}.json")
+  if totals.month == month { ledger.verify(totals, entries) } else { none }
+}
+
+pub fn Archive.save_month(self, month: VerifiedMonth) {
+  saved = SavedMonth { totals: month.totals, entries: month.entries }
+  io.make_folders(@months_folder)
+  io.save("{@months_folder}/{month.totals.month.text()}.json", json.encode(saved))
+}
+
+pub fn Archive.load_totals(self) -> List<Totals>? { load<SavedTotals>(@totals_file)?.months }
+
+// If the totals have changed, the ledger is no longer complete, so it's removed first.
+pub fn Archive.save_totals(self, latest: [Totals]) {
+  claim before io.save(_, _, _) { io.remove returned _ }
+
+  if @load_totals() is some(saved) and saved == latest { return }
+  io.remove(@ledger_file)
+  io.make_folders(@months_folder)
+  io.save(@totals_file, json.encode(SavedTotals { months: copy latest }))
+}
+
+pub fn Archive.has_ledger(self) -> Bool { io.exists(@ledger_file) }
+
+// Puts the ledger together from the saved months. Returns false if they don't match `latest`.
+pub fn Archive.save_ledger(self, latest: [Totals]) -> Bool {
+  var months = List<VerifiedMonth>()
+  for totals in latest {
+    month = if totals.is_empty() { ledger.verify(totals, []) } else { @load_month(totals.month) }
+    months.push(month else return false)
+  }
+
+  @write_ledger(ledger.complete(months, latest) else return false)
+  true
+}
+
+fn Archive.write_ledger(self, complete: Ledger) {
+  io.make_folders(@ledgers_folder)
+  io.save(@ledger_file, complete.to_csv())
+}
