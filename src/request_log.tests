@@ -1,0 +1,29 @@
+import system { FakeDisk }
+
+with Fs, Disk, FileInfo, FileControl = FakeDisk.new()
+
+fn events_at(log: RequestLog, now: Moment) -> List<Event> {
+  log.recover(now, 1m).map(record => record.event)
+}
+
+test "records last for as long as they matter, and a torn line is skipped" {
+  log = RequestLog(".")
+  now = Clock.now()
+  expect events_at(log, now).is_empty()
+
+  log.add(:request("acme"))
+  log.add(:firm_pause(1h))
+  io.append_lines("requests.jsonl", `{"at":"20`)
+  expect events_at(log, now + 50s) == [:request("acme"), :firm_pause(1h)]
+  expect events_at(log, now + 70s) == [:firm_pause(1h)]
+  expect events_at(log, now + 2h).is_empty()
+  expect io.read("requests.jsonl").is_empty()
+}
+
+test "setting the clock back a year doesn't use up a year's quota" {
+  log = RequestLog(".")
+  log.add(:request("acme"))
+  year_ago = Clock.now() - 24h * 365
+  expect events_at(log, year_ago) == [:request("acme")]
+  expect events_at(log, year_ago + 1m).is_empty()
+}
