@@ -1,0 +1,39 @@
+fn new_tokens() -> Tokens {
+  server = web.Client { site: web.site("https://login.example/token") }
+  Tokens { server, client_id: "firm", books_url: "https://books.example" }
+}
+
+fn grant(seconds: Int) -> Text {
+  json.encode(Grant { access_token: "t", expires_in: 1s * seconds })
+}
+
+test "a token is used until shortly before it expires" {
+  (life, use) = each((300, 270s), (10, 5s))
+  var tokens = new_tokens()
+  start = Clock.monotonic()
+  with Http = web.FakeHttp { replies: [web.reply(200, grant(life))] } { tokens.renew() }
+  expect tokens.fresh(start + use - 1s) is not none
+  expect tokens.fresh(start + use + 1s) is none
+}
+
+test "a late refusal of an old token doesn't discard the new one" {
+  var tokens = new_tokens()
+  with Http = web.FakeHttp { replies: [web.reply(200, grant(300)), web.reply(200, grant(300))] } {
+    tokens.renew()
+    tokens.discard(0)
+    expect tokens.fresh(Clock.monotonic()) is none
+    tokens.renew()
+  }
+
+  tokens.discard(0)
+  expect tokens.fresh(Clock.monotonic())?.number == 1
+}
+
+test "an outage or a useless token is tried again, but a wrong secret isn't" {
+  var tokens = new_tokens()
+  with Http = web.FakeHttp { replies: [web.reply(503), web.reply(200, grant(0)), web.reply(401)] } {
+    expect tokens.renew() fails :try_again(1s, _)
+    expect tokens.renew() fails :try_again(2s, _)
+    expect tokens.renew() fails :hopeless("status 401")
+  }
+}
