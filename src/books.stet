@@ -1,0 +1,68 @@
+// The bookkeeping service. README.md describes its API.
+import json { Json }
+import time { YearMonth }
+import web
+import ./ledger { Entry, Totals }
+import ./pull { Query }
+
+// A request is taken to reach the service within this time of being logged, or never.
+pub const timeout = 30s
+
+// For a 429 that doesn't say how long to wait.
+const default_wait = 1m
+
+const max_body_bytes = 256 << 20
+
+pub data Books { site: web.Site, first_month: YearMonth, last_month: YearMonth, page_size: Int }
+
+pub type Answer =
+  | totals(List<Totals>)
+  | page(List<Entry>)
+  | over_client_limit(wait: Duration)
+  | over_firm_limit(wait: Duration)
+  | token_refused
+  | refused(reason: Text)                 // asking again wouldn't help
+  | failed(reason: Text, wait: Duration)  // the request may still be on its way
+
+data TotalsBody is Json { months: List<Totals> }
+data PageBody is Json { entries: List<Entry> }
+
+pub fn Books.send(self, auth: web.Auth, client: Str, query: Query) -> web.SendResult {
+  api = web.Client { site: @site, auth, timeout }
+
+  // Without `:once`, a GET on a broken connection is sent again, which no limit would count.
+  request = web.Request { effect: :once, max_body: max_body_bytes }
+  path: Url = match query {
+    :totals => "/clients/{client}/totals?from={@first_month.text()}&to={@last_month.text()}"
+    :entries(month, offset) =>
+      "/clients/{client}/entries?month={month.text()}&offset={offset}&limit={@page_size}"
+  }
+
+  api.send(path, request)
+}
+
+pub fn Books.interpret(self, query: Query, sent: web.SendResult, now: Moment) -> Answer {
+  :response(response) = sent else return :failed(sent.describe(), 0s)
+  wait = response.retry_after(now, limit: forever)
+  match response.status {
+    200 => @read_body(query, response.body) catch e { :failed("its answer can't be read: {e}", 0s) }
+    401 => :token_refused
+    429 if response.header("x-limit-scope") == "firm" =>
+      :over_firm_limit(max(wait else default_wait, 1s))
+    429 => :over_client_limit(wait else default_wait)
+    408 | 500..=599 => :failed("status {response.status}", wait else 0s)
+    else => :refused("status {response.status}")
+  }
+}
+
+fn Books.read_body(self, query: Query, body: [u8]) -> Answer {
+  if query is :entries(_, _) { return :page(json.decode<PageBody>(body).entries) }
+
+  // If a month could be left out, a ledger without it would pass for complete.
+  latest = json.decode<TotalsBody>(body).months.sorted_by(totals => totals.month)
+  if latest.map(totals => totals.month) != @first_month.through(@last_month) {
+    return :failed("its totals aren't for the months that were asked for", 0s)
+  }
+
+  :totals(latest)
+}

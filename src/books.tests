@@ -1,0 +1,32 @@
+import ./samples
+
+fn answer_to_totals(status: u16, body: Str = "", headers: [(Str, Str)] = []) -> Answer {
+  site = web.site("https://books.example")
+  books = Books { site, first_month: samples.month(1), last_month: samples.month(2), page_size: 9 }
+  response = web.Response { status, headers: web.Headers.of(headers), body: copy body.bytes }
+  books.interpret(:totals, :response(response), Clock.now())
+}
+
+fn totals_body(months: [Int]) -> Text {
+  json.encode(TotalsBody { months: months.map(number => samples.totals(number, [])) })
+}
+
+test "the totals have to list each month of the period once" {
+  expect answer_to_totals(200, totals_body([2, 1]))
+    == :totals([samples.totals(1, []), samples.totals(2, [])])
+  wrong = each(totals_body([1]), totals_body([1, 1, 2]), totals_body([1, 2, 3]), "<html>")
+  expect answer_to_totals(200, wrong) is :failed(_, _)
+}
+
+test "a 429 is about the firm only if it says so, and its wait is taken in full" {
+  expect answer_to_totals(429) == :over_client_limit(1m)
+  expect answer_to_totals(429, headers: [("retry-after", "172800")]) == :over_client_limit(48h)
+  expect answer_to_totals(429, headers: [("retry-after", "0"), ("x-limit-scope", "firm")])
+    == :over_firm_limit(1s)
+}
+
+test "only some statuses are worth another try" {
+  expect answer_to_totals(401) == :token_refused
+  expect answer_to_totals(403) == :refused("status 403")
+  expect answer_to_totals(503, headers: [("retry-after", "9")]) == :failed("status 503", 9s)
+}
