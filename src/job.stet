@@ -1,0 +1,72 @@
+// Joins one client's pull to its files. Whatever goes wrong here stops this client alone.
+import io
+import ./archive { Archive }
+import ./ledger { Entry, Totals }
+import ./plan { Client, Plan }
+import ./pull { Pull, Query }
+import ./schedule { Need }
+
+pub type State =
+  | pulling
+  | unconfirmed  // an earlier run saved a ledger, which this run hasn't checked yet
+  | complete
+  | stuck(reason: Text)
+
+pub type Job {
+  pub readonly client: Client,
+  pub readonly state: State = :pulling,
+  pull: Pull,
+  archive: Archive,
+}
+
+// Takes up from what earlier runs saved in `folder`.
+pub fn Job.new(plan: Plan, client: Client, folder: Path) -> Job {
+  archive = Archive(folder, client.id, plan.first_month, plan.last_month)
+  var job = Job { client, pull: Pull(plan.page_size, none, []), archive }
+  job.resume(plan) catch e { job.give_up("{e}") }
+  job
+}
+
+fn Job.resume(edit self, plan: Plan) {
+  verified = plan.months().filter_map(month => @archive.load_month(month)?.totals)
+  @pull = Pull(plan.page_size, @archive.load_totals(), verified)
+  if @archive.has_ledger() { @state = :unconfirmed }
+}
+
+pub fn Job.need(self) -> Need {
+  match @state {
+    :pulling => if @pull.requests_left() is some(left) { :requests(left) } else { :sizing }
+    :unconfirmed => :recheck
+    :complete | :stuck(_) => :nothing
+  }
+}
+
+pub fn Job.next_query(self) -> Query { @pull.next_query() }
+
+pub fn Job.give_up(edit self, reason: Str) { @state = :stuck(reason) }
+
+pub fn Job.take_totals(edit self, latest: [Totals]) {
+  @state = @settle(latest) catch io.Error(e) { :stuck("{e}") }
+}
+
+fn Job.settle(edit self, latest: [Totals]) -> State {
+  // A client is only called complete once a ledger for these very totals has been saved.
+  claim if succeeds and result is :complete { Archive.save_ledger(_, latest) returned true }
+
+  @archive.save_totals(latest)
+  match @pull.take_totals(latest) {
+    :up_to_date => if @archive.save_ledger(latest) {
+      :complete
+    } else {
+      :stuck("its saved months were altered during the run")
+    }
+    :outdated => :pulling
+    :does_not_add_up(month) => :stuck("the entries for {month} don't match the service's totals")
+    :keeps_changing(month) => :stuck("{month} keeps being edited")
+  }
+}
+
+pub fn Job.take_page(edit self, take page: List<Entry>) {
+  month = @pull.take_page(page) else return
+  @archive.save_month(month) catch e { @give_up("{e}") }
+}

@@ -1,0 +1,50 @@
+import system { FakeDisk }
+import ./quota { Limit }
+import ./samples
+
+with Fs, Disk, FileInfo, FileControl = FakeDisk.new()
+
+fn start() -> Job {
+  limit = Limit { requests: 9, seconds: 60 }
+  client = Client { id: "acme", deadline: Moment.epoch() }
+  two_months = Plan {
+    first_month: samples.month(1),
+    last_month: samples.month(2),
+    firm_limit: limit,
+    client_limit: limit,
+    clients: [client],
+  }
+
+  Job(two_months, client, "out")
+}
+
+fn latest_totals() -> List<Totals> {
+  [1, 2].map(number => samples.totals(number, samples.entries(number, 3)))
+}
+
+test "each start takes up from the months that are verified" {
+  var job = start()
+  expect job.need() == :sizing
+  job.take_totals(latest_totals())
+  job.take_page(samples.entries(1, 3))
+
+  job = start()
+  expect job.need() == :requests(3)
+  job.take_totals(latest_totals())
+  expect job.next_query() == :entries(samples.month(2), 0)
+  job.take_page(samples.entries(2, 3))
+  expect job.state == :pulling
+  job.take_totals(latest_totals())
+  expect job.state == :complete
+
+  expect start().need() == :recheck
+}
+
+test "a client isn't complete if a month goes missing from the disk" {
+  var job = start()
+  job.take_totals(latest_totals())
+  for number in 1..=2 { job.take_page(samples.entries(number, 3)) }
+  io.remove("out/months/acme/2026-01.json")
+  job.take_totals(latest_totals())
+  expect job.state is :stuck(_)
+}
