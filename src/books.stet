@@ -4,6 +4,7 @@ import time { YearMonth }
 import web
 import ./ledger { Entry, Totals }
 import ./pull { Query }
+import ./tokens { Token }
 
 // A request is taken to reach the service within this time of being logged, or never.
 pub const timeout = 30s
@@ -13,7 +14,7 @@ const default_wait = 1m
 
 const max_body_bytes = 256 << 20
 
-pub data Books { site: web.Site, first_month: YearMonth, last_month: YearMonth, page_size: Int }
+pub data Books { url: Url, first_month: YearMonth, last_month: YearMonth, page_size: Int }
 
 pub type Answer =
   | totals(List<Totals>)
@@ -27,8 +28,10 @@ pub type Answer =
 data TotalsBody is Json { months: List<Totals> }
 data PageBody is Json { entries: List<Entry> }
 
-pub fn Books.send(self, auth: web.Auth, client: Str, query: Query) -> web.SendResult {
-  api = web.Client { site: @site, auth, timeout }
+pub fn Books.send(self, token: Token, client: Str, query: Query) -> web.SendResult {
+  api = (web.Client { site: web.site(@url), auth: token.auth_for(@url), timeout }) catch e {
+    return :invalid(e.operator_message())
+  }
 
   // Without `:once`, a GET on a broken connection is sent again, which no limit would count.
   request = web.Request { effect: :once, max_body: max_body_bytes }
@@ -42,6 +45,10 @@ pub fn Books.send(self, auth: web.Auth, client: Str, query: Query) -> web.SendRe
 }
 
 pub fn Books.interpret(self, query: Query, sent: web.SendResult, now: Moment) -> Answer {
+  if sent is :invalid(_) or (sent is :not_sent(cause) and cause.is_lasting()) {
+    return :refused(sent.describe())
+  }
+
   :response(response) = sent else return :failed(sent.describe(), 0s)
   wait = response.retry_after(now, limit: forever)
   match response.status {
@@ -51,7 +58,7 @@ pub fn Books.interpret(self, query: Query, sent: web.SendResult, now: Moment) ->
       :over_firm_limit(max(wait else default_wait, 1s))
     429 => :over_client_limit(wait else default_wait)
     408 | 500..=599 => :failed("status {response.status}", wait else 0s)
-    else => :refused("status {response.status}")
+    else => :refused("the service refused it with status {response.status}")
   }
 }
 

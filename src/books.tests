@@ -1,8 +1,13 @@
 import ./samples
 
 fn answer_to_totals(status: u16, body: Str = "", headers: [(Str, Str)] = []) -> Answer {
-  site = web.site("https://books.example")
-  books = Books { site, first_month: samples.month(1), last_month: samples.month(2), page_size: 9 }
+  books = Books {
+    url: "https://books.example",
+    first_month: samples.month(1),
+    last_month: samples.month(2),
+    page_size: 9,
+  }
+
   response = web.Response { status, headers: web.Headers.of(headers), body: copy body.bytes }
   books.interpret(:totals, :response(response), Clock.now())
 }
@@ -27,6 +32,6 @@ test "a 429 is about the firm only if it says so, and its wait is taken in full"
 
 test "only some statuses are worth another try" {
   expect answer_to_totals(401) == :token_refused
-  expect answer_to_totals(403) == :refused("status 403")
+  expect answer_to_totals(403) == :refused("the service refused it with status 403")
   expect answer_to_totals(503, headers: [("retry-after", "9")]) == :failed("status 503", 9s)
 }

@@ -208,6 +208,10 @@ pub fn Schedule.end_in_firm_pause(
   wait: Duration,
 ) {
   @end_turn(client, answered_at)
+  @pause_firm(wait)
+}
+
+pub fn Schedule.pause_firm(edit self, wait: Duration) {
   @paused_until = max(@paused_until, @now() + wait)
 }
 

@@ -12,21 +12,22 @@ const renewal_margin = 30s
 pub type Tokens {
   server: web.Client,
   client_id: Text,
-  books_url: Url,  // the only place that a token may be sent
   current: Token? = none,
   issued: Size = 0,
   failures: Size = 0,  // in a row
 }
 
-pub data Token { number: Size, auth: web.Auth, renew_at: MonotonicTime }
+pub type Token { pub readonly number: Size, secret: Text, renew_at: MonotonicTime }
+
+pub fn Token.auth_for(self, url: Url) -> web.Auth { web.bearer_from_secret(@secret, url) }
 
 pub type RenewalFailure = try_again(wait: Duration, reason: Text) | hopeless(reason: Text)
 
 data Grant is Json { access_token: Text, expires_in: time.Seconds }
 
-pub fn Tokens.new(url: Url, client_id: Str, books_url: Url) -> Tokens {
+pub fn Tokens.new(url: Url, client_id: Str) -> Tokens {
   auth = web.body_field_from_env("client_secret", "TOKEN_CLIENT_SECRET", url)
-  Tokens { server: web.Client { site: web.site(url), auth }, client_id, books_url }
+  Tokens { server: web.Client { site: web.site(url), auth }, client_id }
 }
 
 pub fn Tokens.fresh(self, now: MonotonicTime) -> Token? {
@@ -79,9 +80,5 @@ fn Tokens.fetch(self) -> Token {
 
   renew_at = asked_at + grant.expires_in - min(renewal_margin, grant.expires_in / 2)
   if renew_at <= Clock.monotonic() { fail Refusal { reason: "its token expires too soon to use" } }
-  auth = web.bearer_from_secret(grant.access_token, @books_url) catch e {
-    fail Refusal { reason: e.operator_message(), is_lasting: true }
-  }
-
-  Token { number: @issued, auth, renew_at }
+  Token { number: @issued, secret: grant.access_token, renew_at }
 }

@@ -1,6 +1,6 @@
 fn new_tokens() -> Tokens {
   server = web.Client { site: web.site("https://login.example/token") }
-  Tokens { server, client_id: "firm", books_url: "https://books.example" }
+  Tokens { server, client_id: "firm" }
 }
 
 fn grant(seconds: Int) -> Text {

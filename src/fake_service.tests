@@ -1,0 +1,115 @@
+// The token server and the bookkeeping service. A request that's over a limit fails the test.
+import json
+import time { YearMonth }
+import server/scenarios { FakeResponse, PeerRequest, Peers }
+import ./ledger { Entry }
+import ./samples
+
+// Both limits are for a minute.
+pub const firm_limit = 10
+pub const client_limit = 6
+const token_life = 90s
+
+// `month` is none in a request for the totals.
+pub data Call { at: Moment, client: Text, month: Int? }
+
+// Just before the client's request with this number, an entry of `month` changes.
+pub data Edit { client: Text, before_request: Int, month: Int, cents: Int }
+
+pub shared type Service {
+  pub calls: List<Call> = [],
+  pub edits: List<Edit> = [],
+  pub overrides: Map<Text, FakeResponse> = Map(),  // by client
+  pub token_expiries: List<Moment> = [],
+  pub refused_tokens: Int = 0,
+}
+
+pub Service is Peers {
+  fn respond(edit self, request: PeerRequest) -> FakeResponse {
+    if request.peer == "login" { return @issue_token(request) }
+    ["GET", "clients", client, _] = request.route else return FakeResponse { status: 404 }
+    month = YearMonth.parse(request.query.get("month") else "")?.month
+    @count(Call { at: request.at, client, month })
+    if not @has_live_token(request) {
+      @refused_tokens += 1
+      return FakeResponse { status: 401 }
+    }
+
+    if @overrides.get(client) is some(response) { return response }
+    FakeResponse {
+      body: if month is some(number) { @page(client, number, request) } else { @totals(client) },
+    }
+  }
+}
+
+fn Service.issue_token(edit self, request: PeerRequest) -> FakeResponse {
+  if request.body != "grant_type=client_credentials&client_id=firm&client_secret=placeholder" {
+    return FakeResponse { status: 401 }
+  }
+
+  token = "token-{@token_expiries.size}"
+  @token_expiries.push(request.at + token_life)
+  FakeResponse {
+    body: json.object().put("access_token", token).put("expires_in", token_life.seconds()).finish(),
+  }
+}
+
+fn Service.has_live_token(self, request: PeerRequest) -> Bool {
+  for number, expiry in @token_expiries {
+    if request.header("authorization") == "Bearer token-{number}" { return request.at < expiry }
+  }
+
+  false
+}
+
+fn Service.count(edit self, call: Call) {
+  @calls.push(call)
+  recent = @calls.filter(other => other.at > call.at - 1m)
+  expect recent.size <= firm_limit
+  expect recent.count(other => other.client == call.client) <= client_limit
+}
+
+pub fn Service.requests_for(self, client: Str) -> Int {
+  @calls.count(call => call.client == client)
+}
+
+// How many pages of January, February and March were asked for.
+pub fn Service.pages_read(self, client: Str) -> List<Int> {
+  [1, 2, 3].map(month => @calls.count(call => call.client == client and call.month == month))
+}
+
+fn Service.edits_made(self, client: Str, month: Int) -> List<Edit> {
+  @edits.filter(
+    change => change.client == client
+      and change.month == month
+      and change.before_request <= @requests_for(client)
+  )
+}
+
+// Each month has three entries. Every edit also moves one to another account.
+pub fn Service.entries(self, client: Str, month: Int) -> List<Entry> {
+  var entries = samples.entries(month, 3).map(entry => Entry { ..entry, memo: client })
+  for change in @edits_made(client, month) {
+    entries[0].debit_cents += change.cents
+    entries[0].account = "Moved {change.before_request}"
+  }
+
+  entries
+}
+
+fn Service.totals(self, client: Str) -> Text {
+  months = [1, 2, 3].map(
+    month => samples.totals(month, @entries(client, month), @edits_made(client, month).size)
+  )
+  json.object().put("months", months).finish()
+}
+
+fn Service.page(self, client: Str, month: Int, request: PeerRequest) -> Text {
+  entries = @entries(client, month)
+  page = copy entries[number_in(request, "offset")..].first_items(number_in(request, "limit"))
+  json.object().put("entries", page).finish()
+}
+
+fn number_in(request: PeerRequest, name: Str) -> Int {
+  request.query.get(name)?.to_int() else panic("a page needs an offset and a limit")
+}

@@ -1,0 +1,155 @@
+// The loop that runs a pull. One task owns all the state, and hands each request to a worker, so
+// that it never waits for any one client.
+import queue
+import system
+import tasks
+import web
+import ./books { Answer, Books }
+import ./job { Job }
+import ./plan { Plan }
+import ./pull { Query }
+import ./schedule { Schedule }
+import ./tokens { Token, Tokens }
+
+// A client is given up after this many failed requests in a row.
+const max_failures = 8
+
+pub type Run {
+  // A client has the same position in `jobs` as among the schedule's lanes.
+  pub readonly jobs: List<Job>,
+  pub readonly schedule: Schedule,
+  pub readonly trouble: Text? = none,  // why no more requests can be sent for anyone
+  tokens: Tokens,
+}
+
+data Errand { lane: Size, client: Text, query: Query, token: Token, expires: MonotonicTime }
+data Reply { errand: Errand, sent: web.SendResult, ended: MonotonicTime }
+
+shared port Replies = queue.Queue<Reply> { handle }
+
+fn replies(take request: queue.Request<Reply>) -> queue.Response<Reply> { Replies.handle(request) }
+
+pub fn Run.new(plan: Plan, folder: Path, take tokens: Tokens) -> Run {
+  jobs = plan.clients_by_deadline().map(client => Job(plan, client, folder))
+  needs = jobs.map(job => job.need())
+  schedule = Schedule(plan.firm_limit, plan.client_limit, needs, Clock.monotonic())
+  Run { jobs, schedule, tokens }
+}
+
+pub fn Run.pull_from(edit self, service: Books) {
+  // Each client has one request at a time, so neither queue can fill up.
+  capacity = @jobs.size + 1
+  with Replies = queue.Queue<Reply>.new(capacity) {
+    queue.Queue<Errand>.new(capacity).feed_workers(
+      max_tasks: tasks.unlimited,
+      hand_out => @coordinate(service, hand_out),
+      errand => carry_out(service, errand),
+    )
+  }
+}
+
+fn carry_out(service: Books, take errand: Errand) {
+  sent = tasks.limit_waits(
+    errand.expires - Clock.monotonic(),
+    () => service.send(errand.token, errand.client, errand.query),
+  )
+  if not queue.try_put(replies, Reply { errand, sent, ended: Clock.monotonic() }) {
+    panic("the queue has room for every client's reply")
+  }
+}
+
+fn Run.coordinate(edit self, service: Books, hand_out: fn(take Errand) -> Bool) {
+  while @is_sending() or @schedule.firm.in_flight > 0 {
+    if tasks.is_canceled() { fail NoAnswer {} }
+    @schedule.advance(Clock.monotonic())
+
+    // Replies come first, since one may say that a limit has been reached.
+    if queue.try_pop(replies) is :ok(reply) {
+      @receive(reply, service.interpret(reply.errand.query, reply.sent, Clock.now()))
+    } else if not @is_sending() or @schedule.next() is none {
+      _ = tasks.limit_waits(
+        @schedule.next_change() - Clock.monotonic(),
+        () => queue.wait_for_item(replies),
+      )
+    } else if @tokens.fresh(@schedule.now()) is some(token) {
+      if not hand_out(@next_errand(token)) { fail NoAnswer {} }
+    } else {
+      @renew_token()
+    }
+  }
+}
+
+fn Run.is_sending(self) -> Bool { @trouble is none and @schedule.has_work() }
+
+fn Run.next_errand(edit self, token: Token) -> Errand {
+  lane = @schedule.start_next() else panic("the caller found that it's someone's turn")
+  job = @jobs[lane]
+  Errand {
+    lane,
+    client: job.client.id,
+    query: job.next_query(),
+    token,
+    expires: @schedule.now() + books.timeout,
+  }
+}
+
+fn Run.renew_token(edit self) {
+  @tokens.renew() catch failure {
+    match failure {
+      :try_again(wait, reason) => {
+        log("the token server failed, and will be asked again in {wait}: {reason}")
+        @schedule.pause_firm(wait)
+      }
+      :hopeless(reason) => @trouble = "can't get an access token: {reason}"
+    }
+  }
+}
+
+fn Run.receive(edit self, reply: Reply, take answer: Answer) {
+  lane = reply.errand.lane
+  match take answer {
+    :totals(latest) => {
+      @schedule.end_in_success(lane, reply.ended)
+      @jobs[lane].take_totals(latest)
+    }
+    :page(entries) => {
+      @schedule.end_in_success(lane, reply.ended)
+      @jobs[lane].take_page(entries)
+    }
+    :over_firm_limit(wait) => {
+      log("the service says that the firm is over its limit, so all clients wait {wait}")
+      @schedule.end_in_firm_pause(lane, reply.ended, wait)
+    }
+    :over_client_limit(wait) =>
+      @set_back(lane, reply.ended, wait, "the service says that it's over its limit")
+    :token_refused => {
+      @tokens.discard(reply.errand.token.number)
+      @set_back(lane, reply.ended, 0s, "the service refused the token")
+    }
+    :failed(reason, wait) => @set_back(lane, max(reply.ended, reply.errand.expires), wait, reason)
+    :refused(reason) => {
+      @schedule.end_in_failure(lane, reply.ended)
+      @jobs[lane].give_up(reason)
+    }
+  }
+
+  job = @jobs[lane]
+  @schedule.set_need(lane, job.need())
+  match job.state {
+    :complete => log("{job.client.id} is complete")
+    :stuck(reason) => log("{job.client.id} is stuck: {reason}")
+    :pulling | :unconfirmed => {}
+  }
+}
+
+fn Run.set_back(edit self, lane: Size, arrived_by: MonotonicTime, wait: Duration, reason: Str) {
+  @schedule.end_in_failure(lane, arrived_by, wait)
+  if @schedule.lanes[lane].failures >= max_failures {
+    return @jobs[lane].give_up("{max_failures} requests in a row failed: {reason}")
+  }
+
+  pause = @schedule.lanes[lane].paused_until - @schedule.now()
+  log("{@jobs[lane].client.id} waits {pause}: {reason}")
+}
+
+fn log(message: Str) { Log.line(system.unquoted_line(message)) }
