@@ -1,8 +1,10 @@
 // These tests run the real main against fake servers, on a simulated disk, network and clock. They
 // begin on 2027-03-01 at 09:00 UTC. A client takes eight requests: two pages for each of three
 // months, with the totals before and after.
+import tasks
 import server/scenarios {
-  CommandResult, FakeResponse, Peers, peer_address, read_file, run_command, set_peer, write_file,
+  CommandResult, FakeResponse, Peers, peer_address, read_file, run_command, set_peer, start_command,
+  wait, write_file,
 }
 import ./fake_service { Edit, Service }
 
@@ -77,5 +79,72 @@ test "a bad plan or setting stops the command before any request" {
     result = pull()
     expect result.exit_code == 2 and result.stderr.contains("pagesize")
     expect Peers.calls.is_empty()
+  })
+}
+
+// ## Restarts
+
+fn pull_until_killed(after: Duration) {
+  process = start_command("plan.json out")
+  wait(after)
+  process.signal(:kill)
+  expect process.wait_for_exit(1s) == 137
+}
+
+test "a restart keeps the verified months, and the quota that was used" {
+  with_servers(() => {
+    pull_until_killed(10s)
+    expect Peers.pages_read("acme") == [2, 2, 1] and saved_ledger("acme") is none
+    scenarios.power_loss()
+
+    expect pull().exit_code == 0
+    expect Peers.pages_read("acme") == [2, 2, 3]
+    expect clients.all(id => is_current(id))
+  })
+}
+
+test "a wait that the service asked for outlasts a restart" {
+  scope = each("client", "firm")
+  with_servers(() => {
+    Peers.overrides["acme"] = FakeResponse {
+      status: 429,
+      headers: [("retry-after", "600"), ("x-limit-scope", scope)],
+    }
+
+    pull_until_killed(10s)
+    Peers.overrides.clear()
+    told_at = Peers.calls[0].at
+
+    expect pull().exit_code == 0
+    meanwhile = Peers.calls.filter(call => told_at + 1s < call.at < told_at + 10m)
+    expect meanwhile.all(call => call.client != "acme")
+    expect meanwhile.is_empty() == (scope == "firm")
+  })
+}
+
+test "a later run asks once for each client, and rereads only an edited month" {
+  with_servers(() => {
+    Peers.edits.push(Edit { client: "birch", before_request: 9, month: 2, cents: 1 })
+    for _ in 0..2 { expect pull().exit_code == 0 }
+    expect Peers.requests_for("acme") == 9 and Peers.pages_read("birch") == [2, 4, 2]
+    expect clients.all(id => is_current(id))
+  })
+}
+
+test "of two runs at once, one gives way" {
+  with_servers(() => {
+    results = tasks.map_index(2, _ => pull()).sorted_by(result => result.exit_code)
+    expect results.map(result => result.exit_code) == [0, 2]
+    expect results[1].stderr.contains("another run is using")
+  })
+}
+
+test "no request is sent once it can't be logged" {
+  with_servers(() => {
+    process = start_command("plan.json out")
+    wait(10s)
+    scenarios.set_disk_fault(:full)
+    expect process.wait_for_exit(2m) == 3
+    expect Peers.calls.size == 10 and process.stderr().contains("can't keep count")
   })
 }

@@ -64,8 +64,12 @@ pub fn Window.finish(edit self, arrived_by: MonotonicTime) {
   claim @in_flight == old @in_flight - 1
   claim @history == old @history + [arrived_by + Duration.from_seconds(@limit.seconds)]
 
+  @in_flight -= 1
+  @add_ended(arrived_by)
+}
+
+pub fn Window.add_ended(edit self, arrived_by: MonotonicTime) {
   expiry = arrived_by + @limit.period()
   @expiries.insert(@expiries.partition_point(other => other <= expiry), expiry)
   @history = proof_only(@history + [expiry])
-  @in_flight -= 1
 }

@@ -8,6 +8,7 @@ import ./books { Answer, Books }
 import ./job { Job }
 import ./plan { Plan }
 import ./pull { Query }
+import ./request_log { Event, Record, RequestLog }
 import ./schedule { Schedule }
 import ./tokens { Token, Tokens }
 
@@ -20,6 +21,7 @@ pub type Run {
   pub readonly schedule: Schedule,
   pub readonly trouble: Text? = none,  // why no more requests can be sent for anyone
   tokens: Tokens,
+  request_log: RequestLog,
 }
 
 data Errand { lane: Size, client: Text, query: Query, token: Token, expires: MonotonicTime }
@@ -33,8 +35,27 @@ pub fn Run.new(plan: Plan, folder: Path, take tokens: Tokens) -> Run {
   jobs = plan.clients_by_deadline().map(client => Job(plan, client, folder))
   needs = jobs.map(job => job.need())
   schedule = Schedule(plan.firm_limit, plan.client_limit, needs, Clock.monotonic())
-  Run { jobs, schedule, tokens }
+  var run = Run { jobs, schedule, tokens, request_log: RequestLog(folder) }
+
+  now = Clock.now()
+  lifetime = books.timeout + max(plan.firm_limit.period(), plan.client_limit.period())
+  for record in run.request_log.recover(now, lifetime) { run.recall(record, now) }
+  run
 }
+
+fn Run.recall(edit self, record: Record, now: Moment) {
+  age = now - record.at
+  match record.event {
+    :request(client) =>
+      @schedule.count_earlier(@lane_of(client), @schedule.now() - age + books.timeout)
+    :client_pause(client, wait) => if @lane_of(client) is some(lane) {
+      @schedule.pause_client(lane, wait - age)
+    }
+    :firm_pause(wait) => @schedule.pause_firm(wait - age)
+  }
+}
+
+fn Run.lane_of(self, client: Str) -> Size? { @jobs.find_where(job => job.client.id == client) }
 
 pub fn Run.pull_from(edit self, service: Books) {
   // Each client has one request at a time, so neither queue can fill up.
@@ -72,7 +93,7 @@ fn Run.coordinate(edit self, service: Books, hand_out: fn(take Errand) -> Bool) 
         () => queue.wait_for_item(replies),
       )
     } else if @tokens.fresh(@schedule.now()) is some(token) {
-      if not hand_out(@next_errand(token)) { fail NoAnswer {} }
+      if @next_errand(token) is some(errand) and not hand_out(errand) { fail NoAnswer {} }
     } else {
       @renew_token()
     }
@@ -81,16 +102,35 @@ fn Run.coordinate(edit self, service: Books, hand_out: fn(take Errand) -> Bool) 
 
 fn Run.is_sending(self) -> Bool { @trouble is none and @schedule.has_work() }
 
-fn Run.next_errand(edit self, token: Token) -> Errand {
-  lane = @schedule.start_next() else panic("the caller found that it's someone's turn")
-  job = @jobs[lane]
+fn Run.next_errand(edit self, token: Token) -> Errand? {
+  // A request only goes out in its client's turn, and once a restart would know of it.
+  claim if result is some(errand) {
+    Schedule.start_next returned errand.lane
+      and any RequestLog.add(_, event) returned _ {
+        event is :request(logged) and logged == errand.client
+      }
+  }
+
+  client = @jobs[try @schedule.next()].client.id
+  if not @remember(:request(client)) { return none }
+  lane = try @schedule.start_next()
   Errand {
     lane,
-    client: job.client.id,
-    query: job.next_query(),
+    client,
+    query: @jobs[lane].next_query(),
     token,
     expires: @schedule.now() + books.timeout,
   }
+}
+
+// If this fails, a restart could exceed the limits, so nothing more is sent.
+fn Run.remember(edit self, take event: Event) -> Bool {
+  @request_log.add(event) catch e {
+    @trouble = "can't keep count of the requests: {e}"
+    return false
+  }
+
+  true
 }
 
 fn Run.renew_token(edit self) {
@@ -119,9 +159,12 @@ fn Run.receive(edit self, reply: Reply, take answer: Answer) {
     :over_firm_limit(wait) => {
       log("the service says that the firm is over its limit, so all clients wait {wait}")
       @schedule.end_in_firm_pause(lane, reply.ended, wait)
+      _ = @remember(:firm_pause(wait))
     }
-    :over_client_limit(wait) =>
+    :over_client_limit(wait) => {
       @set_back(lane, reply.ended, wait, "the service says that it's over its limit")
+      _ = @remember(:client_pause(reply.errand.client, wait))
+    }
     :token_refused => {
       @tokens.discard(reply.errand.token.number)
       @set_back(lane, reply.ended, 0s, "the service refused the token")

@@ -34,6 +34,10 @@ fn Lane.is_ready(self, now: MonotonicTime) -> Bool {
 // When the request in flight will have taken so long that the client counts as blocked.
 fn Lane.overdue_at(self) -> MonotonicTime? { @sent_at.map(sent => sent + 2s + @latency * 2) }
 
+fn Lane.is_in_trouble(self, now: MonotonicTime) -> Bool {
+  @failures > 0 or @paused_until > now or (@overdue_at() is some(at) and at <= now)
+}
+
 // How much of the firm's room is kept for this client. Without that, the others would use it all up
 // while this one waited for an answer. It's only what the client can really use in one of the
 // firm's periods, so that nothing is wasted.
@@ -41,7 +45,7 @@ fn Lane.reserve(self, now: MonotonicTime) -> Int {
   claim 0 <= result <= @share.limit.requests
   claim if @is_blocked(now) or @need is :nothing | :recheck { result == 0 }
 
-  if @failures > 0 or (@overdue_at() is some(at) and at <= now) { return 0 }
+  if @is_in_trouble(now) { return 0 }
   by_need = match @need {
     :sizing => Int.max_value()
     :requests(left) => left - @own.in_flight
@@ -58,10 +62,11 @@ fn Lane.allowance(self) -> Int {
   if periods == 1 { @own.room() } else { @own.limit.requests * periods - @share.used() }
 }
 
-// Its last request failed, or its answer is overdue, or it has used up a limit of its own that
-// lasts at least as long as the firm's.
+// Its last request failed, it's paused, its answer is overdue, or it has used up a limit of its own
+// that lasts at least as long as the firm's.
 spec fn Lane.is_blocked(self, now: MonotonicTime) -> Bool {
   @failures > 0
+    or @paused_until > now
     or (@sent_at is some(sent) and sent + 2s + @latency * 2 <= now)
     or (@own.used() >= @own.limit.requests and @own.limit.seconds >= @share.limit.seconds)
 }
@@ -194,10 +199,8 @@ pub fn Schedule.end_in_failure(
   wait: Duration = 0s,
 ) {
   @end_turn(client, arrived_by)
-  now = @now()
-  edit lane = @lanes[client]
-  lane.failures += 1
-  lane.paused_until = now + max(wait, backoff.delay_after(lane.failures, 1s, 1m))
+  @lanes[client].failures += 1
+  @pause_client(client, max(wait, backoff.delay_after(@lanes[client].failures, 1s, 1m)))
 }
 
 // The service says that the firm is over its limit, which is no fault of this client's.
@@ -209,6 +212,18 @@ pub fn Schedule.end_in_firm_pause(
 ) {
   @end_turn(client, answered_at)
   @pause_firm(wait)
+}
+
+// Counts a request of an earlier run, whose client may since have been taken off the plan.
+pub fn Schedule.count_earlier(edit self, client: Size?, arrived_by: MonotonicTime) {
+  @firm.add_ended(arrived_by)
+  edit lane = @lanes[client else return]
+  lane.own.add_ended(arrived_by)
+  lane.share.add_ended(arrived_by)
+}
+
+pub fn Schedule.pause_client(edit self, client: Size, wait: Duration) {
+  @lanes[client].paused_until = max(@lanes[client].paused_until, @now() + wait)
 }
 
 pub fn Schedule.pause_firm(edit self, wait: Duration) {
