@@ -53,6 +53,7 @@ fn pull_ledgers(options: Options) -> Outcome {
     month_end.pull_from(service) catch _ { panic("nothing cancels the pull") }
   }
 
+  Console.print(month_end.report().trim_end())
   if month_end.trouble is some(reason) { Log.line("month-end: {system.unquoted_line(reason)}") }
   if month_end.jobs.all(job => job.state is :complete) { :all_complete } else { :needs_attention }
 }

@@ -2,6 +2,7 @@
 // begin on 2027-03-01 at 09:00 UTC. A client takes eight requests: two pages for each of three
 // months, with the totals before and after.
 import tasks
+import time
 import server/scenarios {
   CommandResult, FakeResponse, Peers, peer_address, read_file, run_command, set_peer, start_command,
   wait, write_file,
@@ -79,6 +80,33 @@ test "a bad plan or setting stops the command before any request" {
     result = pull()
     expect result.exit_code == 2 and result.stderr.contains("pagesize")
     expect Peers.calls.is_empty()
+  })
+}
+
+// The clients' lines of the first table that was printed, or of the last.
+fn first_rows(result: CommandResult) -> List<Str> { copy result.stdout.lines()[2..5] }
+fn last_rows(result: CommandResult) -> List<Str> { copy result.stdout.lines().last_items(3) }
+
+fn expected_at(row: Str) -> Moment? { time.parse(try row.cut_text("expected ").1?.words().first()) }
+
+fn finished_at(id: Str) -> Moment {
+  Peers.calls.last_where(call => call.client == id)?.at else panic("every client is asked for")
+}
+
+fn came_true(rows: [Str], within: Duration) -> Bool {
+  rows.all(
+    row => expected_at(row) is some(at) and (at - finished_at(row.cut(' ').0)).abs() < within
+  )
+}
+
+test "the forecast is printed at the start, and comes true" {
+  with_servers(() => {
+    write_file("plan.json", plan_text().replace("09:02", "09:01"))
+    result = pull()
+    expect came_true(first_rows(result), within: 2s)
+    expect first_rows(result).map(row => row.ends_with("(late)")) == [true, false, false]
+    expect last_rows(result)[0] == "acme    2027-03-01T09:01:00Z         -  complete"
+    expect result.stdout.count("CLIENT") == 2
   })
 }
 

@@ -8,12 +8,15 @@ import ./books { Answer, Books }
 import ./job { Job }
 import ./plan { Plan }
 import ./pull { Query }
+import ./report
 import ./request_log { Event, Record, RequestLog }
 import ./schedule { Schedule }
 import ./tokens { Token, Tokens }
 
 // A client is given up after this many failed requests in a row.
 const max_failures = 8
+
+const report_interval = 10m
 
 pub type Run {
   // A client has the same position in `jobs` as among the schedule's lanes.
@@ -22,6 +25,7 @@ pub type Run {
   pub readonly trouble: Text? = none,  // why no more requests can be sent for anyone
   tokens: Tokens,
   request_log: RequestLog,
+  report_due: MonotonicTime = MonotonicTime.distant_past(),
 }
 
 data Errand { lane: Size, client: Text, query: Query, token: Token, expires: MonotonicTime }
@@ -88,10 +92,7 @@ fn Run.coordinate(edit self, service: Books, hand_out: fn(take Errand) -> Bool) 
     if queue.try_pop(replies) is :ok(reply) {
       @receive(reply, service.interpret(reply.errand.query, reply.sent, Clock.now()))
     } else if not @is_sending() or @schedule.next() is none {
-      _ = tasks.limit_waits(
-        @schedule.next_change() - Clock.monotonic(),
-        () => queue.wait_for_item(replies),
-      )
+      @wait_for_change()
     } else if @tokens.fresh(@schedule.now()) is some(token) {
       if @next_errand(token) is some(errand) and not hand_out(errand) { fail NoAnswer {} }
     } else {
@@ -99,6 +100,19 @@ fn Run.coordinate(edit self, service: Books, hand_out: fn(take Errand) -> Bool) 
     }
   }
 }
+
+fn Run.wait_for_change(edit self) {
+  // A forecast is much better once the first answers have shown the sizes and the service's speed.
+  if @is_sending() and @report_due <= @schedule.now() and not @schedule.awaits_a_first_answer() {
+    Console.print(@report())
+    @report_due = @schedule.now() + report_interval
+  }
+
+  wait = @schedule.next_change() - Clock.monotonic()
+  _ = tasks.limit_waits(wait, () => queue.wait_for_item(replies))
+}
+
+pub fn Run.report(self) -> Text { report.render(@jobs, @schedule, Clock.now()) }
 
 fn Run.is_sending(self) -> Bool { @trouble is none and @schedule.has_work() }
 
@@ -176,8 +190,15 @@ fn Run.receive(edit self, reply: Reply, take answer: Answer) {
     }
   }
 
+  @note_progress(lane)
+}
+
+fn Run.note_progress(edit self, lane: Size) {
   job = @jobs[lane]
+  is_newly_sized = @schedule.lanes[lane].need is :sizing and job.need() is not :sizing
   @schedule.set_need(lane, job.need())
+  if is_newly_sized and not @schedule.is_sizing() { @report_due = @schedule.now() }
+
   match job.state {
     :complete => log("{job.client.id} is complete")
     :stuck(reason) => log("{job.client.id} is stuck: {reason}")

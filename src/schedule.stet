@@ -93,6 +93,16 @@ pub fn Schedule.now(self) -> MonotonicTime { @firm.now }
 
 pub fn Schedule.has_work(self) -> Bool { @lanes.any(lane => lane.need is not :nothing) }
 
+pub fn Schedule.is_sizing(self) -> Bool {
+  @lanes.any(lane => lane.need is :sizing and not lane.is_in_trouble(@now()))
+}
+
+pub fn Schedule.awaits_a_first_answer(self) -> Bool {
+  @lanes.any(
+    lane => lane.sent_at is not none and lane.latency == 0s and not lane.is_in_trouble(@now())
+  )
+}
+
 pub fn Schedule.set_need(edit self, client: Size, need: Need) { @lanes[client].need = need }
 
 pub fn Schedule.advance(edit self, now: MonotonicTime) {
