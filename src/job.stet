@@ -43,6 +43,8 @@ pub fn Job.need(self) -> Need {
 
 pub fn Job.next_query(self) -> Query { @pull.next_query() }
 
+pub fn Job.interrupt(edit self) { @pull.interrupt() }
+
 pub fn Job.give_up(edit self, reason: Str) { @state = :stuck(reason) }
 
 pub fn Job.take_totals(edit self, latest: [Totals]) {

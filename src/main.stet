@@ -16,14 +16,18 @@ import ./tokens { Tokens }
 
 // Pulls each client's ledger within the service's request limits, most urgent first.
 data Options {
-  plan: cli.File,    // a JSON file of the months, limits, clients and deadlines
-  folder: cli.File,  // where ledgers and progress are saved
+  plan: cli.File,         // a JSON file of the months, limits, clients and deadlines
+  folder: cli.File,       // where ledgers and progress are saved
+  time_limit: Duration?,  // stop after this long, such as 30m, and say when to expect the rest
 }
 
-Options is cli.Cli { plan as "PLAN", folder as "FOLDER" }
+Options is cli.Cli {
+  plan as "PLAN", folder as "FOLDER", time_limit as "--for TIME"
+}
 
 table Outcome     | exit_code: u8 {
   all_complete    | 0
+  out_of_time     | 1
   cannot_start    | 2
   needs_attention | 3
 }
@@ -48,14 +52,22 @@ fn pull_ledgers(options: Options) -> Outcome {
     fail error.other("another run is using {options.folder}")
   }
 
-  var month_end = Run(wanted, folder, access)
+  var month_end = Run(wanted, folder, access, options.time_limit else forever)
   with Http = client.new_pool(quiet: true) {
     month_end.pull_from(service) catch _ { panic("nothing cancels the pull") }
   }
 
   Console.print(month_end.report().trim_end())
   if month_end.trouble is some(reason) { Log.line("month-end: {system.unquoted_line(reason)}") }
-  if month_end.jobs.all(job => job.state is :complete) { :all_complete } else { :needs_attention }
+  outcome_of(month_end)
+}
+
+fn outcome_of(ended: Run) -> Outcome {
+  claim (result.exit_code == 0) == every job in ended.jobs { job.state is :complete }
+
+  if ended.jobs.all(job => job.state is :complete) { return :all_complete }
+  is_stuck = ended.trouble is not none or ended.jobs.any(job => job.state is :stuck(_))
+  if is_stuck { :needs_attention } else { :out_of_time }
 }
 
 fn main() -> u8 {

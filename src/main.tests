@@ -110,6 +110,29 @@ test "the forecast is printed at the start, and comes true" {
   })
 }
 
+test "out of time, it saves the finished ledgers and says when to expect the rest" {
+  with_servers(() => {
+    start = Clock.monotonic()
+    result = run_command("plan.json out --for 110s")
+    expect result.exit_code == 1 and Clock.monotonic() - start < 70s
+    expect is_current("acme") and is_current("birch") and saved_ledger("cedar") is none
+    expect last_rows(result)[0].ends_with("complete")
+
+    // A restart counts the last run's requests for up to 30 s longer.
+    expect pull().exit_code == 0
+    expect came_true(last_rows(result)[2..], within: 32s)
+  })
+}
+
+test "a run that finds the quota used up sends nothing, and still gives a forecast" {
+  with_servers(() => {
+    _ = run_command("plan.json out --for 10s")
+    result = run_command("plan.json out --for 10s")
+    expect result.exit_code == 1 and Peers.calls.size == 10
+    expect last_rows(result).all(row => expected_at(row) is not none)
+  })
+}
+
 // ## Restarts
 
 fn pull_until_killed(after: Duration) {

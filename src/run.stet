@@ -25,6 +25,7 @@ pub type Run {
   pub readonly trouble: Text? = none,  // why no more requests can be sent for anyone
   tokens: Tokens,
   request_log: RequestLog,
+  stop_at: MonotonicTime,  // no request is sent after this
   report_due: MonotonicTime = MonotonicTime.distant_past(),
 }
 
@@ -35,11 +36,12 @@ shared port Replies = queue.Queue<Reply> { handle }
 
 fn replies(take request: queue.Request<Reply>) -> queue.Response<Reply> { Replies.handle(request) }
 
-pub fn Run.new(plan: Plan, folder: Path, take tokens: Tokens) -> Run {
+pub fn Run.new(plan: Plan, folder: Path, take tokens: Tokens, time_limit: Duration) -> Run {
   jobs = plan.clients_by_deadline().map(client => Job(plan, client, folder))
   needs = jobs.map(job => job.need())
   schedule = Schedule(plan.firm_limit, plan.client_limit, needs, Clock.monotonic())
-  var run = Run { jobs, schedule, tokens, request_log: RequestLog(folder) }
+  stop_at = schedule.now() + time_limit
+  var run = Run { jobs, schedule, tokens, request_log: RequestLog(folder), stop_at }
 
   now = Clock.now()
   lifetime = books.timeout + max(plan.firm_limit.period(), plan.client_limit.period())
@@ -71,6 +73,12 @@ pub fn Run.pull_from(edit self, service: Books) {
       errand => carry_out(service, errand),
     )
   }
+
+  // From here on, a forecast is about the next run, which starts from what's saved.
+  for lane, edit job in @jobs {
+    job.interrupt()
+    @schedule.set_need(lane, job.need())
+  }
 }
 
 fn carry_out(service: Books, take errand: Errand) {
@@ -84,9 +92,10 @@ fn carry_out(service: Books, take errand: Errand) {
 }
 
 fn Run.coordinate(edit self, service: Books, hand_out: fn(take Errand) -> Bool) {
-  while @is_sending() or @schedule.firm.in_flight > 0 {
+  loop {
     if tasks.is_canceled() { fail NoAnswer {} }
     @schedule.advance(Clock.monotonic())
+    if @is_over() { return }
 
     // Replies come first, since one may say that a limit has been reached.
     if queue.try_pop(replies) is :ok(reply) {
@@ -114,7 +123,15 @@ fn Run.wait_for_change(edit self) {
 
 pub fn Run.report(self) -> Text { report.render(@jobs, @schedule, Clock.now()) }
 
-fn Run.is_sending(self) -> Bool { @trouble is none and @schedule.has_work() }
+fn Run.is_sending(self) -> Bool {
+  @trouble is none and @schedule.has_work() and @schedule.now() < @stop_at
+}
+
+// There's no point in waiting for quota that only comes after the time limit.
+fn Run.is_over(self) -> Bool {
+  if @schedule.firm.in_flight > 0 { return false }
+  not @is_sending() or (@schedule.next() is none and @schedule.next_change() >= @stop_at)
+}
 
 fn Run.next_errand(edit self, token: Token) -> Errand? {
   // A request only goes out in its client's turn, and once a restart would know of it.
