@@ -21,15 +21,18 @@ pub shared type Service {
   pub edits: List<Edit> = [],
   pub overrides: Map<Text, FakeResponse> = Map(),  // by client
   pub token_expiries: List<Moment> = [],
+  pub revoked_tokens: Int = 0,  // this many of the first tokens never work
   pub refused_tokens: Int = 0,
+  pub first_request: (Moment, MonotonicTime)? = none,
 }
 
 pub Service is Peers {
   fn respond(edit self, request: PeerRequest) -> FakeResponse {
+    if @first_request is none { @first_request = (request.at, Clock.monotonic()) }
     if request.peer == "login" { return @issue_token(request) }
     ["GET", "clients", client, _] = request.route else return FakeResponse { status: 404 }
     month = YearMonth.parse(request.query.get("month") else "")?.month
-    @count(Call { at: request.at, client, month })
+    @count(Call { at: @now(), client, month })
     if not @has_live_token(request) {
       @refused_tokens += 1
       return FakeResponse { status: 401 }
@@ -42,13 +45,19 @@ pub Service is Peers {
   }
 }
 
+// The servers have a clock of their own, which doesn't jump when the program's date does.
+fn Service.now(self) -> Moment {
+  (date, since) = @first_request else panic("only a request asks for the time")
+  date + (Clock.monotonic() - since)
+}
+
 fn Service.issue_token(edit self, request: PeerRequest) -> FakeResponse {
   if request.body != "grant_type=client_credentials&client_id=firm&client_secret=placeholder" {
     return FakeResponse { status: 401 }
   }
 
   token = "token-{@token_expiries.size}"
-  @token_expiries.push(request.at + token_life)
+  @token_expiries.push(@now() + token_life)
   FakeResponse {
     body: json.object().put("access_token", token).put("expires_in", token_life.seconds()).finish(),
   }
@@ -56,7 +65,9 @@ fn Service.issue_token(edit self, request: PeerRequest) -> FakeResponse {
 
 fn Service.has_live_token(self, request: PeerRequest) -> Bool {
   for number, expiry in @token_expiries {
-    if request.header("authorization") == "Bearer token-{number}" { return request.at < expiry }
+    if request.header("authorization") == "Bearer token-{number}" {
+      return number >= @revoked_tokens and @now() < expiry
+    }
   }
 
   false

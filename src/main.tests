@@ -199,3 +199,86 @@ test "no request is sent once it can't be logged" {
     expect Peers.calls.size == 10 and process.stderr().contains("can't keep count")
   })
 }
+
+// ## Edits and failures
+
+test "whenever a month is edited, the ledger has the edit and no other month is reread" {
+  change = Edit { client: "acme", before_request: each(2..=8), month: 2, cents: each(0, 1) }
+  with_servers(() => {
+    Peers.edits.push(change)
+    expect pull().exit_code == 0 and is_current("acme")
+    expect Peers.pages_read("acme") == [2, 4, 2]
+  })
+}
+
+type Blockage = forbidden | token_refused | broken | garbled | cut_off | hanging | throttled
+
+table response_for(blockage: Blockage) -> FakeResponse {
+  :forbidden     => FakeResponse { status: 403 }
+  :token_refused => FakeResponse { status: 401 }
+  :broken        => FakeResponse { status: 500 }
+  :garbled       => FakeResponse { body: "<html>" }
+  :cut_off       => FakeResponse { status: 0 }
+  :hanging       => FakeResponse { delay_ms: 45_000 }
+  :throttled     => FakeResponse { status: 429, headers: [("retry-after", "120")] }
+}
+
+test "the most urgent client is blocked, and the others don't wait for it" {
+  blockage = each(Blockage.all)
+  with_servers(() => {
+    Peers.overrides["acme"] = response_for(blockage)
+    result = pull()
+    expect result.exit_code == 3 and last_rows(result)[0].contains("stuck: ")
+    expect saved_ledger("acme") is none and is_current("birch") and is_current("cedar")
+    expect Peers.requests_for("acme") == if blockage is :forbidden { 1 } else { 8 }
+
+    // Their 16 requests take two of the firm's windows.
+    expect ["birch", "cedar"].all(id => finished_at(id) - Peers.calls[0].at < 70s)
+  })
+}
+
+test "a revoked token is replaced" {
+  with_servers(() => {
+    Peers.revoked_tokens = 1
+    expect pull().exit_code == 0 and Peers.refused_tokens > 0
+  })
+}
+
+test "the pull outlasts an outage of either server" {
+  server = each("login", "books")
+  with_servers(() => {
+    process = start_command("plan.json out")
+    wait(10s)
+    set_peer(server, :down)
+    wait(80s)
+    set_peer(server, :ok)
+    expect process.wait_for_exit(10m) == 0
+  })
+}
+
+test "a wrong secret ends the run, and isn't printed" {
+  with_servers(() => {
+    result = run_command("TOKEN_CLIENT_SECRET=mistyped plan.json out")
+    expect result.exit_code == 3 and Peers.calls.is_empty()
+    expect result.stderr == "month-end: can't get an access token: status 401\n"
+  })
+}
+
+test "whatever fails, no limit is exceeded, no ledger is wrong, and no saved month is read again" {
+  set_time_limit(120s)
+  with_servers(() => {
+    _ = simulate(() => pull())
+    expect clients.all(id => saved_ledger(id) is none or is_current(id))
+
+    files = clients.flat_map(id => [1, 2, 3].map(month => month_file(id, month)))
+    saved = files.filter(file => read_file(file) is not none)
+    earlier = Peers.calls.size
+    expect pull().exit_code == 0
+    expect clients.all(id => is_current(id))
+    for call in Peers.calls[earlier..] {
+      if call.month is some(month) { expect not saved.has(month_file(call.client, month)) }
+    }
+  })
+}
+
+fn month_file(id: Str, month: Int) -> Text { "out/months/{id}/2026-0{month}.json" }
