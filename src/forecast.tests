@@ -30,3 +30,27 @@ test "a client of unknown or absurd size only gets a lower bound" {
   expect estimates(schedule_of([:sizing, :requests(1 << 40)]), step_limit: 5)
     == [:more_than(0s), :more_than(1m)]
 }
+
+// Each client needs 100 requests, and each answer takes a second.
+fn most_urgent_of(clients: Size, firm: Limit, own: Limit) -> Duration {
+  var busy =
+    Schedule(firm, own, List.filled(clients, schedule.Need.requests(100)), Clock.monotonic())
+  expect busy.start_next() == 0
+  busy.advance(busy.now() + 1s)
+  busy.end_in_success(0, busy.now())
+  :done_in(time) = estimates(busy)[0] else panic("its size is known")
+  time
+}
+
+test "over many windows, the most urgent client finishes as soon as it would alone" {
+  firm = Limit { requests: each(1, 5, 20, 70), seconds: each(60, 3600) }
+  own = Limit { requests: each(2, 9, 30), seconds: each(60, 3600) }
+  delay = most_urgent_of(8, firm, own) - most_urgent_of(1, firm, own)
+  if own.seconds <= firm.seconds {
+    expect delay == 0s
+  } else {
+    // Each time it uses up a longer limit of its own it's blocked, and gives up its room. Getting
+    // that back can take one of the firm's periods, and an answer.
+    expect delay <= (firm.period() + 1s) * (100 / own.requests)
+  }
+}

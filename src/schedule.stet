@@ -107,7 +107,10 @@ pub fn Schedule.set_need(edit self, client: Size, need: Need) { @lanes[client].n
 
 pub fn Schedule.advance(edit self, now: MonotonicTime) {
   @firm.advance(now)
-  for edit lane in @lanes { lane.own.advance(now) }
+  for edit lane in @lanes {
+    lane.own.advance(now)
+    lane.share.advance(now)
+  }
 }
 
 // Returns the client whose request may be sent now.

@@ -66,6 +66,16 @@ test "room is kept for an urgent client while it waits for an answer, but only w
   expect ample.start_all() == [0, 1]
 }
 
+test "room is kept for an urgent client in later windows too" {
+  var schedule = schedule_of(per_minute(5), Limit { requests: 5, seconds: 30 }, [:requests(99); 2])
+  for _ in 0..4 {
+    expect schedule.serve_all() == [0; 5]
+    schedule.advance(schedule.now() + 1m)
+  }
+
+  expect schedule.start_all() == [0]
+}
+
 test "a daily quota is kept for an urgent client that waits out its limit for each minute" {
   daily = Limit { requests: 7, seconds: 86_400 }
   var schedule = schedule_of(daily, per_minute(2), [:requests(6); 3])
