@@ -30,16 +30,10 @@ pub fn estimates(take ahead: Schedule, step_limit: Int = max_steps) -> List<Esti
   known.map(estimate => estimate else :more_than(ahead.now() - start))
 }
 
-// A client that has had no answer yet is taken to be like the average.
+// A client's first answer is its totals, which may take much longer than a page. Until it has had
+// more, the service's recent speed is a better guide.
 fn expected_latencies(now: Schedule) -> List<Duration> {
-  var total = 0s, measured = 0
-  for lane in now.lanes {
-    total += lane.latency
-    if lane.latency > 0s { measured += 1 }
-  }
-
-  average = if measured == 0 { 0s } else { total / measured }
-  now.lanes.map(lane => if lane.latency > 0s { lane.latency } else { average })
+  now.lanes.map(lane => if lane.answers > 1 { lane.latency } else { now.latency })
 }
 
 fn first_answer(ahead: Schedule, latencies: [Duration]) -> (MonotonicTime, Size)? {

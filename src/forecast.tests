@@ -26,6 +26,19 @@ test "the time that answers have taken counts for every client" {
   expect estimates(slow) == [:done_in(2s), :done_in(2s)]
 }
 
+test "one slow answer at the start doesn't spoil a waiting client's forecast" {
+  var busy = schedule_of([:sizing, :requests(2)])
+  for taken in [20s, 0s, 0s, 0s] {
+    client = busy.start_next() else panic("there's room for four requests")
+    busy.advance(busy.now() + taken)
+    busy.end_in_success(client, busy.now())
+    busy.set_need(0, :recheck)
+  }
+
+  busy.set_need(1, :nothing)
+  expect estimates(busy)[0] is :done_in(time) and time < 10s
+}
+
 test "a client of unknown or absurd size only gets a lower bound" {
   expect estimates(schedule_of([:sizing, :requests(1 << 40)]), step_limit: 5)
     == [:more_than(0s), :more_than(1m)]

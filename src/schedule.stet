@@ -23,6 +23,7 @@ pub type Lane {
   share: Window,                        // this client's part of the firm's window
   pub readonly latency: Duration = 0s,  // a moving average, or 0s before the first answer
   pub readonly paused_until: MonotonicTime,
+  pub readonly answers: Size = 0,
   pub readonly sent_at: MonotonicTime? = none,
   pub readonly failures: Size = 0,  // in a row
 }
@@ -75,6 +76,7 @@ pub type Schedule {
   pub readonly firm: Window,
   pub readonly paused_until: MonotonicTime,
   pub readonly lanes: List<Lane>,
+  pub readonly latency: Duration = 0s,  // as in a lane, but over all of them
 }
 
 pub fn Schedule.new(
@@ -99,7 +101,7 @@ pub fn Schedule.is_sizing(self) -> Bool {
 
 pub fn Schedule.awaits_a_first_answer(self) -> Bool {
   @lanes.any(
-    lane => lane.sent_at is not none and lane.latency == 0s and not lane.is_in_trouble(@now())
+    lane => lane.sent_at is not none and lane.answers == 0 and not lane.is_in_trouble(@now())
   )
 }
 
@@ -199,9 +201,15 @@ fn Schedule.end_turn(edit self, client: Size, arrived_by: MonotonicTime) {
 pub fn Schedule.end_in_success(edit self, client: Size, answered_at: MonotonicTime) {
   edit lane = @lanes[client]
   taken = answered_at - (lane.sent_at else panic("only a turn that was started can end"))
-  lane.latency = if lane.latency == 0s { taken } else { (lane.latency * 3 + taken) / 4 }
+  lane.latency = moving_average(lane.latency, taken)
+  lane.answers += 1
   lane.failures = 0
+  @latency = moving_average(@latency, taken)
   @end_turn(client, answered_at)
+}
+
+fn moving_average(so_far: Duration, latest: Duration) -> Duration {
+  if so_far == 0s { latest } else { (so_far * 3 + latest) / 4 }
 }
 
 // Pauses this client alone, for longer after each failure, and at least for as long as `wait`.
