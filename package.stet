@@ -5,3 +5,5 @@ limits src/main.stet
   may connect to $BOOKS_URL, $TOKEN_URL with TOKEN_CLIENT_SECRET
   may read $1
   may edit $2
+  only src/books, src/tokens, src/main may use network
+  only src/tokens may use web.bearer_from_secret
