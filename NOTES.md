@@ -2,9 +2,11 @@
 
 ## Open questions
 - **Which service is it?** SPEC.md names none, so this project chose a small HTTP API, which
-  README.md describes.
+  README.md describes. A real one would need changes to src/books.stet and src/tokens.stet.
 - **What if urgency and "never holds up" disagree?** Quota that is kept for an urgent client is
   released as soon as that client is blocked, even if it then has to wait for the next window.
+- **Should a restart keep half a month?** It keeps only verified months. So if one month takes more
+  requests than `--for` leaves time for, repeating that run never finishes it.
 
 ## Rules that must always hold
 1. We never send a request that would put a client, or the firm, over its limit, even after a
@@ -14,3 +16,26 @@
 4. When there isn't quota for everyone, the client with the earliest deadline gets it.
 5. A restart keeps all verified months, and a verified month is read again only if it changed.
 6. Every client that isn't finished is reported, with when to expect it or why it's stuck.
+
+## Other rules
+- Each new client gets one request for its record counts before any pull goes on, and ledgers from
+  earlier runs are rechecked last. Equal deadlines go in the plan's order.
+- A client has one request in flight at a time, which times out after 30 s.
+- A client is blocked if its last request failed, it's told to wait, its answer takes 2 s more than
+  twice the usual time, or it has used up a limit whose period is at least as long as the firm's.
+  Under a shorter limit of its own it's just being paced, and keeps the room that it can use.
+- Limits are sliding windows. Requests for tokens don't count, and failed requests do.
+- A request that got a 5xx or no usable answer, or that an earlier run made, counts as if it arrived
+  30 s after it was sent. So a quick restart may wait up to 30 s longer than the last forecast said.
+- Requests are counted for each folder. Other users of the quota only show as 429s, and setting the
+  clock forward between runs makes the earlier requests look older than they are.
+- A 429 with no `Retry-After` means a minute. Its wait outlasts a restart.
+- A client is stuck for the rest of the run after eight failed requests in a row, a status that
+  retrying won't mend (such as 403 or 404), a file that can't be saved or read, two reads of an
+  unchanged month that don't add up, or five reads of a month that keeps changing.
+- The run ends if the token server refuses the credentials, or fails eight times in a row.
+- A saved ledger is removed as soon as the service's totals are seen to have changed.
+- A saved month that's damaged or no longer adds up is read again.
+- A forecast supposes that the command keeps running, or is started again at once, and that nothing
+  more fails or is edited. Times are in UTC.
+- In a ledger, a cell that a spreadsheet would run as a formula gets a leading `'`.
