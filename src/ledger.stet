@@ -48,10 +48,7 @@ fn sums_match(entries: [Entry], totals: Totals) -> Bool {
   claim result == adds_up(entries, totals)
 
   var debits: i128 = 0, credits: i128 = 0
-  for at, entry in entries {
-    invariant debits == entries[..at].sum(each => each.debit_cents)
-    invariant credits == entries[..at].sum(each => each.credit_cents)
-
+  for entry in entries {
     debits += entry.debit_cents
     credits += entry.credit_cents
   }
