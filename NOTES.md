@@ -1,12 +1,7 @@
 # Notes
 
 ## Open questions
-- **Which service is it?** SPEC.md names none, so this project chose a small HTTP API, which
-  README.md describes. A real one would need changes to src/books.stet and src/tokens.stet.
-- **What if urgency and "never holds up" disagree?** Quota that is kept for an urgent client is
-  released as soon as that client is blocked, even if it then has to wait for the next window.
-- **Should a restart keep half a month?** It keeps only verified months. So if one month takes more
-  requests than `--for` leaves time for, repeating that run never finishes it.
+None.
 
 ## Rules that must always hold
 1. We never send a request that would put a client, or the firm, over its limit, even after a
@@ -23,7 +18,8 @@
 - A client has one request in flight at a time, which times out after 30 s.
 - A client is blocked if its last request failed, it's told to wait, its answer takes 2 s more than
   twice the usual time, or it has used up a limit whose period is at least as long as the firm's.
-  Under a shorter limit of its own it's just being paced, and keeps the room that it can use.
+  It gives up the quota that was kept for it, even if it then has to wait for the next window. Under
+  a shorter limit of its own it's just being paced, and keeps the room that it can use.
 - Limits are sliding windows. Requests for tokens don't count, and failed requests do.
 - A request that got a 5xx or no usable answer, or that an earlier run made, counts as if it arrived
   30 s after it was sent. So a quick restart may wait up to 30 s longer than the last forecast said.

@@ -39,6 +39,8 @@ and the time when it's `expected`, with `(late)` if that's past its deadline.
 
 With `--for 30m` it stops sending after that long, or sooner if no more quota will come by then. It's
 also safe to kill. Run it again on the same folder to carry on, or to bring the ledgers up to date.
+A restart keeps only whole verified months, so **`--for` has to leave time for the largest month**.
+Otherwise each run starts that month again, and none finishes it.
 
 A complete ledger is saved as `FOLDER/ledgers/2026-01_2026-12/acme.csv`. The rest of the folder holds
 the verified months and a log of recent requests.
