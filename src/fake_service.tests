@@ -3,11 +3,9 @@ import json
 import time { YearMonth }
 import server/scenarios { FakeResponse, PeerRequest, Peers }
 import ./ledger { Entry }
+import ./quota { Limit }
 import ./samples
 
-// Both limits are for a minute.
-pub const firm_limit = 10
-pub const client_limit = 6
 const token_life = 90s
 
 // `month` is none in a request for the totals.
@@ -17,6 +15,10 @@ pub data Call { at: Moment, client: Text, month: Int? }
 pub data Edit { client: Text, before_request: Int, month: Int, cents: Int }
 
 pub shared type Service {
+  pub firm_limit: Limit = Limit { requests: 10, seconds: 60 },
+  pub client_limit: Limit = Limit { requests: 6, seconds: 60 },
+  pub months: List<Int> = [1, 2, 3],
+  pub month_sizes: Map<Text, Size> = Map(),  // by client, where it isn't three entries
   pub calls: List<Call> = [],
   pub edits: List<Edit> = [],
   pub overrides: Map<Text, FakeResponse> = Map(),  // by client
@@ -75,18 +77,21 @@ fn Service.has_live_token(self, request: PeerRequest) -> Bool {
 
 fn Service.count(edit self, call: Call) {
   @calls.push(call)
-  recent = @calls.filter(other => other.at > call.at - 1m)
-  expect recent.size <= firm_limit
-  expect recent.count(other => other.client == call.client) <= client_limit
+  firm = @calls.count(other => other.at > call.at - @firm_limit.period())
+  own = @calls.count(
+    other => other.client == call.client and other.at > call.at - @client_limit.period()
+  )
+  expect firm <= @firm_limit.requests
+  expect own <= @client_limit.requests
 }
 
 pub fn Service.requests_for(self, client: Str) -> Int {
   @calls.count(call => call.client == client)
 }
 
-// How many pages of January, February and March were asked for.
+// How many pages of each month were asked for.
 pub fn Service.pages_read(self, client: Str) -> List<Int> {
-  [1, 2, 3].map(month => @calls.count(call => call.client == client and call.month == month))
+  @months.map(month => @calls.count(call => call.client == client and call.month == month))
 }
 
 fn Service.edits_made(self, client: Str, month: Int) -> List<Edit> {
@@ -97,9 +102,10 @@ fn Service.edits_made(self, client: Str, month: Int) -> List<Edit> {
   )
 }
 
-// Each month has three entries. Every edit also moves one to another account.
+// Every edit also moves an entry to another account.
 pub fn Service.entries(self, client: Str, month: Int) -> List<Entry> {
-  var entries = samples.entries(month, 3).map(entry => Entry { ..entry, memo: client })
+  size = @month_sizes.get(client) else 3
+  var entries = samples.entries(month, size).map(entry => Entry { ..entry, memo: client })
   for change in @edits_made(client, month) {
     entries[0].debit_cents += change.cents
     entries[0].account = "Moved {change.before_request}"
@@ -109,7 +115,7 @@ pub fn Service.entries(self, client: Str, month: Int) -> List<Entry> {
 }
 
 fn Service.totals(self, client: Str) -> Text {
-  months = [1, 2, 3].map(
+  months = @months.map(
     month => samples.totals(month, @entries(client, month), @edits_made(client, month).size)
   )
   json.object().put("months", months).finish()

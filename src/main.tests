@@ -1,6 +1,7 @@
 // These tests run the real main against fake servers, on a simulated disk, network and clock. They
 // begin on 2027-03-01 at 09:00 UTC. A client takes eight requests: two pages for each of three
 // months, with the totals before and after.
+import json
 import tasks
 import time
 import server/scenarios {
@@ -8,6 +9,9 @@ import server/scenarios {
   wait, write_file,
 }
 import ./fake_service { Edit, Service }
+import ./plan { Client }
+import ./quota { Limit, Positive }
+import ./samples
 
 with scenarios, Peers = Service {}
 
@@ -18,8 +22,8 @@ fn plan_text() -> Text {
   """
     \{
       "first_month": "2026-01", "last_month": "2026-03", "page_size": 2,
-      "firm_limit": \{"requests": {fake_service.firm_limit}, "seconds": 60\},
-      "client_limit": \{"requests": {fake_service.client_limit}, "seconds": 60\},
+      "firm_limit": \{"requests": {Peers.firm_limit.requests}, "seconds": 60\},
+      "client_limit": \{"requests": {Peers.client_limit.requests}, "seconds": 60\},
       "clients": [
         \{"id": "cedar", "deadline": "2027-03-01T09:06:00Z"\},
         \{"id": "acme", "deadline": "2027-03-01T09:02:00Z"\},
@@ -47,12 +51,14 @@ fn with_servers(scene: fn()) {
 
 fn pull() -> CommandResult { run_command("plan.json out") }
 
-fn saved_ledger(id: Str) -> Text? { read_file("out/ledgers/2026-01_2026-03/{id}.csv") }
+fn saved_ledger(id: Str) -> Text? {
+  read_file("out/ledgers/2026-01_2026-0{Peers.months.size}/{id}.csv")
+}
 
 // Whether the saved ledger has just the entries that the service has now.
 fn is_current(id: Str) -> Bool {
   var expected = "id,date,account,memo,debit,credit\r\n"
-  for entry in [1, 2, 3].flat_map(month => Peers.entries(id, month)) {
+  for entry in Peers.months.flat_map(month => Peers.entries(id, month)) {
     amounts = [entry.debit_cents, entry.credit_cents].map(
       cents => "{cents / 100}.{(cents % 100).zero_pad(2)}"
     )
@@ -282,3 +288,50 @@ test "whatever fails, no limit is exceeded, no ledger is wrong, and no saved mon
 }
 
 fn month_file(id: Str, month: Int) -> Text { "out/months/{id}/2026-0{month}.json" }
+
+// ## Sharing the quota
+// These tests set their own limits and sizes, and write a plan to match.
+
+fn set_limits(firm: Positive, client: Positive, seconds: Positive = 1) {
+  Peers.firm_limit = Limit { requests: firm, seconds }
+  Peers.client_limit = Limit { requests: client, seconds }
+}
+
+fn due_in(id: Str, time_left: Duration) -> Client {
+  Client { id, deadline: Clock.now() + time_left }
+}
+
+fn write_plan(wanted: [Client]) {
+  written = Plan {
+    first_month: samples.month(1),
+    last_month: samples.month(Peers.months.size),
+    firm_limit: Peers.firm_limit,
+    client_limit: Peers.client_limit,
+    page_size: 5,
+    clients: copy wanted,
+  }
+
+  write_file("plan.json", json.encode(written))
+}
+
+// Writes a plan for clients of one size, and returns their ids, the most urgent first.
+fn plan_alike(count: Size, month_size: Size) -> List<Text> {
+  ids = List.filled_by(count, rank => "client-{rank}")
+  for id in ids { Peers.month_sizes[id] = month_size }
+  write_plan(List.filled_by(count, rank => due_in(ids[rank], 1h * (rank + 1))))
+  ids
+}
+
+test "a request that's never answered keeps its place in the firm's limit" {
+  with_servers(() => {
+    set_limits(firm: 1, client: 1)
+    ids = plan_alike(2, month_size: 5)
+    Peers.overrides[ids[0]] = response_for(:hanging)
+    process = start_command("plan.json out")
+    wait(1s)
+    Peers.overrides.clear()
+
+    expect process.wait_for_exit(2m) == 0
+    expect 30s < Peers.calls[1].at - Peers.calls[0].at < 32s
+  })
+}
