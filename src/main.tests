@@ -335,3 +335,44 @@ test "a request that's never answered keeps its place in the firm's limit" {
     expect 30s < Peers.calls[1].at - Peers.calls[0].at < 32s
   })
 }
+
+fn is_done_within(id: Str, time: Duration) -> Bool {
+  is_current(id) and finished_at(id) - Peers.calls[0].at < time
+}
+
+test "however the most urgent client's requests fail, the others have the rest of the quota" {
+  failure = each(
+    FakeResponse { status: 500 },
+    FakeResponse { status: 408 },
+    FakeResponse { status: 503 },
+    FakeResponse { status: 504 },
+    response_for(:garbled),
+    response_for(:cut_off),
+  )
+  with_servers(() => {
+    set_limits(firm: 5, client: 5)
+    ids = plan_alike(6, month_size: 30)
+    Peers.overrides[ids[0]] = failure
+    result = pull()
+    expect result.exit_code == 3 and result.stderr.contains("{ids[0]} is stuck")
+    expect ids[1..].all(id => is_done_within(id, 23s))
+
+    // Its own waits double, up to a minute, for eight requests.
+    tries = Peers.calls.filter(call => call.client == ids[0])
+    expect tries.size == 8
+    for at, pause in [1s, 2s, 4s, 8s, 16s, 32s, 60s] {
+      expect tries[at + 1].at - tries[at].at >= pause
+    }
+  })
+}
+
+test "three failing clients of sixty don't stall the other 57" {
+  with_servers(() => {
+    set_limits(firm: 10, client: 5)
+    Peers.months = [1]
+    ids = plan_alike(60, month_size: 5)
+    for id in ids[..3] { Peers.overrides[id] = response_for(:broken) }
+    expect pull().exit_code == 3
+    expect ids[3..].all(id => is_done_within(id, 21s))
+  })
+}
