@@ -36,6 +36,11 @@ pub spec fn Window.is_within_limit(self) -> Bool {
   @in_flight + @history.count(expiry => expiry > @now) <= @limit.requests
 }
 
+pub spec fn Window.has_counted(self, arrived_by: MonotonicTime, since: Window) -> Bool {
+  @in_flight == since.in_flight - 1
+    and @history == since.history + [arrived_by + Duration.from_seconds(since.limit.seconds)]
+}
+
 pub fn Window.used(self) -> Int { @in_flight + @expiries.size }
 
 // This is negative if an earlier run had a higher limit.
@@ -61,8 +66,7 @@ pub fn Window.start(edit self) {
 // Ends a request that can't have reached the service later than `arrived_by`.
 pub fn Window.finish(edit self, arrived_by: MonotonicTime) {
   require @in_flight > 0
-  claim @in_flight == old @in_flight - 1
-  claim @history == old @history + [arrived_by + Duration.from_seconds(@limit.seconds)]
+  claim @has_counted(arrived_by, since: old self)
 
   @in_flight -= 1
   @add_ended(arrived_by)

@@ -177,6 +177,20 @@ fn Run.renew_token(edit self) {
 }
 
 fn Run.receive(edit self, reply: Reply, take answer: Answer) {
+  // Once the other end has dealt with a request, it costs the same whatever the answer was.
+  claim if is_answered_or_closed(reply.sent) {
+    @schedule.has_counted(reply.errand.lane, reply.ended, since: old @schedule)
+  }
+
+  // One that got no response may still be on its way.
+  claim if reply.sent is :timed_out | :canceled(none) and answer is :failed(_, _) {
+    @schedule.has_counted(
+      reply.errand.lane,
+      max(reply.ended, reply.errand.expires),
+      since: old @schedule,
+    )
+  }
+
   lane = reply.errand.lane
   match take answer {
     :totals(latest) => {
@@ -208,6 +222,12 @@ fn Run.receive(edit self, reply: Reply, take answer: Answer) {
   }
 
   @note_progress(lane)
+}
+
+spec fn is_answered_or_closed(sent: web.SendResult) -> Bool {
+  sent.status() is not none
+    or sent is :lost(:no_response | :bad_headers | :stream_reset(_))
+    or sent is :not_sent(:refused(_) | :peer_closed)
 }
 
 fn Run.note_progress(edit self, lane: Size) {

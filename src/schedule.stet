@@ -191,6 +191,18 @@ pub fn Schedule.start_next(edit self) -> Size? {
   client
 }
 
+// Whether just one request has ended `since`, and counts against both limits until a period after
+// `arrived_by`.
+pub spec fn Schedule.has_counted(
+  self,
+  client: Size,
+  arrived_by: MonotonicTime,
+  since: Schedule,
+) -> Bool {
+  @firm.has_counted(arrived_by, since.firm)
+    and @lanes[client].own.has_counted(arrived_by, since.lanes[client].own)
+}
+
 fn Schedule.end_turn(edit self, client: Size, arrived_by: MonotonicTime) {
   @firm.finish(arrived_by)
   @lanes[client].own.finish(arrived_by)
