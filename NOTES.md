@@ -4,10 +4,11 @@
 None.
 
 ## Rules that must always hold
-1. We never send a request that would put a client, or the firm, over its limit, even after a
-   restart.
+1. We never knowingly send a request that would put a client, or the firm, over its limit, even
+   after a restart.
 2. A ledger is marked complete only when its entries match the service's totals to the cent.
-3. One blocked client never holds up the others.
+3. One blocked client never holds up the others. A client whose requests fail costs them no more of
+   the firm's quota than the same requests would if they succeeded, unless they get no response.
 4. When there isn't quota for everyone, the client with the earliest deadline gets it.
 5. A restart keeps all verified months, and a verified month is read again only if it changed.
 6. Every client that isn't finished is reported, with when to expect it or why it's stuck.
@@ -21,8 +22,10 @@ None.
   It gives up the quota that was kept for it, even if it then has to wait for the next window. Under
   a shorter limit of its own it's just being paced, and keeps the room that it can use.
 - Limits are sliding windows. Requests for tokens don't count, and failed requests do.
-- A request that got a 5xx or no usable answer, or that an earlier run made, counts as if it arrived
-  30 s after it was sent. So a quick restart may wait up to 30 s longer than the last forecast said.
+- A request that timed out while connecting counts as one that got no response. One that couldn't be
+  sent for any other reason counts as a refused connection does.
+- A request that an earlier run made counts as if it arrived 30 s after it was sent. So a quick
+  restart may wait up to 30 s longer than the last forecast said.
 - Requests are counted for each folder. Other users of the quota only show as 429s, and setting the
   clock forward between runs makes the earlier requests look older than they are.
 - A 429 with no `Retry-After` means a minute. Its wait outlasts a restart.

@@ -65,11 +65,18 @@ the verified months and a log of recent requests.
 
 A 429 pauses that client for its `Retry-After`, or every client if it has `X-Limit-Scope: firm`.
 
+A request that's answered, with any status or body, or whose connection is refused or closed, counts
+against both limits just as one that succeeded at that moment would. One that gets no response at
+all may still be on its way, so it counts as if it arrived 30 s after it was sent. **Meanwhile it
+takes up one place in the firm's limit**, which no other client can use.
+
 ## What's proved, and what's tested
 
 - **Limits.** It's proved that a turn is only given if that request, and all that were counted in the
   last period, fit both limits, and that a request is only prepared once it has a turn and has been
-  logged. When a request stops counting, sending it just once, and reading the log back after a
+  logged. It's also proved that a request that was answered, refused or cut off is counted until
+  just one period after that, whatever the answer, and one that timed out until a period after its
+  time limit. Noting those times, sending a request just once, and reading the log back after a
   restart are only tested, against a service that keeps its own count.
 - **Complete ledgers.** Each month's count, debits and credits are checked on every run. It's proved
   that this check is exact, that a ledger can only be put together from months that match all the

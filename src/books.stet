@@ -23,7 +23,7 @@ pub type Answer =
   | over_firm_limit(wait: Duration)
   | token_refused
   | refused(reason: Text)                 // asking again wouldn't help
-  | failed(reason: Text, wait: Duration)  // the request may still be on its way
+  | failed(reason: Text, wait: Duration)  // it's worth asking again
 
 data TotalsBody is Json { months: List<Totals> }
 data PageBody is Json { entries: List<Entry> }

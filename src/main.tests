@@ -376,3 +376,18 @@ test "three failing clients of sixty don't stall the other 57" {
     expect ids[3..].all(id => is_done_within(id, 21s))
   })
 }
+
+test "a refused connection takes up no more of the limits than an answer" {
+  with_servers(() => {
+    set_limits(firm: 1, client: 1)
+    _ = plan_alike(2, month_size: 5)
+    set_peer("books", :down)
+    start = Clock.now()
+    process = start_command("plan.json out")
+    wait(500ms)
+    set_peer("books", :ok)
+
+    expect process.wait_for_exit(2m) == 0
+    expect 1s <= Peers.calls[0].at - start < 2s
+  })
+}

@@ -32,6 +32,12 @@ pub type Run {
 data Errand { lane: Size, client: Text, query: Query, token: Token, expires: MonotonicTime }
 data Reply { errand: Errand, sent: web.SendResult, ended: MonotonicTime }
 
+// The last moment at which the request can have reached the service, as far as we can know.
+fn Reply.arrived_by(self) -> MonotonicTime {
+  got_no_response = @sent is :timed_out | :canceled(none) | :not_sent(:timed_out)
+  if got_no_response { max(@ended, @errand.expires) } else { @ended }
+}
+
 shared port Replies = queue.Queue<Reply> { handle }
 
 fn replies(take request: queue.Request<Reply>) -> queue.Response<Reply> { Replies.handle(request) }
@@ -183,7 +189,7 @@ fn Run.receive(edit self, reply: Reply, take answer: Answer) {
   }
 
   // One that got no response may still be on its way.
-  claim if reply.sent is :timed_out | :canceled(none) and answer is :failed(_, _) {
+  claim if reply.sent is :timed_out | :canceled(none) {
     @schedule.has_counted(
       reply.errand.lane,
       max(reply.ended, reply.errand.expires),
@@ -192,31 +198,32 @@ fn Run.receive(edit self, reply: Reply, take answer: Answer) {
   }
 
   lane = reply.errand.lane
+  arrived_by = reply.arrived_by()
   match take answer {
     :totals(latest) => {
-      @schedule.end_in_success(lane, reply.ended)
+      @schedule.end_in_success(lane, arrived_by)
       @jobs[lane].take_totals(latest)
     }
     :page(entries) => {
-      @schedule.end_in_success(lane, reply.ended)
+      @schedule.end_in_success(lane, arrived_by)
       @jobs[lane].take_page(entries)
     }
     :over_firm_limit(wait) => {
       log("the service says that the firm is over its limit, so all clients wait {wait}")
-      @schedule.end_in_firm_pause(lane, reply.ended, wait)
+      @schedule.end_in_firm_pause(lane, arrived_by, wait)
       _ = @remember(:firm_pause(wait))
     }
     :over_client_limit(wait) => {
-      @set_back(lane, reply.ended, wait, "the service says that it's over its limit")
+      @set_back(lane, arrived_by, wait, "the service says that it's over its limit")
       _ = @remember(:client_pause(reply.errand.client, wait))
     }
     :token_refused => {
       @tokens.discard(reply.errand.token.number)
-      @set_back(lane, reply.ended, 0s, "the service refused the token")
+      @set_back(lane, arrived_by, 0s, "the service refused the token")
     }
-    :failed(reason, wait) => @set_back(lane, max(reply.ended, reply.errand.expires), wait, reason)
+    :failed(reason, wait) => @set_back(lane, arrived_by, wait, reason)
     :refused(reason) => {
-      @schedule.end_in_failure(lane, reply.ended)
+      @schedule.end_in_failure(lane, arrived_by)
       @jobs[lane].give_up(reason)
     }
   }
