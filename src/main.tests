@@ -391,3 +391,74 @@ test "a refused connection takes up no more of the limits than an answer" {
     expect 1s <= Peers.calls[0].at - start < 2s
   })
 }
+
+// ## Saved ledgers
+// `urgent` has five entries, and its ledger is saved by a first run. `big` is new, and takes 302
+// requests, which is 30 s of the quota.
+
+fn save_urgent() {
+  set_limits(firm: 10, client: 10)
+  Peers.months = [1]
+  Peers.month_sizes = Map.of_pairs([("urgent", 5), ("big", 1500)])
+  write_plan([due_in("urgent", 1h)])
+  expect pull().exit_code == 0
+}
+
+fn edit_by_a_cent(id: Str) {
+  Peers.edits.push(Edit { client: id, before_request: Peers.requests_for(id), month: 1, cents: 1 })
+}
+
+// Returns the time from the start until `urgent` is first asked for, and until `big` is complete.
+fn pull_both(urgent_due: Duration, big_due: Duration) -> (Duration, Duration) {
+  write_plan([due_in("urgent", urgent_due), due_in("big", big_due)])
+  start = Clock.now()
+  earlier = Peers.calls.size
+  expect pull().exit_code == 0 and is_current("urgent") and is_current("big")
+  recheck = Peers.calls[earlier..].first_where(call => call.client == "urgent")
+  ((recheck?.at else panic("every ledger is rechecked")) - start, finished_at("big") - start)
+}
+
+test "the most urgent client's saved ledger is brought up to date first" {
+  with_servers(() => {
+    save_urgent()
+    edit_by_a_cent("urgent")
+    wait(11m)
+    write_plan([due_in("urgent", 15s), due_in("big", 24h)])
+    process = start_command("plan.json out")
+    wait(3s)
+    expect is_current("urgent")
+
+    expect process.wait_for_exit(1m) == 0 and is_current("big")
+    expect not process.stdout().contains("(late)")
+  })
+}
+
+test "a saved ledger waits for a client with an earlier deadline" {
+  with_servers(() => {
+    save_urgent()
+    edit_by_a_cent("urgent")
+    wait(11m)
+    (recheck, big_done) = pull_both(urgent_due: 24h, big_due: 15s)
+    expect recheck > 25s and big_done < 32s
+  })
+}
+
+test "a ledger that was saved two minutes ago is rechecked last" {
+  with_servers(() => {
+    save_urgent()
+    edit_by_a_cent("urgent")
+    wait(2m)
+    expect pull_both(urgent_due: 15s, big_due: 24h).0 > 25s
+  })
+}
+
+test "an older ledger that was found unchanged two minutes ago is rechecked last" {
+  with_servers(() => {
+    save_urgent()
+    wait(9m)
+    expect pull().exit_code == 0
+    edit_by_a_cent("urgent")
+    wait(2m)
+    expect pull_both(urgent_due: 15s, big_due: 24h).0 > 25s
+  })
+}
