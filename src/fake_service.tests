@@ -19,6 +19,7 @@ pub shared type Service {
   pub client_limit: Limit = Limit { requests: 6, seconds: 60 },
   pub months: List<Int> = [1, 2, 3],
   pub month_sizes: Map<Text, Size> = Map(),  // by client, where it isn't three entries
+  pub delay_ms: Int = 0,
   pub calls: List<Call> = [],
   pub edits: List<Edit> = [],
   pub overrides: Map<Text, FakeResponse> = Map(),  // by client
@@ -43,6 +44,7 @@ pub Service is Peers {
     if @overrides.get(client) is some(response) { return response }
     FakeResponse {
       body: if month is some(number) { @page(client, number, request) } else { @totals(client) },
+      delay_ms: @delay_ms,
     }
   }
 }

@@ -5,8 +5,8 @@ import json
 import tasks
 import time
 import server/scenarios {
-  CommandResult, FakeResponse, Peers, peer_address, read_file, run_command, set_peer, start_command,
-  wait, write_file,
+  CommandResult, FakeResponse, Peers, peer_address, read_file, remove_file, run_command, set_peer,
+  start_command, wait, write_file,
 }
 import ./fake_service { Edit, Service }
 import ./plan { Client }
@@ -460,5 +460,84 @@ test "an older ledger that was found unchanged two minutes ago is rechecked last
     edit_by_a_cent("urgent")
     wait(2m)
     expect pull_both(urgent_due: 15s, big_due: 24h).0 > 25s
+  })
+}
+
+// What earlier runs have left of a client with one month of two pages, and how many requests it
+// takes to bring that up to date.
+table Past         | requests: Size {
+  never_seen       | 4
+  unfinished       | 4
+  saved            | 1
+  saved_and_edited | 4
+  just_saved       | 1
+}
+
+type Few = Int where 1 <= it <= 4
+data Drawn { past: Past, days_left: Few }
+
+fn prepare(ids: [Text], drawn: [Drawn]) {
+  set_limits(firm: 99, client: 99)
+  Peers.months = [1]
+  for at, id in ids {
+    Peers.month_sizes[id] = 10
+    if drawn[at].past is :never_seen { continue }
+    write_plan([due_in(id, 1h)])
+    expect pull().exit_code == 0
+    if drawn[at].past is :saved_and_edited { edit_by_a_cent(id) }
+    if drawn[at].past is :unfinished {
+      remove_file("out/ledgers/2026-01_2026-01/{id}.csv")
+      remove_file(month_file(id, 1))
+    }
+  }
+
+  wait(9m)
+  for at, id in ids {
+    if drawn[at].past is not :just_saved { continue }
+    write_plan([due_in(id, 1h)])
+    expect pull().exit_code == 0
+  }
+
+  wait(2m)
+}
+
+// Who should get each request of the quota.
+fn fair_line(ids: [Text], drawn: [Drawn]) -> List<Text> {
+  var first = List<Text>(), by_deadline = List<Text>(), last = List<Text>()
+  for at in List.filled_by(ids.size, at => at).sorted_by(at => (drawn[at].days_left, at)) {
+    past = drawn[at].past
+    for request in 0..past.requests {
+      match past {
+        :never_seen if request == 0 => first.push(ids[at])
+        :just_saved => last.push(ids[at])
+        else => by_deadline.push(ids[at])
+      }
+    }
+  }
+
+  first + by_deadline + last
+}
+
+test "whatever earlier runs left, each minute's quota goes to the earliest deadlines" (
+  drawn: [Drawn; 4],
+  per_minute: Few,
+  has_slow_answers: Bool,
+) {
+  ids: List<Text> = ["a", "b", "c", "d"]
+  with_servers(() => {
+    prepare(ids, drawn)
+    set_limits(firm: per_minute, client: 99, seconds: 60)
+    Peers.delay_ms = if has_slow_answers { 200 } else { 0 }
+    earlier = Peers.calls.size
+    start = Clock.now()
+    write_plan(List.filled_by(ids.size, at => Client {
+      id: ids[at],
+      deadline: start + 24h * drawn[at].days_left,
+    }))
+
+    expect pull().exit_code == 0 and ids.all(id => is_current(id))
+    minutes = Peers.calls[earlier..].chunks_by(call => (call.at - start) / 1m)
+    expect minutes.map(calls => calls.map(call => call.client).sorted())
+      == fair_line(ids, drawn).chunks(per_minute).map(turns => turns.sorted())
   })
 }
