@@ -9,13 +9,17 @@ None.
 2. A ledger is marked complete only when its entries match the service's totals to the cent.
 3. One blocked client never holds up the others. A client whose requests fail costs them no more of
    the firm's quota than the same requests would if they succeeded, unless they get no response.
-4. When there isn't quota for everyone, the client with the earliest deadline gets it.
+4. When there isn't quota for everyone, the client with the earliest deadline gets it, whether or
+   not an older ledger is saved for that client.
 5. A restart keeps all verified months, and a verified month is read again only if it changed.
 6. Every client that isn't finished is reported, with when to expect it or why it's stuck.
 
 ## Other rules
-- Each new client gets one request for its record counts before any pull goes on, and ledgers from
-  earlier runs are rechecked last. Equal deadlines go in the plan's order.
+- Each new client gets one request for its record counts before any pull or recheck goes on. Equal
+  deadlines go in the plan's order.
+- Until a recheck that goes by deadline is answered, room is kept for the rereading that may follow,
+  as it is for a new client. None is kept for a ledger that's rechecked last, but its rereading goes
+  by deadline.
 - A client has one request in flight at a time, which times out after 30 s.
 - A client is blocked if its last request failed, it's told to wait, its answer takes 2 s more than
   twice the usual time, or it has used up a limit whose period is at least as long as the firm's.

@@ -42,6 +42,11 @@ also safe to kill. Run it again on the same folder to carry on, or to bring the 
 A restart keeps only whole verified months, so **`--for` has to leave time for the largest month**.
 Otherwise each run starts that month again, and none finishes it.
 
+A saved ledger is rechecked in its turn by deadline, and its edited months are then reread. But so
+that short runs in quick succession get on with the rest, one that was found to match the service's
+totals less than ten minutes before the run started is rechecked last. If that time is unknown or in
+the future, the ledger goes by deadline.
+
 A complete ledger is saved as `FOLDER/ledgers/2026-01_2026-12/acme.csv`. The rest of the folder holds
 the verified months and a log of recent requests.
 
@@ -84,8 +89,9 @@ takes up one place in the firm's limit**, which no other client can use.
   spotting a repeated or misdated entry, and writing the CSV are only tested.
 - **Order and blocked clients.** It's proved that no client that could send is passed over for one
   behind it in line, and that if all the clients ahead of one that could send are blocked, a turn is
-  given. How much room is kept for an urgent client, and the loop that acts on the turns, are only
-  tested.
+  given. A later deadline is only ahead in line for a new client's counts, or where a recheck has
+  been put last. Which rechecks are put last, how much room is kept for an urgent client, and the
+  loop that acts on the turns are only tested.
 - **Rereading.** It's proved that a round of reading never includes a month that's verified at its
   current totals. That those months outlast a kill, a power cut or a failing disk is only tested.
 - **Tokens and forecasts** are only tested.

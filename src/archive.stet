@@ -2,7 +2,8 @@
 //
 //     ledgers/PERIOD/CLIENT.csv          the complete ledger
 //     months/CLIENT/2026-01.json         a verified month
-//     months/CLIENT/totals-PERIOD.json   the latest totals, which a ledger always matches
+//     months/CLIENT/totals-PERIOD.json   the latest totals, which a ledger always matches, and when
+//                                        it was last found to match the service's
 import io
 import json { Json }
 import time { YearMonth }
@@ -11,7 +12,7 @@ import ./ledger { Entry, Ledger, Totals, VerifiedMonth }
 pub type Archive { months_folder: Path, totals_file: Path, ledgers_folder: Path, ledger_file: Path }
 
 data SavedMonth { totals: Totals, entries: List<Entry> }
-data SavedTotals { months: List<Totals> }
+data SavedTotals { months: List<Totals>, matched_at: Moment? = none }
 
 SavedMonth is Json { is_saved = true }
 SavedTotals is Json { is_saved = true }
@@ -54,6 +55,13 @@ pub fn Archive.save_totals(self, latest: [Totals]) {
   io.remove(@ledger_file)
   io.make_folders(@months_folder)
   io.save(@totals_file, json.encode(SavedTotals { months: copy latest }))
+}
+
+pub fn Archive.load_matched_at(self) -> Moment? { load<SavedTotals>(@totals_file)?.matched_at }
+
+// Records that the ledger matched the service's `latest` totals, until `save_totals` gets others.
+pub fn Archive.save_matched_at(self, latest: [Totals], matched_at: Moment) {
+  io.save(@totals_file, json.encode(SavedTotals { months: copy latest, matched_at }))
 }
 
 pub fn Archive.has_ledger(self) -> Bool { io.exists(@ledger_file) }

@@ -32,7 +32,7 @@ test "one slow answer at the start doesn't spoil a waiting client's forecast" {
     client = busy.start_next() else panic("there's room for four requests")
     busy.advance(busy.now() + taken)
     busy.end_in_success(client, busy.now())
-    busy.set_need(0, :recheck)
+    busy.set_need(0, :deferred_recheck)
   }
 
   busy.set_need(1, :nothing)

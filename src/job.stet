@@ -6,6 +6,9 @@ import ./plan { Client, Plan }
 import ./pull { Pull, Query }
 import ./schedule { Need }
 
+// A ledger that matched more recently is rechecked last, so that short runs get on with the rest.
+const recent = 10m
+
 pub type State =
   | pulling
   | unconfirmed  // an earlier run saved a ledger, which this run hasn't checked yet
@@ -17,12 +20,14 @@ pub type Job {
   pub readonly state: State = :pulling,
   pull: Pull,
   archive: Archive,
+  run_start: Moment,
+  matched_at: Moment? = none,  // when its ledger was last found to match the service's totals
 }
 
 // Takes up from what earlier runs saved in `folder`.
-pub fn Job.new(plan: Plan, client: Client, folder: Path) -> Job {
+pub fn Job.new(plan: Plan, client: Client, folder: Path, run_start: Moment) -> Job {
   archive = Archive(folder, client.id, plan.first_month, plan.last_month)
-  var job = Job { client, pull: Pull(plan.page_size, none, []), archive }
+  var job = Job { client, pull: Pull(plan.page_size, none, []), archive, run_start }
   job.resume(plan) catch e { job.give_up("{e}") }
   job
 }
@@ -30,15 +35,21 @@ pub fn Job.new(plan: Plan, client: Client, folder: Path) -> Job {
 fn Job.resume(edit self, plan: Plan) {
   verified = plan.months().filter_map(month => @archive.load_month(month)?.totals)
   @pull = Pull(plan.page_size, @archive.load_totals(), verified)
+  @matched_at = @archive.load_matched_at()
   if @archive.has_ledger() { @state = :unconfirmed }
 }
 
 pub fn Job.need(self) -> Need {
   match @state {
     :pulling => if @pull.requests_left() is some(left) { :requests(left) } else { :sizing }
-    :unconfirmed => :recheck
+    :unconfirmed => recheck_of(@matched_at, @run_start)
     :complete | :stuck(_) => :nothing
   }
+}
+
+fn recheck_of(matched_at: Moment?, run_start: Moment) -> Need {
+  is_recent = matched_at is some(at) and 0s <= run_start - at < recent
+  if is_recent { :deferred_recheck } else { :recheck }
 }
 
 pub fn Job.next_query(self) -> Query { @pull.next_query() }
@@ -55,9 +66,16 @@ fn Job.settle(edit self, latest: [Totals]) -> State {
   // A client is only called complete once a ledger for these very totals has been saved.
   claim if succeeds and result is :complete { Archive.save_ledger(_, latest) returned true }
 
+  // Only such a ledger is recorded as having matched.
+  claim before Archive.save_matched_at(_, matched, _) {
+    Archive.save_ledger(_, matched) returned true
+  }
+
+  now = Clock.now()
   @archive.save_totals(latest)
   match @pull.take_totals(latest) {
     :up_to_date => if @archive.save_ledger(latest) {
+      @archive.save_matched_at(latest, now)
       :complete
     } else {
       :stuck("its saved months were altered during the run")

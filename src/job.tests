@@ -1,10 +1,13 @@
+import json
 import system { FakeDisk }
 import ./quota { Limit }
 import ./samples
 
 with Fs, Disk, FileInfo, FileControl = FakeDisk.new()
 
-fn start() -> Job {
+fn start() -> Job { start_at(Clock.now()) }
+
+fn start_at(run_start: Moment) -> Job {
   limit = Limit { requests: 9, seconds: 60 }
   client = Client { id: "acme", deadline: Moment.epoch() }
   two_months = Plan {
@@ -15,7 +18,7 @@ fn start() -> Job {
     clients: [client],
   }
 
-  Job(two_months, client, "out")
+  Job(two_months, client, "out", run_start)
 }
 
 fn latest_totals() -> List<Totals> {
@@ -37,7 +40,7 @@ test "each start takes up from the months that are verified" {
   job.take_totals(latest_totals())
   expect job.state == :complete
 
-  expect start().need() == :recheck
+  expect start().need() == :deferred_recheck
 }
 
 test "a client isn't complete if a month goes missing from the disk" {
@@ -47,4 +50,32 @@ test "a client isn't complete if a month goes missing from the disk" {
   io.remove("out/months/acme/2026-01.json")
   job.take_totals(latest_totals())
   expect job.state is :stuck(_)
+}
+
+fn save_ledger() {
+  var job = start()
+  job.take_totals(latest_totals())
+  for number in 1..=2 { job.take_page(samples.entries(number, 3)) }
+  job.take_totals(latest_totals())
+  expect job.state == :complete
+}
+
+test "a recheck is deferred for less than ten minutes after a match, and never before it" {
+  save_ledger()
+  matched_at = start().matched_at else panic("a complete ledger has matched")
+  for age in [0s, 10m - 1ms] {
+    expect start_at(matched_at + age).need() == :deferred_recheck
+  }
+
+  for age in [10m, 24h * 400, -1ms, -24h] { expect start_at(matched_at + age).need() == :recheck }
+}
+
+test "a ledger counts as older if its totals are damaged, or were saved without the time" {
+  save_ledger()
+  contents = each("?", json.object().put("months", latest_totals()).finish())
+  io.save("out/months/acme/totals-2026-01_2026-02.json", contents)
+  var job = start()
+  expect job.need() == :recheck
+  job.take_totals(latest_totals())
+  expect job.state == :complete and start().need() == :deferred_recheck
 }

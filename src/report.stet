@@ -26,7 +26,7 @@ fn requests_left(job: Job) -> Text {
   match job.need() {
     :sizing => "?"
     :requests(left) => "{left}"
-    :recheck => "1"
+    :recheck | :deferred_recheck => "1"
     :nothing => "-"
   }
 }

@@ -43,7 +43,8 @@ shared port Replies = queue.Queue<Reply> { handle }
 fn replies(take request: queue.Request<Reply>) -> queue.Response<Reply> { Replies.handle(request) }
 
 pub fn Run.new(plan: Plan, folder: Path, take tokens: Tokens, time_limit: Duration) -> Run {
-  jobs = plan.clients_by_deadline().map(client => Job(plan, client, folder))
+  start = Clock.now()
+  jobs = plan.clients_by_deadline().map(client => Job(plan, client, folder, start))
   needs = jobs.map(job => job.need())
   schedule = Schedule(plan.firm_limit, plan.client_limit, needs, Clock.monotonic())
   stop_at = schedule.now() + time_limit

@@ -4,17 +4,19 @@ import backoff
 import ./quota { Limit, Window }
 
 pub type Need =
-  | sizing         // one request, for the record counts
-  | requests(Int)  // including any that's in flight
-  | recheck        // one request, to see whether a saved ledger is still current
+  | sizing            // one request, for the record counts
+  | requests(Int)     // including any that's in flight
+  | recheck           // one request, to see whether a saved ledger is still current
+  | deferred_recheck  // the same, for a ledger that was current a short while ago
   | nothing
 
 // A lower stage goes first, whatever the deadlines.
 table stage(need: Need) -> Int {
-  :sizing      => 0
-  :requests(_) => 1
-  :recheck     => 2
-  :nothing     => 3
+  :sizing           => 0
+  :requests(_)      => 1
+  :recheck          => 1
+  :deferred_recheck => 2
+  :nothing          => 3
 }
 
 pub type Lane {
@@ -44,13 +46,13 @@ fn Lane.is_in_trouble(self, now: MonotonicTime) -> Bool {
 // firm's periods, so that nothing is wasted.
 fn Lane.reserve(self, now: MonotonicTime) -> Int {
   claim 0 <= result <= @share.limit.requests
-  claim if @is_blocked(now) or @need is :nothing | :recheck { result == 0 }
+  claim if @is_blocked(now) or @need is :nothing | :deferred_recheck { result == 0 }
 
   if @is_in_trouble(now) { return 0 }
   by_need = match @need {
-    :sizing => Int.max_value()
+    :sizing | :recheck => Int.max_value()  // Only its answer will show how much there is to read.
     :requests(left) => left - @own.in_flight
-    :recheck | :nothing => return 0
+    :deferred_recheck | :nothing => return 0
   }
 
   by_speed = @share.limit.period() / max(@latency, 1ms) - @share.used()
@@ -126,6 +128,14 @@ pub fn Schedule.next(self) -> Size? {
     }
   }
 
+  // Whatever the stages say, a later deadline only goes first for a new client's counts, or ahead
+  // of a recheck that was deferred.
+  claim if result is some(client) and @lanes[client].need is not :sizing {
+    every earlier in 0..client {
+      if @may_send(earlier) { @lanes[earlier].need is :deferred_recheck }
+    }
+  }
+
   // Nobody is held up by clients that are blocked.
   claim every client in 0..@lanes.size {
     if @may_send(client) and @are_all_blocked_before(client) { result is not none }
@@ -135,8 +145,8 @@ pub fn Schedule.next(self) -> Size? {
   client = try @first_ready()
   ahead = match @lanes[client].need {
     :sizing => 0
-    :requests(_) => client
-    :recheck | :nothing => @lanes.size
+    :requests(_) | :recheck => client
+    :deferred_recheck | :nothing => @lanes.size
   }
 
   if @firm.room() > @lanes[..ahead].sum(lane => lane.reserve(@now())) { client } else { none }

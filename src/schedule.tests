@@ -28,10 +28,10 @@ fn Schedule.serve_all(edit self) -> List<Size> {
   served
 }
 
-test "sizing comes first, then pulls by deadline, and then rechecks" {
-  needs: List<Need> = [:recheck, :requests(2), :nothing, :requests(1), :sizing]
+test "sizing comes first, then pulls and rechecks by deadline, and then deferred rechecks" {
+  needs: List<Need> = [:deferred_recheck, :requests(2), :nothing, :recheck, :requests(1), :sizing]
   var schedule = schedule_of(per_minute(99), per_minute(99), needs)
-  expect schedule.serve_all() == [4, 1, 1, 3, 0]
+  expect schedule.serve_all() == [5, 1, 1, 3, 4, 0]
   expect not schedule.has_work()
 }
 
@@ -64,6 +64,15 @@ test "room is kept for an urgent client while it waits for an answer, but only w
   expect tight.start_all() == [0]
   var ample = schedule_of(per_minute(6), per_minute(9), [:requests(5); 3])
   expect ample.start_all() == [0, 1]
+}
+
+test "room is kept for the rereading that an urgent recheck may lead to" {
+  behind = each(Need.requests(5), :recheck, :deferred_recheck)
+  var schedule = schedule_of(per_minute(5), per_minute(9), [:recheck, behind])
+  expect schedule.start_all() == [0]
+  schedule.end_in_success(0, schedule.now())
+  schedule.set_need(0, :nothing)
+  expect schedule.start_all() == [1]
 }
 
 test "room is kept for an urgent client in later windows too" {
