@@ -40,5 +40,6 @@ None.
 - A saved ledger is removed as soon as the service's totals are seen to have changed.
 - A saved month that's damaged or no longer adds up is read again.
 - A forecast supposes that the command keeps running, or is started again at once, and that nothing
-  more fails or is edited. Times are in UTC.
+  more fails or is edited. So the one at the end of a run allows for the next run's rechecks, by the
+  ages that the ledgers have then. Times are in UTC.
 - In a ledger, a cell that a spreadsheet would run as a formula gets a leading `'`.

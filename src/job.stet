@@ -47,6 +47,11 @@ pub fn Job.need(self) -> Need {
   }
 }
 
+// What a run that started now would find, which includes a recheck of a ledger that's complete.
+pub fn Job.need_on_restart(self, now: Moment) -> Need {
+  if @state is :unconfirmed | :complete { recheck_of(@matched_at, now) } else { @need() }
+}
+
 fn recheck_of(matched_at: Moment?, run_start: Moment) -> Need {
   is_recent = matched_at is some(at) and 0s <= run_start - at < recent
   if is_recent { :deferred_recheck } else { :recheck }
@@ -76,6 +81,7 @@ fn Job.settle(edit self, latest: [Totals]) -> State {
   match @pull.take_totals(latest) {
     :up_to_date => if @archive.save_ledger(latest) {
       @archive.save_matched_at(latest, now)
+      @matched_at = now
       :complete
     } else {
       :stuck("its saved months were altered during the run")

@@ -541,3 +541,30 @@ test "whatever earlier runs left, each minute's quota goes to the earliest deadl
       == fair_line(ids, drawn).chunks(per_minute).map(turns => turns.sorted())
   })
 }
+
+test "a forecast for the next run allows for the rechecks that will go first" {
+  with_servers(() => {
+    set_limits(firm: 1, client: 1, seconds: 60)
+    Peers.months = [1]
+    ids = plan_alike(3, month_size: 5)
+    Peers.month_sizes[ids[2]] = 100
+
+    // The first two are complete after four and six minutes, so none, one or both go first.
+    result = run_command("plan.json out --for {each(10, 16, 20)}m")
+    expect result.exit_code == 1 and last_rows(result)[1].ends_with("-  complete")
+    expect pull().exit_code == 0
+    expect came_true(last_rows(result)[2..], within: 32s)
+  })
+}
+
+test "a forecast for the next run goes by a ledger's age at that time" {
+  with_servers(() => {
+    save_urgent()
+    wait(10m - 5s)
+    write_plan([due_in("urgent", 20s), due_in("big", 24h)])
+    result = run_command("plan.json out --for 10s")
+    expect result.exit_code == 1 and Peers.requests_for("urgent") == 3
+    rows = result.stdout.lines().filter(row => row.starts_with("urgent"))
+    expect rows.map(row => row.ends_with("(late)")) == [true, false]
+  })
+}

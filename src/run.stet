@@ -84,7 +84,7 @@ pub fn Run.pull_from(edit self, service: Books) {
   // From here on, a forecast is about the next run, which starts from what's saved.
   for lane, edit job in @jobs {
     job.interrupt()
-    @schedule.set_need(lane, job.need())
+    @schedule.set_need(lane, job.need_on_restart(Clock.now()))
   }
 }
 
