@@ -18,8 +18,9 @@ None.
 - Each new client gets one request for its record counts before any pull or recheck goes on. Equal
   deadlines go in the plan's order.
 - Until a recheck that goes by deadline is answered, room is kept for the rereading that may follow,
-  as it is for a new client. None is kept for a ledger that's rechecked last, but its rereading goes
-  by deadline.
+  as much as it could use at the speed of the run's quickest first answer. So under a client limit
+  that's close to the firm's, rechecks may go one at a time. None is kept for a ledger that's
+  rechecked last, but its rereading goes by deadline.
 - A client has one request in flight at a time, which times out after 30 s.
 - A client is blocked if its last request failed, it's told to wait, its answer takes 2 s more than
   twice the usual time, or it has used up a limit whose period is at least as long as the firm's.

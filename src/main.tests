@@ -568,3 +568,18 @@ test "a forecast for the next run goes by a ledger's age at that time" {
     expect rows.map(row => row.ends_with("(late)")) == [true, false]
   })
 }
+
+test "a slow service doesn't get its rechecks one at a time" {
+  with_servers(() => {
+    set_limits(firm: 10, client: 10)
+    Peers.months = [1]
+    _ = plan_alike(20, month_size: 5)
+    expect pull().exit_code == 0
+    wait(11m)
+
+    // After the first answer, ten go together, and count for two seconds.
+    Peers.delay_ms = 1000
+    start = Clock.now()
+    expect pull().exit_code == 0 and Clock.now() - start < 6s
+  })
+}

@@ -44,7 +44,7 @@ fn Lane.is_in_trouble(self, now: MonotonicTime) -> Bool {
 // How much of the firm's room is kept for this client. Without that, the others would use it all up
 // while this one waited for an answer. It's only what the client can really use in one of the
 // firm's periods, so that nothing is wasted.
-fn Lane.reserve(self, now: MonotonicTime) -> Int {
+fn Lane.reserve(self, now: MonotonicTime, quickest_first_answer: Duration?) -> Int {
   claim 0 <= result <= @share.limit.requests
   claim if @is_blocked(now) or @need is :nothing | :deferred_recheck { result == 0 }
 
@@ -55,7 +55,10 @@ fn Lane.reserve(self, now: MonotonicTime) -> Int {
     :deferred_recheck | :nothing => return 0
   }
 
-  by_speed = @share.limit.period() / max(@latency, 1ms) - @share.used()
+  // A recheck has no speed of its own yet. If it were taken to be instant, each could keep all the
+  // room, and a slow service would get them one at a time.
+  latency = if @need is :recheck { quickest_first_answer else 0s } else { @latency }
+  by_speed = @share.limit.period() / max(latency, 1ms) - @share.used()
   min(by_need, min(by_speed, @allowance())).clamp(0, @share.limit.requests)
 }
 
@@ -78,7 +81,8 @@ pub type Schedule {
   pub readonly firm: Window,
   pub readonly paused_until: MonotonicTime,
   pub readonly lanes: List<Lane>,
-  pub readonly latency: Duration = 0s,  // as in a lane, but over all of them
+  pub readonly latency: Duration = 0s,      // as in a lane, but over all of them
+  quickest_first_answer: Duration? = none,  // of any lane
 }
 
 pub fn Schedule.new(
@@ -149,7 +153,8 @@ pub fn Schedule.next(self) -> Size? {
     :deferred_recheck | :nothing => @lanes.size
   }
 
-  if @firm.room() > @lanes[..ahead].sum(lane => lane.reserve(@now())) { client } else { none }
+  reserved = @lanes[..ahead].sum(lane => lane.reserve(@now(), @quickest_first_answer))
+  if @firm.room() > reserved { client } else { none }
 }
 
 fn Schedule.first_ready(self) -> Size? {
@@ -224,6 +229,10 @@ pub fn Schedule.end_in_success(edit self, client: Size, answered_at: MonotonicTi
   edit lane = @lanes[client]
   taken = answered_at - (lane.sent_at else panic("only a turn that was started can end"))
   lane.latency = moving_average(lane.latency, taken)
+  if lane.answers == 0 {
+    @quickest_first_answer = min(@quickest_first_answer else taken, taken)
+  }
+
   lane.answers += 1
   lane.failures = 0
   @latency = moving_average(@latency, taken)

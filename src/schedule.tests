@@ -118,6 +118,25 @@ test "a slow client keeps only the room that it has time to use" {
   expect schedule.serve_all() == [1, 1]
 }
 
+// Two new clients' first answers took these times, and then come three rechecks.
+fn rechecks_at_once(first_answers: [Duration; 2]) -> List<Size> {
+  needs: List<Need> = [:sizing, :sizing, :recheck, :recheck, :recheck]
+  var schedule = schedule_of(per_minute(8), per_minute(9), needs)
+  for client, taken in first_answers {
+    expect schedule.start_next() == client
+    schedule.advance(schedule.now() + taken)
+    schedule.end_in_success(client, schedule.now())
+    schedule.set_need(client, :nothing)
+  }
+
+  schedule.start_all()
+}
+
+test "a recheck keeps only the room that the quickest client would have time to use" {
+  expect rechecks_at_once([20s, 20s]) == [2, 3]
+  expect rechecks_at_once([20s, 1s]) == [2] and rechecks_at_once([1s, 20s]) == [2]
+}
+
 type Small = Int where 1 <= it <= 4
 type Client = Int where 0 <= it <= 2
 
