@@ -80,18 +80,18 @@ takes up one place in the firm's limit**, which no other client can use.
 - **Limits.** It's proved that a turn is only given if that request, and all that were counted in the
   last period, fit both limits, and that a request is only prepared once it has a turn and has been
   logged. It's also proved that a request that was answered, refused or cut off is counted until
-  just one period after that, whatever the answer, and one that timed out until a period after its
-  time limit. Noting those times, sending a request just once, and reading the log back after a
-  restart are only tested, against a service that keeps its own count.
+  just one period after that, whatever the answer, and one that timed out with no response until at
+  least a period after its time limit. Noting those times, sending a request just once, and reading
+  the log back after a restart are only tested, against a service that keeps its own count.
 - **Complete ledgers.** Each month's count, debits and credits are checked on every run. It's proved
   that this check is exact, that a ledger can only be put together from months that match all the
   totals given, and that the exit code is 0 just when every client is complete. Reading the answers,
   spotting a repeated or misdated entry, and writing the CSV are only tested.
 - **Order and blocked clients.** It's proved that no client that could send is passed over for one
   behind it in line, and that if all the clients ahead of one that could send are blocked, a turn is
-  given. A later deadline is only ahead in line for a new client's counts, or where a recheck has
-  been put last. Which rechecks are put last, how much room is kept for an urgent client, and the
-  loop that acts on the turns are only tested.
+  given. It's also proved that a later deadline only goes first for a new client's counts, or ahead
+  of a recheck that has been put last. Which rechecks are put last, how much room is kept for an
+  urgent client, and the loop that acts on the turns are only tested.
 - **Rereading.** It's proved that a round of reading never includes a month that's verified at its
   current totals. That those months outlast a kill, a power cut or a failing disk is only tested.
 - **Tokens and forecasts** are only tested.

@@ -190,7 +190,7 @@ fn Run.receive(edit self, reply: Reply, take answer: Answer) {
   }
 
   // One that got no response may still be on its way.
-  claim if reply.sent is :timed_out | :canceled(none) {
+  claim if reply.sent is :timed_out | :canceled(none) | :not_sent(:timed_out) {
     @schedule.has_counted(
       reply.errand.lane,
       max(reply.ended, reply.errand.expires),
