@@ -29,6 +29,11 @@ data TotalsBody is Json { months: List<Totals> }
 data PageBody is Json { entries: List<Entry> }
 
 pub fn Books.send(self, token: Token, client: Str, query: Query) -> web.SendResult {
+  // One turn is one request: it's never repeated or redirected, since no limit would count that.
+  claim web.Client.send.calls.size <= 1
+  claim before web.Client.send(_, _, asked) { asked.effect is :once and asked.max_redirects == 0 }
+  claim never uses network except [web.Client.send]
+
   api = (web.Client { site: web.site(@url), auth: token.auth_for(@url), timeout }) catch e {
     return :invalid(e.operator_message())
   }

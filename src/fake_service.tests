@@ -22,7 +22,8 @@ pub shared type Service {
   pub delay_ms: Int = 0,
   pub calls: List<Call> = [],
   pub edits: List<Edit> = [],
-  pub overrides: Map<Text, FakeResponse> = Map(),  // by client
+  pub overrides: Map<Text, FakeResponse> = Map(),                // by client
+  pub single_overrides: Map<(Text, Int), FakeResponse> = Map(),  // by client and request number
   pub token_expiries: List<Moment> = [],
   pub revoked_tokens: Int = 0,  // this many of the first tokens never work
   pub refused_tokens: Int = 0,
@@ -42,6 +43,7 @@ pub Service is Peers {
     }
 
     if @overrides.get(client) is some(response) { return response }
+    if @single_overrides.get((client, @requests_for(client))) is some(response) { return response }
     FakeResponse {
       body: if month is some(number) { @page(client, number, request) } else { @totals(client) },
       delay_ms: @delay_ms,

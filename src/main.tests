@@ -392,6 +392,16 @@ test "a refused connection takes up no more of the limits than an answer" {
   })
 }
 
+test "a request whose reused connection is closed isn't sent again without a turn" {
+  with_servers(() => {
+    set_limits(firm: 2, client: 2)
+    ids = plan_alike(1, month_size: 5)
+    Peers.single_overrides[(ids[0], 2)] = response_for(:cut_off)
+    expect pull().exit_code == 0 and is_current(ids[0])
+    expect Peers.calls[2].at - Peers.calls[1].at >= 1s
+  })
+}
+
 // ## Saved ledgers
 // `urgent` has five entries, and its ledger is saved by a first run. `big` is new, and takes 302
 // requests, which is 30 s of the quota.

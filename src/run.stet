@@ -71,6 +71,8 @@ fn Run.recall(edit self, record: Record, now: Moment) {
 fn Run.lane_of(self, client: Str) -> Size? { @jobs.find_where(job => job.client.id == client) }
 
 pub fn Run.pull_from(edit self, service: Books) {
+  claim never uses Books.send except [carry_out]
+
   // Each client has one request at a time, so neither queue can fill up.
   capacity = @jobs.size + 1
   with Replies = queue.Queue<Reply>.new(capacity) {
@@ -89,6 +91,11 @@ pub fn Run.pull_from(edit self, service: Books) {
 }
 
 fn carry_out(service: Books, take errand: Errand) {
+  claim Books.send.calls.size <= 1
+  claim before Books.send(_, _, client, query) {
+    client == (old errand).client and query == (old errand).query
+  }
+
   sent = tasks.limit_waits(
     errand.expires - Clock.monotonic(),
     () => service.send(errand.token, errand.client, errand.query),
