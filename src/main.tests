@@ -402,6 +402,91 @@ test "a request whose reused connection is closed isn't sent again without a tur
   })
 }
 
+// ## Limits across restarts
+// The service's own count fails these tests if a limit is exceeded.
+
+test "a restart counts earlier requests for the longer of the two periods" {
+  brief = Limit { requests: 10, seconds: 1 }
+  hourly = Limit { requests: 3, seconds: 3600 }
+  (firm_limit, client_limit) = each((brief, hourly), (hourly, brief))
+  with_servers(() => {
+    Peers.firm_limit = firm_limit
+    Peers.client_limit = client_limit
+    _ = plan_alike(1, month_size: 5)
+    for pause in [0s, 35s, 59m] {
+      wait(pause)
+      expect run_command("plan.json out --for 5s").exit_code == 1 and Peers.calls.size == 3
+    }
+
+    expect pull().exit_code == 0
+  })
+}
+
+test "the requests of a client that has left the plan still count against the firm" {
+  with_servers(() => {
+    set_limits(firm: 3, client: 3, seconds: 60)
+    for id in clients {
+      write_plan([due_in(id, 1h)])
+      expect run_command("plan.json out --for 5s").exit_code == 1 and Peers.calls.size == 3
+    }
+  })
+}
+
+test "a client's earlier requests follow it to another place in the plan" {
+  with_servers(() => {
+    set_limits(firm: 99, client: 3, seconds: 60)
+    write_plan([due_in("acme", 2h)])
+    _ = run_command("plan.json out --for 5s")
+    write_plan([due_in("birch", 1h), due_in("acme", 2h)])
+    _ = run_command("plan.json out --for 5s")
+    expect Peers.requests_for("acme") == 3 and Peers.requests_for("birch") == 3
+  })
+}
+
+test "a killed run's request counts as if it arrived 30 s after it was sent" {
+  with_servers(() => {
+    set_limits(firm: 1, client: 1, seconds: 60)
+    _ = plan_alike(1, month_size: 5)
+    pull_until_killed(1s)
+    wait(each(0s, 88s))
+    expect pull().exit_code == 0
+    expect (Peers.calls[1].at - Peers.calls[0].at - 90s).abs() < 500ms
+  })
+}
+
+table Period | seconds: Positive {
+  second     | 1
+  minute     | 60
+  hour       | 3600
+}
+
+data DrawnLimit { requests: Few, period: Period }
+data Restart { in_plan: [Bool; 3], is_killed: Bool, quarter_minutes_later: Few }
+
+test "however runs end and the clients change between them, no limit is exceeded" (
+  firm: DrawnLimit,
+  own: DrawnLimit,
+  restarts: [Restart; 4],
+) {
+  with_servers(() => {
+    Peers.firm_limit = Limit { requests: firm.requests, seconds: firm.period.seconds }
+    Peers.client_limit = Limit { requests: own.requests, seconds: own.period.seconds }
+    for restart in restarts {
+      ids = [0, 1, 2].filter(at => restart.in_plan[at]).map(at => clients[at])
+      write_plan(ids.map(id => due_in(id, 1h)))
+      process = start_command("plan.json out --for 3s")
+      wait(500ms)
+      if restart.is_killed { process.signal(:kill) }
+      expect process.wait_for_exit(5s) is some(0 | 1 | 137)
+      wait(15s * restart.quarter_minutes_later)
+    }
+
+    write_plan(clients.map(id => due_in(id, 1h)))
+    process = start_command("plan.json out")
+    expect process.wait_for_exit(30h) == 0 and clients.all(id => is_current(id))
+  })
+}
+
 // ## Saved ledgers
 // `urgent` has five entries, and its ledger is saved by a first run. `big` is new, and takes 302
 // requests, which is 30 s of the quota.
