@@ -33,7 +33,16 @@ pub fn Window.new(limit: Limit, now: MonotonicTime) -> Window { Window { limit, 
 
 // Whether the requests that may have arrived in the last period, or may yet, fit the limit.
 pub spec fn Window.is_within_limit(self) -> Bool {
-  @in_flight + @history.count(expiry => expiry > @now) <= @limit.requests
+  @in_flight + @counted_at(@now) <= @limit.requests
+}
+
+// How many of the requests that have ended will still count at that time.
+pub spec fn Window.counted_at(self, later: MonotonicTime) -> Int {
+  @history.count(expiry => expiry > later)
+}
+
+pub spec fn Window.carries_on(self, earlier: Window) -> Bool {
+  @limit == earlier.limit and earlier.history.is_prefix_of(@history)
 }
 
 pub spec fn Window.has_counted(self, arrived_by: MonotonicTime, since: Window) -> Bool {

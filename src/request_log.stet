@@ -23,22 +23,37 @@ pub fn RequestLog.add(self, take event: Event) {
 
 // Returns the records that still matter, and drops the others from the file.
 pub fn RequestLog.recover(self, now: Moment, request_lifetime: Duration) -> List<Record> {
-  contents = io.read(@file) catch io.Error { reason: :missing, .. } { return [] }
-  var records = List<Record>()
-  for line in contents.split('\n') {
-    // A crash can tear the last line, and then its request was never sent.
-    Record { at, event } = json.try_decode<Record>(line.utf8_lossy()) else continue
-    lifetime = match event {
-      :request(_) => request_lifetime
-      :client_pause(_, wait) | :firm_pause(wait) => wait
-    }
-
-    // A record is only in the future if the clock has been set back.
-    if at + lifetime > now { records.push(Record { at: min(at, now), event }) }
+  // The run after this one needs them too.
+  claim if succeeds {
+    every RequestLog.rewrite(_, kept) returned _ { kept == result }
   }
 
-  io.save(@file, records.map(record => line_of(record)).join(""))
+  logged = @read()
+
+  // A record is only in the future if the clock has been set back.
+  records = logged
+    .filter(record => now - record.at < record.event.lifetime(request_lifetime))
+    .map(record => Record { ..record, at: min(record.at, now) })
+  if not logged.is_empty() { @rewrite(records) }
   records
+}
+
+fn RequestLog.read(self) -> List<Record> {
+  contents = io.read(@file) catch io.Error { reason: :missing, .. } { return [] }
+
+  // A crash can tear the last line, and then its request was never sent.
+  contents.split('\n').filter_map(line => json.try_decode<Record>(line.utf8_lossy()))
+}
+
+fn RequestLog.rewrite(self, records: [Record]) {
+  io.save(@file, records.map(record => line_of(record)).join(""))
+}
+
+fn Event.lifetime(self, request_lifetime: Duration) -> Duration {
+  match self {
+    :request(_) => request_lifetime
+    :client_pause(_, wait) | :firm_pause(wait) => wait
+  }
 }
 
 fn line_of(record: Record) -> Text { "{json.encode(record)}\n" }

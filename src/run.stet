@@ -8,6 +8,7 @@ import ./books { Answer, Books }
 import ./job { Job }
 import ./plan { Plan }
 import ./pull { Query }
+import ./quota { Window }
 import ./report
 import ./request_log { Event, Record, RequestLog }
 import ./schedule { Schedule }
@@ -28,6 +29,7 @@ pub type Run {
   stop_at: MonotonicTime,  // no request is sent after this
   report_due: MonotonicTime = MonotonicTime.distant_past(),
 }
+  claim @jobs.size == @schedule.lanes.size
 
 data Errand { lane: Size, client: Text, query: Query, token: Token, expires: MonotonicTime }
 data Reply { errand: Errand, sent: web.SendResult, ended: MonotonicTime }
@@ -43,17 +45,87 @@ shared port Replies = queue.Queue<Reply> { handle }
 fn replies(take request: queue.Request<Reply>) -> queue.Response<Reply> { Replies.handle(request) }
 
 pub fn Run.new(plan: Plan, folder: Path, take tokens: Tokens, time_limit: Duration) -> Run {
+  claim if succeeds {
+    result.schedule.has_limits(plan.firm_limit, plan.client_limit)
+  }
+
+  // Every logged request counts for as long as it may be in the firm's window, or in its client's.
+  claim if succeeds {
+    last RequestLog.read returned logged
+      and last Clock.now returned date
+      and result.counts_all(logged, date)
+  }
+
+  // What's left of each wait that the service asked for is waited out.
+  claim if succeeds {
+    last RequestLog.read returned logged
+      and last Clock.now returned date
+      and every record in logged { result.waits_for(record, date) }
+  }
+
   start = Clock.now()
   jobs = plan.clients_by_deadline().map(client => Job(plan, client, folder, start))
   needs = jobs.map(job => job.need())
+
+  // The date is read first, so that a delay between the two can't make a request look older.
+  now = Clock.now()
   schedule = Schedule(plan.firm_limit, plan.client_limit, needs, Clock.monotonic())
   stop_at = schedule.now() + time_limit
   var run = Run { jobs, schedule, tokens, request_log: RequestLog(folder), stop_at }
 
-  now = Clock.now()
   lifetime = books.timeout + max(plan.firm_limit.period(), plan.client_limit.period())
-  for record in run.request_log.recover(now, lifetime) { run.recall(record, now) }
+  run.recall_all(run.request_log.recover(now, lifetime), now)
   run
+}
+
+// `date` is what the wall clock showed at the schedule's time.
+spec fn Run.counts_all(self, logged: [Record], date: Moment) -> Bool {
+  for_each_client = every id: Text {
+    if @lane_of(id) is some(lane) {
+      are_counted_in(@schedule.lanes[lane].own, logged, date, only: id)
+    }
+  }
+
+  for_each_client and are_counted_in(@schedule.firm, logged, date, only: none)
+}
+
+// A request may have arrived up to 30 s after it was logged, and counts for a period from then.
+spec fn are_counted_in(window: Window, logged: [Record], date: Moment, only: Text?) -> Bool {
+  lifetime = 30s + Duration.from_seconds(window.limit.seconds)
+  every later: MonotonicTime {
+    if later >= window.now {
+      window.counted_at(later) >= logged.count(
+        record => record.event is :request(client)
+          and (only is none or only == client)
+          and window.now + (lifetime - age_of(record, date)) > later
+      )
+    }
+  }
+}
+
+spec fn Run.waits_for(self, record: Record, date: Moment) -> Bool {
+  age = age_of(record, date)
+  match record.event {
+    :request(_) => true
+    :client_pause(client, wait) => if @lane_of(client) is some(lane) and wait > age {
+      @schedule.lanes[lane].paused_until >= @schedule.now() + (wait - age)
+    }
+    :firm_pause(wait) => if wait > age { @schedule.paused_until >= @schedule.now() + (wait - age) }
+  }
+}
+
+spec fn age_of(record: Record, date: Moment) -> Duration { max(date - record.at, 0s) }
+
+fn Run.recall_all(edit self, records: [Record], now: Moment) {
+  proved require every record in records { record.at <= now }
+  claim @counts_all(records, now) and every record in records { @waits_for(record, now) }
+
+  for at, record in records {
+    invariant @counts_all(records[..at], now)
+    invariant every earlier in records[..at] { @waits_for(earlier, now) }
+
+    @recall(record, now)
+  }
 }
 
 fn Run.recall(edit self, record: Record, now: Moment) {
@@ -68,7 +140,14 @@ fn Run.recall(edit self, record: Record, now: Moment) {
   }
 }
 
-fn Run.lane_of(self, client: Str) -> Size? { @jobs.find_where(job => job.client.id == client) }
+fn Run.lane_of(self, client: Str) -> Size? {
+  claim if result is some(lane) { lane < @jobs.size and @jobs[lane].client.id == client }
+  claim if result is none {
+    every job in @jobs { job.client.id != client }
+  }
+
+  @jobs.find_where(job => job.client.id == client)
+}
 
 pub fn Run.pull_from(edit self, service: Books) {
   claim never uses Books.send except [carry_out]

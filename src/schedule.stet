@@ -84,6 +84,16 @@ pub type Schedule {
   pub readonly latency: Duration = 0s,      // as in a lane, but over all of them
   quickest_first_answer: Duration? = none,  // of any lane
 }
+  claim every lane in @lanes {
+    lane.own.now == @firm.now and lane.share.limit == @firm.limit
+  }
+
+  // The limits never change, and a request that has been counted stays counted.
+  claim every method {
+    @firm.carries_on(old @firm)
+      and @lanes.size == old @lanes.size
+      and every at in 0..@lanes.size { @lanes[at].own.carries_on((old @lanes)[at].own) }
+  }
 
 pub fn Schedule.new(
   firm_limit: Limit,
@@ -95,6 +105,10 @@ pub fn Schedule.new(
   lanes =
     needs.map(need => Lane { need, own: Window(client_limit, now), share: firm, paused_until: now })
   Schedule { firm, paused_until: now, lanes }
+}
+
+pub spec fn Schedule.has_limits(self, firm_limit: Limit, client_limit: Limit) -> Bool {
+  @firm.limit == firm_limit and every lane in @lanes { lane.own.limit == client_limit }
 }
 
 pub fn Schedule.now(self) -> MonotonicTime { @firm.now }
