@@ -392,6 +392,21 @@ test "a refused connection takes up no more of the limits than an answer" {
   })
 }
 
+test "a client isn't given up while fewer than eight of its requests fail in a row" {
+  in_a_row = each(1, 7)
+  with_servers(() => {
+    set_limits(firm: 10, client: 10)
+    ids = plan_alike(1, month_size: 15)
+    for number in 1..=99 {
+      if number % (in_a_row + 1) == 0 { continue }
+      Peers.single_overrides[(ids[0], number)] = response_for(:broken)
+    }
+
+    expect pull().exit_code == 0 and is_current(ids[0])
+    expect Peers.calls.size == 11 * (in_a_row + 1)
+  })
+}
+
 test "a request whose reused connection is closed isn't sent again without a turn" {
   with_servers(() => {
     set_limits(firm: 2, client: 2)

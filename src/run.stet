@@ -284,6 +284,38 @@ fn Run.receive(edit self, reply: Reply, take answer: Answer) {
     )
   }
 
+  // Only failures in a row count toward giving up, and it takes eight.
+  claim if old answer is :totals(_) | :page(_) { @schedule.lanes[reply.errand.lane].failures == 0 }
+  claim if old answer is :failed(_, _) | :over_client_limit(_) | :token_refused {
+    failures = @schedule.lanes[reply.errand.lane].failures
+    state = @jobs[reply.errand.lane].state
+    failures == (old @schedule).lanes[reply.errand.lane].failures + 1
+      and if failures < 8 {
+        state == (old @jobs)[reply.errand.lane].state
+      } else {
+        state is :stuck(_)
+      }
+  }
+
+  // A wait that the service asks for is taken in full, and only the firm's stops everyone.
+  claim if old answer is :over_client_limit(wait) | :failed(_, wait) {
+    @schedule.lanes[reply.errand.lane].paused_until >= @schedule.now() + wait
+  }
+
+  claim if old answer is :over_firm_limit(wait) {
+    @schedule.paused_until >= @schedule.now() + wait
+  } else {
+    @schedule.paused_until == old @schedule.paused_until
+  }
+
+  // Whatever happens to one client, the others' jobs and lanes are left as they were.
+  claim every other in 0..@jobs.size {
+    if other != reply.errand.lane {
+      identical(@jobs[other], (old @jobs)[other])
+        and identical(@schedule.lanes[other], (old @schedule).lanes[other])
+    }
+  }
+
   lane = reply.errand.lane
   arrived_by = reply.arrived_by()
   match take answer {

@@ -37,3 +37,22 @@ test "an outage or a useless token is tried again, but a wrong secret isn't" {
     expect tokens.renew() fails :hopeless("status 401")
   }
 }
+
+test "the token server is given up after eight failures, but only if they come in a row" {
+  var tokens = new_tokens()
+  outage = List.filled(7, web.reply(503))
+  replies = outage + [web.reply(200, grant(300))] + outage + [web.reply(503)]
+  with Http = web.FakeHttp { replies } {
+    for _ in 0..7 { expect tokens.renew() fails :try_again(_, _) }
+    tokens.renew()
+    for _ in 0..7 { expect tokens.renew() fails :try_again(_, _) }
+    expect tokens.renew() fails :hopeless("status 503")
+  }
+}
+
+test "an answer that can't be read isn't quoted, since it may hold a token" {
+  var tokens = new_tokens()
+  with Http = web.FakeHttp { replies: [web.reply(200, `{"expires_in": "placeholder"}`)] } {
+    expect tokens.renew() fails :try_again(1s, "its answer can't be read")
+  }
+}
