@@ -43,4 +43,6 @@ None.
 - A forecast supposes that the command keeps running, or is started again at once, and that nothing
   more fails or is edited. So the one at the end of a run allows for the next run's rechecks, by the
   ages that the ledgers have then. Times are in UTC.
+- The table comes every ten minutes during a wait for quota too. If some clients' counts come late,
+  it's printed once the others' are in, and again when the last of them is.
 - In a ledger, a cell that a spreadsheet would run as a formula gets a leading `'`.

@@ -20,6 +20,7 @@ pub shared type Service {
   pub months: List<Int> = [1, 2, 3],
   pub month_sizes: Map<Text, Size> = Map(),  // by client, where it isn't three entries
   pub delay_ms: Int = 0,
+  pub extra_delays_ms: Map<Text, Int> = Map(),  // by client
   pub calls: List<Call> = [],
   pub edits: List<Edit> = [],
   pub overrides: Map<Text, FakeResponse> = Map(),                // by client
@@ -46,7 +47,7 @@ pub Service is Peers {
     if @single_overrides.get((client, @requests_for(client))) is some(response) { return response }
     FakeResponse {
       body: if month is some(number) { @page(client, number, request) } else { @totals(client) },
-      delay_ms: @delay_ms,
+      delay_ms: @delay_ms + (@extra_delays_ms.get(client) else 0),
     }
   }
 }

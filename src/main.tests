@@ -502,6 +502,45 @@ test "however runs end and the clients change between them, no limit is exceeded
   })
 }
 
+// ## When the table is printed
+
+// How long after the first request each table came.
+fn table_times(result: CommandResult) -> List<Duration> {
+  times = result.stdout.lines().filter_map(line => time.parse(try line.cut_text("complete at ").1))
+  times.map(at => at - Peers.calls[0].at.round_down(1s))
+}
+
+test "a table is printed every ten minutes, even during a long wait for quota" {
+  (requests, seconds) = each((1, 60), (35, 35 * 60))
+  with_servers(() => {
+    set_limits(firm: requests, client: requests, seconds: seconds)
+    Peers.months = [1]
+    _ = plan_alike(1, month_size: 34 * 5)
+    expect table_times(pull()).map(after => after / 1m) == [0, 10, 20, 30, 35]
+  })
+}
+
+test "clients whose counts come slowly don't get a table each" {
+  with_servers(() => {
+    set_limits(firm: 99, client: 99)
+    Peers.months = [1]
+    for rank, id in plan_alike(6, month_size: 5) { Peers.extra_delays_ms[id] = 3000 + 1000 * rank }
+
+    // They come when all are overdue, at the first counts, at the last counts, and at the end.
+    expect table_times(pull()) == [2s, 3s, 8s, 24s]
+  })
+}
+
+test "a run that never has to wait still prints its table" {
+  with_servers(() => {
+    set_limits(firm: 9999, client: 9)
+    Peers.months = [1]
+    _ = plan_alike(6, month_size: 600)
+    scenarios.set_disk_fault(:slow(1s))
+    expect table_times(pull()).map(after => after / 1m)[..2] == [0, 10]
+  })
+}
+
 // ## Saved ledgers
 // `urgent` has five entries, and its ledger is saved by a first run. `big` is new, and takes 302
 // requests, which is 30 s of the quota.

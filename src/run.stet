@@ -28,6 +28,7 @@ pub type Run {
   request_log: RequestLog,
   stop_at: MonotonicTime,  // no request is sent after this
   report_due: MonotonicTime = MonotonicTime.distant_past(),
+  has_counts: Bool = false,  // of every client that wasn't blocked
 }
   claim @jobs.size == @schedule.lanes.size
 
@@ -197,6 +198,7 @@ fn Run.coordinate(edit self, service: Books, hand_out: fn(take Errand) -> Bool) 
       @wait_for_change()
     } else if @tokens.fresh(@schedule.now()) is some(token) {
       if @next_errand(token) is some(errand) and not hand_out(errand) { fail NoAnswer {} }
+      @report_if_due()
     } else {
       @renew_token()
     }
@@ -204,14 +206,27 @@ fn Run.coordinate(edit self, service: Books, hand_out: fn(take Errand) -> Bool) 
 }
 
 fn Run.wait_for_change(edit self) {
+  @report_if_due()
+  change = @schedule.next_change()
+  wake_at = if @report_due > @schedule.now() { min(change, @report_due) } else { change }
+  _ = tasks.limit_waits(wake_at - Clock.monotonic(), () => queue.wait_for_item(replies))
+}
+
+fn Run.report_if_due(edit self) {
   // A forecast is much better once the first answers have shown the sizes and the service's speed.
-  if @is_sending() and @report_due <= @schedule.now() and not @schedule.awaits_a_first_answer() {
+  if @report_due <= @schedule.now() and @is_sending() and not @schedule.awaits_a_first_answer() {
     Console.print(@report())
     @report_due = @schedule.now() + report_interval
   }
+}
 
-  wait = @schedule.next_change() - Clock.monotonic()
-  _ = tasks.limit_waits(wait, () => queue.wait_for_item(replies))
+// A table is due once only blocked clients lack their counts, and then not again until none does.
+fn Run.note_counts(edit self) {
+  are_all_sized = @schedule.lanes.all(lane => lane.need is not :sizing)
+  if are_all_sized or not (@has_counts or @schedule.is_sizing()) {
+    @has_counts = true
+    @report_due = @schedule.now()
+  }
 }
 
 pub fn Run.report(self) -> Text { report.render(@jobs, @schedule, Clock.now()) }
@@ -360,13 +375,14 @@ fn Run.note_progress(edit self, lane: Size) {
   job = @jobs[lane]
   is_newly_sized = @schedule.lanes[lane].need is :sizing and job.need() is not :sizing
   @schedule.set_need(lane, job.need())
-  if is_newly_sized and not @schedule.is_sizing() { @report_due = @schedule.now() }
 
   match job.state {
     :complete => log("{job.client.id} is complete")
     :stuck(reason) => log("{job.client.id} is stuck: {reason}")
     :pulling | :unconfirmed => {}
   }
+
+  if is_newly_sized { @note_counts() }
 }
 
 fn Run.set_back(edit self, lane: Size, arrived_by: MonotonicTime, wait: Duration, reason: Str) {
