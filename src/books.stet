@@ -50,6 +50,15 @@ pub fn Books.send(self, token: Token, client: Str, query: Query) -> web.SendResu
 }
 
 pub fn Books.interpret(self, query: Query, sent: web.SendResult, now: Moment) -> Answer {
+  // Totals only come from a request for them that succeeded, and cover the whole period.
+  claim if result is :totals(latest) {
+    query is :totals
+      and sent.status() == 200
+      and latest.map(totals => totals.month) == @first_month.through(@last_month)
+  }
+
+  claim if result is :page(_) { query is :entries(_, _) and sent.status() == 200 }
+
   if sent is :invalid(_) or (sent is :not_sent(cause) and cause.is_lasting()) {
     return :refused(sent.describe())
   }

@@ -15,6 +15,8 @@ pub type State =
   | complete
   | stuck(reason: Text)
 
+type Step = asked_for_totals | asked_for_page | got_totals | got_page
+
 pub type Job {
   pub readonly client: Client,
   pub readonly state: State = :pulling,
@@ -22,7 +24,19 @@ pub type Job {
   archive: Archive,
   run_start: Moment,
   matched_at: Moment? = none,  // when its ledger was last found to match the service's totals
+  awaited: Query? = none,  // the last thing that was asked for, until its answer is taken
+  steps: ProofOnly<List<Step>> = proof_only([]),  // of this run
 }
+  claim if @awaited is some(:totals) { @steps.last() is some(:asked_for_totals) }
+
+  // A client is only complete on totals that this run asked for after it took its last page.
+  claim if @state is :complete {
+    @awaited is none and @steps is [.., :asked_for_totals, :got_totals]
+  }
+
+  claim every method except [take_totals] {
+    if @state is :complete { old @state is :complete }
+  }
 
 // Takes up from what earlier runs saved in `folder`.
 pub fn Job.new(plan: Plan, client: Client, folder: Path, run_start: Moment) -> Job {
@@ -57,13 +71,26 @@ fn recheck_of(matched_at: Moment?, run_start: Moment) -> Need {
   if is_recent { :deferred_recheck } else { :recheck }
 }
 
-pub fn Job.next_query(self) -> Query { @pull.next_query() }
+// Returns what to ask for next. From then on, only an answer of that kind is taken.
+pub fn Job.ask(edit self) -> Query {
+  require @state is not :complete
+
+  query = @pull.next_query()
+  @awaited = query
+  @steps =
+    proof_only(@steps + [if query is :totals { Step.asked_for_totals } else { :asked_for_page }])
+  query
+}
 
 pub fn Job.interrupt(edit self) { @pull.interrupt() }
 
 pub fn Job.give_up(edit self, reason: Str) { @state = :stuck(reason) }
 
 pub fn Job.take_totals(edit self, latest: [Totals]) {
+  require @awaited is some(:totals)
+
+  @awaited = none
+  @steps = proof_only(@steps + [Step.got_totals])
   @state = @settle(latest) catch io.Error(e) { :stuck("{e}") }
 }
 
@@ -93,6 +120,10 @@ fn Job.settle(edit self, latest: [Totals]) -> State {
 }
 
 pub fn Job.take_page(edit self, take page: List<Entry>) {
+  require @awaited is some(:entries(_, _))
+
+  @awaited = none
+  @steps = proof_only(@steps + [Step.got_page])
   month = @pull.take_page(page) else return
   @archive.save_month(month) catch e { @give_up("{e}") }
 }

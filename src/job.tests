@@ -25,19 +25,28 @@ fn latest_totals() -> List<Totals> {
   [1, 2].map(number => samples.totals(number, samples.entries(number, 3)))
 }
 
+fn Job.fetch_totals(edit self) {
+  expect @ask() == :totals
+  @take_totals(latest_totals())
+}
+
+fn Job.fetch_month(edit self, number: Int) {
+  expect @ask() == :entries(samples.month(number), 0)
+  @take_page(samples.entries(number, 3))
+}
+
 test "each start takes up from the months that are verified" {
   var job = start()
   expect job.need() == :sizing
-  job.take_totals(latest_totals())
-  job.take_page(samples.entries(1, 3))
+  job.fetch_totals()
+  job.fetch_month(1)
 
   job = start()
   expect job.need() == :requests(3)
-  job.take_totals(latest_totals())
-  expect job.next_query() == :entries(samples.month(2), 0)
-  job.take_page(samples.entries(2, 3))
+  job.fetch_totals()
+  job.fetch_month(2)
   expect job.state == :pulling
-  job.take_totals(latest_totals())
+  job.fetch_totals()
   expect job.state == :complete
 
   expect start().need() == :deferred_recheck
@@ -45,18 +54,18 @@ test "each start takes up from the months that are verified" {
 
 test "a client isn't complete if a month goes missing from the disk" {
   var job = start()
-  job.take_totals(latest_totals())
-  for number in 1..=2 { job.take_page(samples.entries(number, 3)) }
+  job.fetch_totals()
+  for number in 1..=2 { job.fetch_month(number) }
   io.remove("out/months/acme/2026-01.json")
-  job.take_totals(latest_totals())
+  job.fetch_totals()
   expect job.state is :stuck(_)
 }
 
 fn save_ledger() {
   var job = start()
-  job.take_totals(latest_totals())
-  for number in 1..=2 { job.take_page(samples.entries(number, 3)) }
-  job.take_totals(latest_totals())
+  job.fetch_totals()
+  for number in 1..=2 { job.fetch_month(number) }
+  job.fetch_totals()
   expect job.state == :complete
 }
 
@@ -76,6 +85,6 @@ test "a ledger counts as older if its totals are damaged, or were saved without 
   io.save("out/months/acme/totals-2026-01_2026-02.json", contents)
   var job = start()
   expect job.need() == :recheck
-  job.take_totals(latest_totals())
+  job.fetch_totals()
   expect job.state == :complete and start().need() == :deferred_recheck
 }

@@ -65,15 +65,16 @@ fn are_distinct_and_within(entries: [Entry], month: YearMonth) -> Bool {
 // A client's complete books. Only `complete` makes one.
 pub type Ledger { pub readonly months: List<VerifiedMonth> }
 
+// No month is missing, and none is off by a cent or an entry.
+pub spec fn Ledger.matches(self, latest: [Totals]) -> Bool {
+  @months.size == latest.size
+    and every at in 0..latest.size { adds_up(@months[at].entries, latest[at]) }
+}
+
 // Returns none unless these are exactly the months that the service's `latest` totals describe.
 pub fn complete(take months: List<VerifiedMonth>, latest: [Totals]) -> Ledger? {
   claim (result is not none) == ((old months).map(month => month.totals) == latest)
-
-  // No month is missing from a complete ledger, and none is off by a cent or an entry.
-  claim if result is some(ledger) {
-    ledger.months.size == latest.size
-      and every at in 0..latest.size { adds_up(ledger.months[at].entries, latest[at]) }
-  }
+  claim if result is some(ledger) { ledger.matches(latest) }
 
   if months.map(month => month.totals) == latest { Ledger { months } } else { none }
 }

@@ -217,6 +217,17 @@ test "whenever a month is edited, the ledger has the edit and no other month is 
   })
 }
 
+test "whichever request fails, the client's last one is for the totals" {
+  failing = each(1..=8)
+  blockage = each(Blockage.broken, :hanging)
+  with_servers(() => {
+    Peers.single_overrides[("acme", failing)] = response_for(blockage)
+    expect pull().exit_code == 0 and is_current("acme")
+    calls = Peers.calls.filter(call => call.client == "acme")
+    expect calls.size == 9 and calls[8].month is none
+  })
+}
+
 type Blockage = forbidden | token_refused | broken | garbled | cut_off | hanging | throttled
 
 table response_for(blockage: Blockage) -> FakeResponse {

@@ -4,6 +4,7 @@ import queue
 import system
 import tasks
 import web
+import ./archive { Archive }
 import ./books { Answer, Books }
 import ./job { Job }
 import ./plan { Plan }
@@ -253,13 +254,7 @@ fn Run.next_errand(edit self, token: Token) -> Errand? {
   client = @jobs[try @schedule.next()].client.id
   if not @remember(:request(client)) { return none }
   lane = try @schedule.start_next()
-  Errand {
-    lane,
-    client,
-    query: @jobs[lane].next_query(),
-    token,
-    expires: @schedule.now() + books.timeout,
-  }
+  Errand { lane, client, query: @jobs[lane].ask(), token, expires: @schedule.now() + books.timeout }
 }
 
 // If this fails, a restart could exceed the limits, so nothing more is sent.
@@ -299,6 +294,13 @@ fn Run.receive(edit self, reply: Reply, take answer: Answer) {
     )
   }
 
+  // Only totals make a client complete, and only once a ledger that matches them has been written.
+  claim if @jobs[reply.errand.lane].state is :complete
+      and (old @jobs)[reply.errand.lane].state is not :complete {
+    old answer is :totals(latest)
+      and any Archive.write_ledger(_, written) returned _ { written.matches(latest) }
+  }
+
   // Only failures in a row count toward giving up, and it takes eight.
   claim if old answer is :totals(_) | :page(_) { @schedule.lanes[reply.errand.lane].failures == 0 }
   claim if old answer is :failed(_, _) | :over_client_limit(_) | :token_refused {
@@ -324,12 +326,7 @@ fn Run.receive(edit self, reply: Reply, take answer: Answer) {
   }
 
   // Whatever happens to one client, the others' jobs and lanes are left as they were.
-  claim every other in 0..@jobs.size {
-    if other != reply.errand.lane {
-      identical(@jobs[other], (old @jobs)[other])
-        and identical(@schedule.lanes[other], (old @schedule).lanes[other])
-    }
-  }
+  claim @has_only_changed(reply.errand.lane, since: old self)
 
   lane = reply.errand.lane
   arrived_by = reply.arrived_by()
@@ -371,7 +368,18 @@ spec fn is_answered_or_closed(sent: web.SendResult) -> Bool {
     or sent is :not_sent(:refused(_) | :peer_closed)
 }
 
+spec fn Run.has_only_changed(self, lane: Size, since: Run) -> Bool {
+  @jobs.size == since.jobs.size and every other in 0..@jobs.size {
+    if other != lane {
+      identical(@jobs[other], since.jobs[other])
+        and identical(@schedule.lanes[other], since.schedule.lanes[other])
+    }
+  }
+}
+
 fn Run.note_progress(edit self, lane: Size) {
+  claim @has_only_changed(lane, since: old self)
+
   job = @jobs[lane]
   is_newly_sized = @schedule.lanes[lane].need is :sizing and job.need() is not :sizing
   @schedule.set_need(lane, job.need())
