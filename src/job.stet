@@ -40,6 +40,8 @@ pub type Job {
 
 // Takes up from what earlier runs saved in `folder`.
 pub fn Job.new(plan: Plan, client: Client, folder: Path, run_start: Moment) -> Job {
+  claim result.client == client
+
   archive = Archive(folder, client.id, plan.first_month, plan.last_month)
   var job = Job { client, pull: Pull(plan.page_size, none, []), archive, run_start }
   job.resume(plan) catch e { job.give_up("{e}") }
@@ -54,6 +56,12 @@ fn Job.resume(edit self, plan: Plan) {
 }
 
 pub fn Job.need(self) -> Need {
+  claim (result is :nothing) == (@state is :complete | :stuck(_))
+
+  // Only a saved ledger that matched in the ten minutes before the run loses its place in line.
+  claim (result is :deferred_recheck)
+    == (@state is :unconfirmed and @matched_at is some(at) and 0s <= @run_start - at < 10m)
+
   match @state {
     :pulling => if @pull.requests_left() is some(left) { :requests(left) } else { :sizing }
     :unconfirmed => recheck_of(@matched_at, @run_start)
@@ -74,6 +82,7 @@ fn recheck_of(matched_at: Moment?, run_start: Moment) -> Need {
 // Returns what to ask for next. From then on, only an answer of that kind is taken.
 pub fn Job.ask(edit self) -> Query {
   require @state is not :complete
+  claim @need() == (old self).need()
 
   query = @pull.next_query()
   @awaited = query

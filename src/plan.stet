@@ -34,7 +34,11 @@ pub fn Plan.months(self) -> List<YearMonth> { @first_month.through(@last_month) 
 // Clients with the same deadline stay in the file's order.
 pub fn Plan.clients_by_deadline(self) -> List<Client> {
   claim is_permutation(result, @clients)
-  claim every at in 1..result.size { result[at - 1].deadline <= result[at].deadline }
+  claim every later in 0..result.size {
+    every earlier in 0..later { result[earlier].deadline <= result[later].deadline }
+  }
+
+  claim keeps_ties(result, @clients, (first, second) => first.deadline < second.deadline)
 
   @clients.sorted_by(client => client.deadline)
 }

@@ -13,6 +13,17 @@ pub type Event =
 
 Record is Json { is_saved = true }
 
+pub spec fn Record.age_at(self, now: Moment) -> Duration { max(now - @at, 0s) }
+
+// How many requests were logged in the last `span`, for `only` that client or else for any.
+pub spec fn requests_within(span: Duration, records: [Record], now: Moment, only: Text?) -> Int {
+  records.count(
+    record => record.event is :request(client)
+      and (only is none or only == client)
+      and record.age_at(now) < span
+  )
+}
+
 pub type RequestLog { file: Path }
 
 pub fn RequestLog.new(folder: Path) -> RequestLog { RequestLog { file: "{folder}/requests.jsonl" } }
@@ -23,6 +34,16 @@ pub fn RequestLog.add(self, take event: Event) {
 
 // Returns the records that still matter, and drops the others from the file.
 pub fn RequestLog.recover(self, now: Moment, request_lifetime: Duration) -> List<Record> {
+  claim if succeeds {
+    last RequestLog.read returned found and every span: Duration {
+      every only: Text? {
+        if span <= request_lifetime {
+          requests_within(span, result, now, only) == requests_within(span, found, now, only)
+        }
+      }
+    }
+  }
+
   // The run after this one needs them too.
   claim if succeeds {
     every RequestLog.rewrite(_, kept) returned _ { kept == result }

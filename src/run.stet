@@ -32,6 +32,29 @@ pub type Run {
   has_counts: Bool = false,  // of every client that wasn't blocked
 }
   claim @jobs.size == @schedule.lanes.size
+  claim are_by_deadline(@jobs)
+
+  // No client is dropped or changes lanes, and no count is lost.
+  claim every method {
+    @schedule.carries_on(old @schedule)
+      and every lane in 0..@jobs.size { @jobs[lane].client == (old @jobs)[lane].client }
+  }
+
+  // `set_back` leaves this to `note_progress`, and `pull_from` ends with the next run's needs.
+  claim every method except [set_back, pull_from] {
+    if (old self).is_in_step() { @is_in_step() }
+  }
+
+spec fn are_by_deadline(jobs: [Job]) -> Bool {
+  every later in 0..jobs.size {
+    every earlier in 0..later { jobs[earlier].client.deadline <= jobs[later].client.deadline }
+  }
+}
+
+// Each lane asks for what its client's job needs.
+spec fn Run.is_in_step(self) -> Bool {
+  every lane in 0..@jobs.size { @schedule.lanes[lane].need == @jobs[lane].need() }
+}
 
 data Errand { lane: Size, client: Text, query: Query, token: Token, expires: MonotonicTime }
 data Reply { errand: Errand, sent: web.SendResult, ended: MonotonicTime }
@@ -51,22 +74,17 @@ pub fn Run.new(plan: Plan, folder: Path, take tokens: Tokens, time_limit: Durati
     result.schedule.has_limits(plan.firm_limit, plan.client_limit)
   }
 
-  // Every logged request counts for as long as it may be in the firm's window, or in its client's.
+  claim if succeeds {
+    result.jobs.map(job => job.client) == plan.clients_by_deadline() and result.is_in_step()
+  }
+
   claim if succeeds {
     last RequestLog.read returned logged
       and last Clock.now returned date
-      and result.counts_all(logged, date)
+      and result.has_recalled(logged, date)
   }
 
-  // What's left of each wait that the service asked for is waited out.
-  claim if succeeds {
-    last RequestLog.read returned logged
-      and last Clock.now returned date
-      and every record in logged { result.waits_for(record, date) }
-  }
-
-  start = Clock.now()
-  jobs = plan.clients_by_deadline().map(client => Job(plan, client, folder, start))
+  jobs = jobs_by_deadline(plan, folder, Clock.now())
   needs = jobs.map(job => job.need())
 
   // The date is read first, so that a delay between the two can't make a request look older.
@@ -80,33 +98,39 @@ pub fn Run.new(plan: Plan, folder: Path, take tokens: Tokens, time_limit: Durati
   run
 }
 
-// `date` is what the wall clock showed at the schedule's time.
-spec fn Run.counts_all(self, logged: [Record], date: Moment) -> Bool {
+fn jobs_by_deadline(plan: Plan, folder: Path, start: Moment) -> List<Job> {
+  claim result.map(job => job.client) == plan.clients_by_deadline() and are_by_deadline(result)
+
+  plan.clients_by_deadline().map(client => Job(plan, client, folder, start))
+}
+
+// Every logged request counts for as long as it may be in the firm's window or in its client's, and
+// what's left of each wait is waited out. `date` is the wall clock's at the schedule's time.
+spec fn Run.has_recalled(self, logged: [Record], date: Moment) -> Bool {
   for_each_client = every id: Text {
     if @lane_of(id) is some(lane) {
       are_counted_in(@schedule.lanes[lane].own, logged, date, only: id)
     }
   }
 
-  for_each_client and are_counted_in(@schedule.firm, logged, date, only: none)
+  for_each_client
+    and are_counted_in(@schedule.firm, logged, date, only: none)
+    and every record in logged { @waits_for(record, date) }
 }
 
 // A request may have arrived up to 30 s after it was logged, and counts for a period from then.
 spec fn are_counted_in(window: Window, logged: [Record], date: Moment, only: Text?) -> Bool {
   lifetime = 30s + Duration.from_seconds(window.limit.seconds)
   every later: MonotonicTime {
-    if later >= window.now {
-      window.counted_at(later) >= logged.count(
-        record => record.event is :request(client)
-          and (only is none or only == client)
-          and window.now + (lifetime - age_of(record, date)) > later
-      )
+    if window.now <= later < MonotonicTime.distant_future() {
+      window.counted_at(later)
+        >= request_log.requests_within(lifetime - (later - window.now), logged, date, only)
     }
   }
 }
 
 spec fn Run.waits_for(self, record: Record, date: Moment) -> Bool {
-  age = age_of(record, date)
+  age = record.age_at(date)
   match record.event {
     :request(_) => true
     :client_pause(client, wait) => if @lane_of(client) is some(lane) and wait > age {
@@ -116,15 +140,12 @@ spec fn Run.waits_for(self, record: Record, date: Moment) -> Bool {
   }
 }
 
-spec fn age_of(record: Record, date: Moment) -> Duration { max(date - record.at, 0s) }
-
 fn Run.recall_all(edit self, records: [Record], now: Moment) {
   proved require every record in records { record.at <= now }
-  claim @counts_all(records, now) and every record in records { @waits_for(record, now) }
+  claim @has_recalled(records, now)
 
   for at, record in records {
-    invariant @counts_all(records[..at], now)
-    invariant every earlier in records[..at] { @waits_for(earlier, now) }
+    invariant @has_recalled(records[..at], now)
 
     @recall(record, now)
   }
@@ -152,6 +173,7 @@ fn Run.lane_of(self, client: Str) -> Size? {
 }
 
 pub fn Run.pull_from(edit self, service: Books) {
+  proved require @is_in_step()
   claim never uses Books.send except [carry_out]
 
   // Each client has one request at a time, so neither queue can fill up.
@@ -187,7 +209,11 @@ fn carry_out(service: Books, take errand: Errand) {
 }
 
 fn Run.coordinate(edit self, service: Books, hand_out: fn(take Errand) -> Bool) {
+  proved require @is_in_step()
+
   loop {
+    invariant @is_in_step()
+
     if tasks.is_canceled() { fail NoAnswer {} }
     @schedule.advance(Clock.monotonic())
     if @is_over() { return }
@@ -243,12 +269,29 @@ fn Run.is_over(self) -> Bool {
 }
 
 fn Run.next_errand(edit self, token: Token) -> Errand? {
+  proved require @is_in_step()
+
   // A request only goes out in its client's turn, and once a restart would know of it.
   claim if result is some(errand) {
     Schedule.start_next returned errand.lane
       and any RequestLog.add(_, event) returned _ {
         event is :request(logged) and logged == errand.client
       }
+  }
+
+  claim if result is some(errand) {
+    job = @jobs[errand.lane]
+    errand.client == job.client.id and job.state is :pulling | :unconfirmed
+  }
+
+  // A later deadline only goes first for a new client's counts, or ahead of a deferred recheck.
+  claim if result is some(errand) and (old @jobs)[errand.lane].need() is not :sizing {
+    every lane, job in old @jobs {
+      if job.client.deadline < @jobs[errand.lane].client.deadline
+          and (old @schedule).may_send(lane) {
+        job.need() is :deferred_recheck
+      }
+    }
   }
 
   client = @jobs[try @schedule.next()].client.id

@@ -87,13 +87,17 @@ pub type Schedule {
   claim every lane in @lanes {
     lane.own.now == @firm.now and lane.share.limit == @firm.limit
   }
-
-  // The limits never change, and a request that has been counted stays counted.
-  claim every method {
-    @firm.carries_on(old @firm)
-      and @lanes.size == old @lanes.size
-      and every at in 0..@lanes.size { @lanes[at].own.carries_on((old @lanes)[at].own) }
+  claim every method { @carries_on(old self) }
+  claim every method except [set_need] {
+    every at in 0..@lanes.size { @lanes[at].need == (old @lanes)[at].need }
   }
+
+// The limits are the same, and each request that was counted still is.
+pub spec fn Schedule.carries_on(self, earlier: Schedule) -> Bool {
+  @firm.carries_on(earlier.firm)
+    and @lanes.size == earlier.lanes.size
+    and every at in 0..@lanes.size { @lanes[at].own.carries_on(earlier.lanes[at].own) }
+}
 
 pub fn Schedule.new(
   firm_limit: Limit,
@@ -180,7 +184,7 @@ fn Schedule.first_ready(self) -> Size? {
   none
 }
 
-spec fn Schedule.may_send(self, client: Int) -> Bool {
+pub spec fn Schedule.may_send(self, client: Int) -> Bool {
   lane = @lanes[client]
   lane.need is not :nothing
     and lane.sent_at is none
