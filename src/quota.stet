@@ -46,8 +46,11 @@ pub spec fn Window.carries_on(self, earlier: Window) -> Bool {
 }
 
 pub spec fn Window.has_counted(self, arrived_by: MonotonicTime, since: Window) -> Bool {
-  @in_flight == since.in_flight - 1
-    and @history == since.history + [arrived_by + Duration.from_seconds(since.limit.seconds)]
+  @in_flight == since.in_flight - 1 and @has_added(arrived_by, since)
+}
+
+pub spec fn Window.has_added(self, arrived_by: MonotonicTime, since: Window) -> Bool {
+  @history == since.history + [arrived_by + Duration.from_seconds(since.limit.seconds)]
 }
 
 pub fn Window.used(self) -> Int { @in_flight + @expiries.size }

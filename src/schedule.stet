@@ -47,6 +47,7 @@ fn Lane.is_in_trouble(self, now: MonotonicTime) -> Bool {
 fn Lane.reserve(self, now: MonotonicTime, quickest_first_answer: Duration?) -> Int {
   claim 0 <= result <= @share.limit.requests
   claim if @is_blocked(now) or @need is :nothing | :deferred_recheck { result == 0 }
+  claim result <= @could_use(now)
 
   if @is_in_trouble(now) { return 0 }
   by_need = match @need {
@@ -75,6 +76,26 @@ spec fn Lane.is_blocked(self, now: MonotonicTime) -> Bool {
     or @paused_until > now
     or (@sent_at is some(sent) and sent + 2s + @latency * 2 <= now)
     or (@own.used() >= @own.limit.requests and @own.limit.seconds >= @share.limit.seconds)
+}
+
+// The most that it could use of the firm's window: no more than it needs, or than its limit allows.
+spec fn Lane.could_use(self, now: MonotonicTime) -> Int {
+  claim result >= 0
+
+  own = @own.limit
+  firm = @share.limit
+  allowed = if own.seconds >= firm.seconds {
+    own.requests - @own.used()
+  } else {
+    own.requests * firm.seconds.ceil_div(own.seconds) - @share.used()
+  }
+
+  if allowed <= 0 or @is_blocked(now) { return 0 }
+  match @need {
+    :requests(left) => min(max(left - @own.in_flight, 0), allowed)
+    :sizing | :recheck => allowed
+    :deferred_recheck | :nothing => 0
+  }
 }
 
 pub type Schedule {
@@ -163,6 +184,11 @@ pub fn Schedule.next(self) -> Size? {
     if @may_send(client) and @are_all_blocked_before(client) { result is not none }
   }
 
+  // Nor does anyone wait for room that the clients ahead couldn't use.
+  claim every client in 0..@lanes.size {
+    if @may_send(client) and @firm.room() > @usable_before(client) { result is not none }
+  }
+
   if @paused_until > @now() or @firm.room() <= 0 { return none }
   client = try @first_ready()
   ahead = match @lanes[client].need {
@@ -172,6 +198,7 @@ pub fn Schedule.next(self) -> Size? {
   }
 
   reserved = @lanes[..ahead].sum(lane => lane.reserve(@now(), @quickest_first_answer))
+  prove reserved <= @lanes[..ahead].sum(lane => lane.could_use(@now()))
   if @firm.room() > reserved { client } else { none }
 }
 
@@ -202,6 +229,11 @@ spec fn Schedule.are_all_blocked_before(self, client: Int) -> Bool {
   every other in 0..@lanes.size {
     if @goes_before(other, client) { @lanes[other].is_blocked(@now()) }
   }
+}
+
+spec fn Schedule.usable_before(self, client: Int) -> Int {
+  place = if @lanes[client].need is :deferred_recheck { @lanes.size } else { client }
+  @lanes[..place].sum(lane => lane.could_use(@now()))
 }
 
 // Gives the next client its turn, which counts against both limits until it's ended.
@@ -286,6 +318,11 @@ pub fn Schedule.end_in_firm_pause(
 
 // Counts a request of an earlier run, whose client may since have been taken off the plan.
 pub fn Schedule.count_earlier(edit self, client: Size?, arrived_by: MonotonicTime) {
+  claim @firm.has_added(arrived_by, since: old @firm)
+  claim if client is some(at) {
+    @lanes[at].own.has_added(arrived_by, since: (old @lanes)[at].own)
+  }
+
   @firm.add_ended(arrived_by)
   edit lane = @lanes[client else return]
   lane.own.add_ended(arrived_by)

@@ -93,6 +93,12 @@ test "a daily quota is kept for an urgent client that waits out its limit for ea
   expect schedule.serve_all() == [0, 0]
 }
 
+test "no room is kept for what a client used in an earlier run" {
+  var schedule = schedule_of(per_minute(5), Limit { requests: 2, seconds: 30 }, [:requests(9); 2])
+  for _ in 0..2 { schedule.count_earlier(0, schedule.now()) }
+  expect schedule.serve_all() == [1]
+}
+
 test "no room is kept for a client that has used up its day" {
   daily = Limit { requests: 2, seconds: 86_400 }
   var schedule = schedule_of(per_minute(3), daily, [:requests(6); 3])
