@@ -418,7 +418,7 @@ test "a client isn't given up while fewer than eight of its requests fail in a r
   })
 }
 
-test "a request whose reused connection is closed isn't sent again without a turn" {
+test "a page that was cut off is asked for again after a pause" {
   with_servers(() => {
     set_limits(firm: 2, client: 2)
     ids = plan_alike(1, month_size: 5)
