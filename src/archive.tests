@@ -38,3 +38,17 @@ test "a month that was damaged or altered on the disk is no longer verified" {
   expect archive.load_month(samples.month(1)) is none
   expect not archive.save_ledger(latest_totals())
 }
+
+test "a month's file doesn't pass for another month's" {
+  archive = archive_with_january()
+  io.copy_file("out/months/acme/2026-01.json", "out/months/acme/2026-02.json")
+  expect archive.load_month(samples.month(2)) is none
+}
+
+test "a power cut doesn't bring back a ledger whose totals have changed" {
+  archive = archive_with_january()
+  expect archive.save_ledger(latest_totals())
+  archive.save_totals(latest_totals(revision: 1))
+  Disk.restart(each(0..9))
+  expect not archive.has_ledger()
+}

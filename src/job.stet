@@ -131,6 +131,12 @@ fn Job.settle(edit self, latest: [Totals]) -> State {
 pub fn Job.take_page(edit self, take page: List<Entry>) {
   require @awaited is some(:entries(_, _))
 
+  // Each month is saved as soon as it's verified, or else the client is stuck.
+  claim @state is :stuck(_)
+    or after Pull.take_page(_, _) returned some(verified) {
+      Archive.save_month(_, verified) returned _
+    }
+
   @awaited = none
   @steps = proof_only(@steps + [Step.got_page])
   month = @pull.take_page(page) else return

@@ -22,7 +22,11 @@ pub data Totals is Json {
   credit_cents: Int,
 }
 
-pub fn Totals.is_empty(self) -> Bool { @count == 0 and @debit_cents == 0 and @credit_cents == 0 }
+pub fn Totals.is_empty(self) -> Bool {
+  claim result == adds_up([], self)
+
+  @count == 0 and @debit_cents == 0 and @credit_cents == 0
+}
 
 // A month whose entries match its totals.
 pub type VerifiedMonth { pub readonly totals: Totals, pub readonly entries: List<Entry> }

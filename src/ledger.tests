@@ -17,6 +17,8 @@ test "a month that is off by a cent or an entry isn't verified" {
 test "a repeated entry, or another month's, isn't verified even though the sums match" {
   var entries = samples.entries(1, 2)
   expect verify(samples.totals(2, entries), entries) is none
+  last_year = YearMonth { year: 2025, month: 1 }
+  expect verify(Totals { ..samples.totals(1, entries), month: last_year }, entries) is none
   entries[1].id = entries[0].id
   expect verify(samples.totals(1, entries), entries) is none
 }

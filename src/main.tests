@@ -254,6 +254,56 @@ test "the most urgent client is blocked, and the others don't wait for it" {
   })
 }
 
+test "a month that never adds up, or never stops changing, stops its client alone" {
+  keeps_changing = each(false, true)
+  with_servers(() => {
+    if keeps_changing {
+      for number in 2..30 {
+        Peers.edits.push(Edit { client: "acme", before_request: number, month: 1, cents: 1 })
+      }
+    } else {
+      no_entries = FakeResponse { body: `{"entries": []}` }
+      for number in [3, 10] { Peers.single_overrides[("acme", number)] = no_entries }
+    }
+
+    result = pull()
+    (pages, reason) = if keeps_changing {
+      (10, "2026-01 keeps being edited")
+    } else {
+      (4, "the entries for 2026-01 don't match the service's totals")
+    }
+
+    expect is_only_acme_stuck(result, reason) and Peers.pages_read("acme") == [pages, 2, 2]
+  })
+}
+
+fn is_only_acme_stuck(result: CommandResult, reason: Str) -> Bool {
+  result.exit_code == 3
+    and last_rows(result)[0].cut_text("stuck: ").1 is some(said)
+    and said.contains(reason)
+    and saved_ledger("acme") is none
+    and clients[1..].all(id => is_current(id))
+}
+
+test "a file that can't be read or saved stops its client alone, at once" {
+  (file, blocked_after, requests) =
+    each(("2026-01.json", 0s, 0), ("2026-03.json", 10s, 7), ("totals-2026-01_2026-03.json", 10s, 8))
+  with_servers(() => {
+    path = "out/months/acme/{file}"
+    if blocked_after == 0s { write_file("{path}/in-the-way", "") }
+    process = start_command("plan.json out")
+    if blocked_after > 0s {
+      wait(blocked_after)
+      if read_file(path) is not none { remove_file(path) }
+      write_file("{path}/in-the-way", "")
+    }
+
+    exit_code = process.wait_for_exit(10m) else panic("the others take two minutes")
+    expect is_only_acme_stuck(CommandResult { exit_code, stdout: process.stdout() }, file)
+    expect Peers.requests_for("acme") == requests
+  })
+}
+
 test "a revoked token is replaced" {
   with_servers(() => {
     Peers.revoked_tokens = 1
@@ -590,6 +640,22 @@ test "the most urgent client's saved ledger is brought up to date first" {
 
     expect process.wait_for_exit(1m) == 0 and is_current("big")
     expect not process.stdout().contains("(late)")
+  })
+}
+
+test "whatever fails during a refresh, an outdated ledger is never called complete" {
+  with_servers(() => {
+    save_urgent()
+    outdated = saved_ledger("urgent")
+    edit_by_a_cent("urgent")
+    result = simulate(() => pull())
+    if result.exit_code == 0 or result.stderr.contains("is complete") {
+      expect is_current("urgent")
+    }
+
+    left = saved_ledger("urgent")
+    expect left is none or left == outdated or is_current("urgent")
+    expect pull().exit_code == 0 and is_current("urgent")
   })
 }
 

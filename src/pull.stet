@@ -20,6 +20,8 @@ pub type Pull {
   entries: List<Entry> = [],  // what has come so far of the first unread month
   reads: List<Totals> = [],   // one for each time that this run read a month to its end
 }
+  // A verified month is only ever replaced by a later reading of it.
+  claim every method except [take_page] { identical(@verified, old @verified) }
 
 // `latest` and `verified` are what earlier runs saved. The former is only used for estimates.
 pub fn Pull.new(page_size: Positive, take latest: List<Totals>?, verified: [Totals]) -> Pull {
@@ -27,6 +29,10 @@ pub fn Pull.new(page_size: Positive, take latest: List<Totals>?, verified: [Tota
 }
 
 pub fn Pull.next_query(self) -> Query {
+  claim if result is :entries(month, _) {
+    any totals in @unread { totals.month == month }
+  }
+
   if @unread.first() is some(totals) { :entries(totals.month, @entries.size) } else { :totals }
 }
 
@@ -39,7 +45,6 @@ pub fn Pull.take_totals(edit self, latest: [Totals]) -> Verdict {
   claim every totals in @unread { latest.has(totals) and @verified.get(totals.month) != totals }
   claim (result is :up_to_date)
     == every totals in latest { totals.is_empty() or @verified.get(totals.month) == totals }
-  claim identical(@verified, old @verified)
 
   @latest = copy latest
   @unread = latest.filter(totals => @needs_reading(totals))
@@ -60,6 +65,13 @@ pub fn Pull.take_totals(edit self, latest: [Totals]) -> Verdict {
 // next round, whose totals will show whether it was edited.
 pub fn Pull.take_page(edit self, take page: List<Entry>) -> VerifiedMonth? {
   require @next_query() is not :totals
+  claim every other: YearMonth {
+    if result is some(finished) and finished.totals.month == other {
+      @verified.get(other) == finished.totals
+    } else {
+      @verified.get(other) == (old @verified).get(other)
+    }
+  }
 
   has_ended = page.is_empty()
   @entries.append(page)

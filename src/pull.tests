@@ -69,3 +69,9 @@ test "a month that is edited during five reads is given up" {
 
   expect pull.take_totals([samples.totals(1, entries, 5)]) == :keeps_changing(samples.month(1))
 }
+
+test "a month whose amounts are all zero is still read" {
+  entries = samples.entries(1, 2).map(entry => Entry { ..entry, debit_cents: 0, credit_cents: 0 })
+  var pull = Pull(2, none, [])
+  expect pull.take_totals(totals_of([entries])) == :outdated
+}

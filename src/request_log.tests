@@ -27,3 +27,14 @@ test "setting the clock back a year doesn't use up a year's quota" {
   expect events_at(log, year_ago) == [:request("acme")]
   expect events_at(log, year_ago + 1m).is_empty()
 }
+
+test "records outlast a power cut, even just after a restart has rewritten them" {
+  log = RequestLog(".")
+  loss = each(0..9)
+  log.add(:request("acme"))
+  for _ in 0..2 {
+    io.sync(".")  // Any other save in the folder does this.
+    Disk.restart(loss)
+    expect events_at(log, Clock.now()) == [:request("acme")]
+  }
+}
