@@ -28,6 +28,7 @@ test "a 429 is about the firm only if it says so, and its wait is taken in full"
   expect answer_to_totals(429, headers: [("retry-after", "172800")]) == :over_client_limit(48h)
   expect answer_to_totals(429, headers: [("retry-after", "0"), ("x-limit-scope", "firm")])
     == :over_firm_limit(1s)
+  expect answer_to_totals(429, headers: [("x-limit-scope", "firm")]) == :over_firm_limit(1m)
 }
 
 test "only some statuses are worth another try" {

@@ -64,6 +64,11 @@ fn pull_ledgers(options: Options) -> Outcome {
 
 fn outcome_of(ended: Run) -> Outcome {
   claim (result.exit_code == 0) == every job in ended.jobs { job.state is :complete }
+  claim (result.exit_code == 1)
+    == (ended.trouble is none
+      and ended.jobs.all(job => job.state is not :stuck(_))
+      and ended.jobs.any(job => job.state is :pulling | :unconfirmed))
+  claim result.exit_code is 0 | 1 | 3
 
   if ended.jobs.all(job => job.state is :complete) { return :all_complete }
   is_stuck = ended.trouble is not none or ended.jobs.any(job => job.state is :stuck(_))

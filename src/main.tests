@@ -171,11 +171,13 @@ test "a wait that the service asked for outlasts a restart" {
     pull_until_killed(10s)
     Peers.overrides.clear()
     told_at = Peers.calls[0].at
+    wait(each(0s, 2m))
 
     expect pull().exit_code == 0
     meanwhile = Peers.calls.filter(call => told_at + 1s < call.at < told_at + 10m)
     expect meanwhile.all(call => call.client != "acme")
     expect meanwhile.is_empty() == (scope == "firm")
+    expect Peers.calls.filter(call => call.client == "acme")[1].at - told_at < 10m + 1s
   })
 }
 
@@ -422,7 +424,7 @@ test "however the most urgent client's requests fail, the others have the rest o
     tries = Peers.calls.filter(call => call.client == ids[0])
     expect tries.size == 8
     for at, pause in [1s, 2s, 4s, 8s, 16s, 32s, 60s] {
-      expect tries[at + 1].at - tries[at].at >= pause
+      expect pause <= tries[at + 1].at - tries[at].at < pause + 2s
     }
   })
 }
@@ -465,6 +467,30 @@ test "a client isn't given up while fewer than eight of its requests fail in a r
 
     expect pull().exit_code == 0 and is_current(ids[0])
     expect Peers.calls.size == 11 * (in_a_row + 1)
+  })
+}
+
+test "being told that the firm is over its limit isn't a client's failure" {
+  with_servers(() => {
+    ids = plan_alike(1, month_size: 5)
+    for number in 1..=8 {
+      Peers.single_overrides[(ids[0], number)] = FakeResponse {
+        status: 429,
+        headers: [("x-limit-scope", "firm")],
+      }
+    }
+
+    Peers.single_overrides[(ids[0], 9)] = response_for(:broken)
+    expect pull().exit_code == 0
+  })
+}
+
+test "nothing is sent after the time limit, though there's quota left" {
+  with_servers(() => {
+    set_limits(firm: 99, client: 99)
+    Peers.delay_ms = 1000
+    _ = plan_alike(1, month_size: 50)
+    expect run_command("plan.json out --for 5s").exit_code == 1 and Peers.calls.size == 5
   })
 }
 
@@ -563,7 +589,34 @@ test "however runs end and the clients change between them, no limit is exceeded
   })
 }
 
-// ## When the table is printed
+// ## The table
+
+test "the table has a row for a client in each state" {
+  with_servers(() => {
+    set_limits(firm: 5, client: 5, seconds: 60)
+    Peers.months = [1]
+    write_plan([due_in("saved", 1h)])
+    expect pull().exit_code == 0
+    wait(2m)
+
+    Peers.month_sizes = Map.of_pairs([("empty", 0), ("large", 20)])
+    Peers.overrides["locked"] = response_for(:forbidden)
+    Peers.overrides["paused"] = response_for(:throttled)
+    write_plan(["saved", "empty", "locked", "paused", "large"].map(id => due_in(id, 90s)))
+    result = run_command("plan.json out --for 5s")
+    expect result.exit_code == 3
+    expect result.stdout.lines().last_items(7) == [
+      "1 of 5 complete at 2027-03-01T09:02:00Z",
+      "CLIENT  DEADLINE              REQUESTS  STATUS",
+      "saved   2027-03-01T09:03:30Z         1  saved earlier, recheck expected "
+        + "2027-03-01T09:04:00Z (late)",
+      "empty   2027-03-01T09:03:30Z         -  complete",
+      "locked  2027-03-01T09:03:30Z         -  stuck: the service refused it with status 403",
+      "paused  2027-03-01T09:03:30Z         ?  expected after 2027-03-01T09:04:00Z (late)",
+      "large   2027-03-01T09:03:30Z         6  expected 2027-03-01T09:04:00Z (late)",
+    ]
+  })
+}
 
 // How long after the first request each table came.
 fn table_times(result: CommandResult) -> List<Duration> {

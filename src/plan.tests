@@ -13,7 +13,7 @@ const sample = `
 
 test "clients are ordered by deadline, and then as in the file" {
   plan = json.decode<Plan>(sample)
-  expect plan.months().size == 3
+  expect plan.months().size == 3 and plan.page_size == 100
   expect plan.clients_by_deadline().map(client => client.id) == ["birch", "cedar", "acme"]
 }
 

@@ -270,6 +270,7 @@ fn Run.is_over(self) -> Bool {
 
 fn Run.next_errand(edit self, token: Token) -> Errand? {
   proved require @is_in_step()
+  proved require @trouble is none and @schedule.now() < @stop_at
 
   // A request only goes out in its client's turn, and once a restart would know of it.
   claim if result is some(errand) {

@@ -56,3 +56,12 @@ test "an answer that can't be read isn't quoted, since it may hold a token" {
     expect tokens.renew() fails :try_again(1s, "its answer can't be read")
   }
 }
+
+test "a busy token server is asked again when it says" {
+  var tokens = new_tokens()
+  headers = web.Headers.of([("retry-after", "90")])
+  busy = web.Response { status: each(408, 429, 503), headers, body: [] }
+  with Http = web.FakeHttp { replies: [:response(busy)] } {
+    expect tokens.renew() fails :try_again(90s, _)
+  }
+}
