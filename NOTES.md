@@ -33,7 +33,10 @@ None.
   restart may wait up to 30 s longer than the last forecast said.
 - Requests are counted for each folder. Other users of the quota only show as 429s, and setting the
   clock forward between runs makes the earlier requests look older than they are.
-- A 429 with no `Retry-After` means a minute. Its wait outlasts a restart.
+- A run keeps logged requests for the longer of its own plan's two periods, and 30 s. A later plan
+  with a longer period can't count those that were dropped.
+- A 429 with no `Retry-After` means a minute. Its wait outlasts a restart, unlike a 408's or a 5xx's.
+  One that's about the firm is neither a failure nor a success of the client's.
 - A client is stuck for the rest of the run after eight failed requests in a row, a status that
   retrying won't mend (such as 403 or 404), a file that can't be saved or read, two reads of an
   unchanged month that don't add up, or five reads of a month that keeps changing.

@@ -78,20 +78,49 @@ takes up one place in the firm's limit**, which no other client can use.
 ## What's proved, and what's tested
 
 - **Limits.** It's proved that a turn is only given if that request, and all that were counted in the
-  last period, fit both limits, and that a request is only prepared once it has a turn and has been
-  logged. It's also proved that a request that was answered, refused or cut off is counted until
-  just one period after that, whatever the answer, and one that timed out with no response until at
-  least a period after its time limit. Noting those times, sending a request just once, and reading
-  the log back after a restart are only tested, against a service that keeps its own count.
-- **Complete ledgers.** Each month's count, debits and credits are checked on every run. It's proved
-  that this check is exact, that a ledger can only be put together from months that match all the
-  totals given, and that the exit code is 0 just when every client is complete. Reading the answers,
-  spotting a repeated or misdated entry, and writing the CSV are only tested.
-- **Order and blocked clients.** It's proved that no client that could send is passed over for one
-  behind it in line, and that if all the clients ahead of one that could send are blocked, a turn is
-  given. It's also proved that a later deadline only goes first for a new client's counts, or ahead
-  of a recheck that has been put last. Which rechecks are put last, how much room is kept for an
-  urgent client, and the loop that acts on the turns are only tested.
+  last period, fit the plan's two limits, and that a request is only prepared once it has a turn and
+  has been logged. A worker passes it to the HTTP client at most once, marked never to be repeated
+  or redirected. A request that was answered, refused or cut off is counted until just one period
+  after that, whatever the answer, and one that timed out with no response until at least a period
+  after its time limit.
+
+  Noting those times, and that a turn reaches the service just once, are only tested, against a
+  service that keeps its own count.
+- **Restarts.** It's proved that each request that's read from the log counts until a period and
+  30 s after it was logged: against the firm, even if its client has left the plan, and against a
+  client that hasn't. Each logged wait is taken up again too.
+
+  Writing and parsing the log, and that it outlasts a kill or a power cut, are only tested.
+- **Complete ledgers.** Each month's count, debits and credits are checked on every run, and it's
+  proved that this check is exact. It's also proved that a client is only complete on totals that
+  this run asked for after it took the client's last page, and once a ledger that matches them has
+  been written; that totals are only accepted if they cover every month; and that a run's exit code
+  is 0 just when every client is complete.
+
+  That an answer is of the kind that was last asked for is checked at run time. Getting each answer
+  to the right client, parsing it, spotting a repeated or misdated entry, and the CSV's contents are
+  only tested.
+- **Order.** It's proved that the line has all the plan's clients by deadline, with ties in the
+  plan's order, and that no client that could send is passed over for one behind it. A later
+  deadline only goes first to get counts that it lacks, or ahead of the recheck of a ledger that
+  matched in the ten minutes before the run.
+
+  Saving the time of that match, and that enough room is kept for an urgent client while it can't
+  send, are only tested.
+- **Blocked clients.** It's proved that no room is kept for a blocked client, and no more for any
+  other than its requests left or its own limit let it use. If a client could send, and the firm has
+  more room than those ahead of it could use, a turn is given. A reply changes no other client's
+  progress or pause, and pauses them all only if the service says that the firm is over its limit.
+  Failures that are worth retrying make a client stuck just when there are eight with no success
+  between.
+
+  Working out the requests left, telling the kinds of failure apart, and that the loop acts on each
+  turn promptly are only tested.
 - **Rereading.** It's proved that a round of reading never includes a month that's verified at its
-  current totals. That those months outlast a kill, a power cut or a failing disk is only tested.
-- **Tokens and forecasts** are only tested.
+  current totals, that a run forgets no verified month, and that each is saved as soon as it's
+  verified, or else its client is stuck.
+
+  That those months outlast a kill, a power cut or a failing disk is only tested.
+- **Tokens, forecasts and the table,** including when it's printed, are only tested.
+
+Most of the proofs are about calls that return, so they don't rule out a panic.
