@@ -485,6 +485,19 @@ test "being told that the firm is over its limit isn't a client's failure" {
   })
 }
 
+test "a 503's wait is taken in full" {
+  with_servers(() => {
+    ids = plan_alike(1, month_size: 5)
+    Peers.single_overrides[(ids[0], 1)] = FakeResponse {
+      status: 503,
+      headers: [("retry-after", "45")],
+    }
+
+    expect pull().exit_code == 0
+    expect 45s <= Peers.calls[1].at - Peers.calls[0].at < 46s
+  })
+}
+
 test "nothing is sent after the time limit, though there's quota left" {
   with_servers(() => {
     set_limits(firm: 99, client: 99)
