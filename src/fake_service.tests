@@ -26,7 +26,8 @@ pub shared type Service {
   pub overrides: Map<Text, FakeResponse> = Map(),                // by client
   pub single_overrides: Map<(Text, Int), FakeResponse> = Map(),  // by client and request number
   pub token_expiries: List<Moment> = [],
-  pub revoked_tokens: Int = 0,  // this many of the first tokens never work
+  pub renewal_override: FakeResponse? = none,  // for each request for a token once one is issued
+  pub revoked_tokens: Int = 0,                 // this many of the first tokens never work
   pub refused_tokens: Int = 0,
   pub first_request: (Moment, MonotonicTime)? = none,
 }
@@ -63,6 +64,7 @@ fn Service.issue_token(edit self, request: PeerRequest) -> FakeResponse {
     return FakeResponse { status: 401 }
   }
 
+  if not @token_expiries.is_empty() and @renewal_override is some(response) { return response }
   token = "token-{@token_expiries.size}"
   @token_expiries.push(@now() + token_life)
   FakeResponse {

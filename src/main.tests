@@ -429,6 +429,17 @@ test "however the most urgent client's requests fail, the others have the rest o
   })
 }
 
+test "a client that's refused the token doesn't make the others wait for a new one" {
+  with_servers(() => {
+    set_limits(firm: 10, client: 10)
+    ids = plan_alike(4, month_size: 30)
+    Peers.overrides[ids[0]] = response_for(:token_refused)
+    Peers.renewal_override = response_for(:throttled)
+    _ = run_command("plan.json out --for 30s")
+    expect ids[1..].all(id => is_done_within(id, 8s))
+  })
+}
+
 test "three failing clients of sixty don't stall the other 57" {
   with_servers(() => {
     set_limits(firm: 10, client: 5)
