@@ -440,6 +440,25 @@ test "a client that's refused the token doesn't make the others wait for a new o
   })
 }
 
+test "however a client is blocked and the token server fails, a good token serves the others" {
+  blockage = each(Blockage.all)
+  renewal = each(Blockage.broken, :garbled, :cut_off, :hanging, :throttled)
+  blocked_from = each(1, 5)
+  with_servers(() => {
+    set_limits(firm: 10, client: 10)
+    ids = plan_alike(3, month_size: 30)
+    for number in blocked_from..blocked_from + 8 {
+      Peers.single_overrides[(ids[0], number)] = response_for(blockage)
+    }
+
+    Peers.renewal_override = response_for(renewal)
+    _ = run_command("plan.json out --for 10s")
+
+    // Their 40 requests take five of the firm's windows, and a client that hangs is given 2 s.
+    expect ids[1..].all(id => is_done_within(id, 8s))
+  })
+}
+
 test "three failing clients of sixty don't stall the other 57" {
   with_servers(() => {
     set_limits(firm: 10, client: 5)

@@ -372,6 +372,9 @@ fn Run.receive(edit self, reply: Reply, take answer: Answer) {
   // Whatever happens to one client, the others' jobs and lanes are left as they were.
   claim @has_only_changed(reply.errand.lane, since: old self)
 
+  // So is the token that they share.
+  claim every now: MonotonicTime { @tokens.fresh(now) == (old @tokens).fresh(now) }
+
   lane = reply.errand.lane
   arrived_by = reply.arrived_by()
   match take answer {
