@@ -40,7 +40,11 @@ None.
 - A client is stuck for the rest of the run after eight failed requests in a row, a status that
   retrying won't mend (such as 403 or 404), a file that can't be saved or read, two reads of an
   unchanged month that don't add up, or five reads of a month that keeps changing.
-- The run ends if the token server refuses the credentials, or fails eight times in a row.
+- After a 401, that client waits for a new token while the others carry on with the old one. So a
+  revoked token costs each client one request at most. A client that's refused again doesn't get
+  another token if the one that it tried works for others.
+- The run ends if the token server refuses the credentials, or if it has failed eight times in a row
+  and the last token is too old to use.
 - A saved ledger is removed as soon as the service's totals are seen to have changed.
 - A saved month that's damaged or no longer adds up is read again.
 - A forecast supposes that the command keeps running, or is started again at once, and that nothing

@@ -110,9 +110,9 @@ takes up one place in the firm's limit**, which no other client can use.
 - **Blocked clients.** It's proved that no room is kept for a blocked client, and no more for any
   other than its requests left or its own limit let it use. If a client could send, and the firm has
   more room than those ahead of it could use, a turn is given. A reply changes no other client's
-  progress or pause, and pauses them all only if the service says that the firm is over its limit.
-  Failures that are worth retrying make a client stuck just when there are eight with no success
-  between.
+  progress or pause, never discards the token that they share, and pauses them all only if the
+  service says that the firm is over its limit. Failures that are worth retrying make a client stuck
+  just when there are eight with no success between.
 
   Working out the requests left, telling the kinds of failure apart, and that the loop acts on each
   turn promptly are only tested.
@@ -121,6 +121,6 @@ takes up one place in the firm's limit**, which no other client can use.
   verified, or else its client is stuck.
 
   That those months outlast a kill, a power cut or a failing disk is only tested.
-- **Tokens, forecasts and the table,** including when it's printed, are only tested.
+- **Renewing tokens, forecasts and the table,** including when it's printed, are only tested.
 
 Most of the proofs are about calls that return, so they don't rule out a panic.

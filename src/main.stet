@@ -12,7 +12,7 @@ import web
 import ./books { Books }
 import ./plan { Plan }
 import ./run { Run }
-import ./tokens { Tokens }
+import ./tokens { TokenServer }
 
 // Pulls each client's ledger within the service's request limits, most urgent first.
 data Options {
@@ -37,7 +37,7 @@ fn pull_ledgers(options: Options) -> Outcome {
   books_url = settings.url("BOOKS_URL") else fail error.other("BOOKS_URL isn't set")
   token_url = settings.url("TOKEN_URL") else fail error.other("TOKEN_URL isn't set")
   firm_id = settings.text("TOKEN_CLIENT_ID") else fail error.other("TOKEN_CLIENT_ID isn't set")
-  access = Tokens(token_url, firm_id)
+  token_server = TokenServer(token_url, firm_id)
   service = Books {
     url: books_url,
     first_month: wanted.first_month,
@@ -52,9 +52,9 @@ fn pull_ledgers(options: Options) -> Outcome {
     fail error.other("another run is using {options.folder}")
   }
 
-  var month_end = Run(wanted, folder, access, options.time_limit else forever)
+  var month_end = Run(wanted, folder, options.time_limit else forever)
   with Http = client.new_pool(quiet: true) {
-    month_end.pull_from(service) catch _ { panic("nothing cancels the pull") }
+    month_end.pull_from(service, token_server) catch _ { panic("nothing cancels the pull") }
   }
 
   Console.print(month_end.report().trim_end())

@@ -308,8 +308,19 @@ test "a file that can't be read or saved stops its client alone, at once" {
 
 test "a revoked token is replaced" {
   with_servers(() => {
-    Peers.revoked_tokens = 1
+    Peers.revoked_tokens = each(1, 3)
     expect pull().exit_code == 0 and Peers.refused_tokens > 0
+  })
+}
+
+test "while a revoked token can't be replaced, each client tries it only once" {
+  with_servers(() => {
+    Peers.revoked_tokens = 1
+    Peers.renewal_override = response_for(each(Blockage.broken, :hanging, :throttled))
+    process = start_command("plan.json out")
+    wait(70s)
+    Peers.renewal_override = none
+    expect process.wait_for_exit(10m) == 0 and Peers.refused_tokens == 3
   })
 }
 

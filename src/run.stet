@@ -1,5 +1,5 @@
 // The loop that runs a pull. One task owns all the state, and hands each request to a worker, so
-// that it never waits for any one client.
+// that it never waits for any one client, or for a token that only one client needs.
 import queue
 import system
 import tasks
@@ -13,7 +13,7 @@ import ./quota { Window }
 import ./report
 import ./request_log { Event, Record, RequestLog }
 import ./schedule { Schedule }
-import ./tokens { Token, Tokens }
+import ./tokens { Renewal, Token, TokenServer, Tokens }
 
 // A client is given up after this many failed requests in a row.
 const max_failures = 8
@@ -25,7 +25,7 @@ pub type Run {
   pub readonly jobs: List<Job>,
   pub readonly schedule: Schedule,
   pub readonly trouble: Text? = none,  // why no more requests can be sent for anyone
-  tokens: Tokens,
+  tokens: Tokens = Tokens(),
   request_log: RequestLog,
   stop_at: MonotonicTime,  // no request is sent after this
   report_due: MonotonicTime = MonotonicTime.distant_past(),
@@ -65,11 +65,14 @@ fn Reply.arrived_by(self) -> MonotonicTime {
   if got_no_response { max(@ended, @errand.expires) } else { @ended }
 }
 
-shared port Replies = queue.Queue<Reply> { handle }
+type Work = errand(Errand) | renewal
+type Done = reply(Reply) | renewal(Renewal)
 
-fn replies(take request: queue.Request<Reply>) -> queue.Response<Reply> { Replies.handle(request) }
+shared port Replies = queue.Queue<Done> { handle }
 
-pub fn Run.new(plan: Plan, folder: Path, take tokens: Tokens, time_limit: Duration) -> Run {
+fn replies(take request: queue.Request<Done>) -> queue.Response<Done> { Replies.handle(request) }
+
+pub fn Run.new(plan: Plan, folder: Path, time_limit: Duration) -> Run {
   claim if succeeds {
     result.schedule.has_limits(plan.firm_limit, plan.client_limit)
   }
@@ -91,7 +94,7 @@ pub fn Run.new(plan: Plan, folder: Path, take tokens: Tokens, time_limit: Durati
   now = Clock.now()
   schedule = Schedule(plan.firm_limit, plan.client_limit, needs, Clock.monotonic())
   stop_at = schedule.now() + time_limit
-  var run = Run { jobs, schedule, tokens, request_log: RequestLog(folder), stop_at }
+  var run = Run { jobs, schedule, request_log: RequestLog(folder), stop_at }
 
   lifetime = books.timeout + max(plan.firm_limit.period(), plan.client_limit.period())
   run.recall_all(run.request_log.recover(now, lifetime), now)
@@ -172,17 +175,17 @@ fn Run.lane_of(self, client: Str) -> Size? {
   @jobs.find_where(job => job.client.id == client)
 }
 
-pub fn Run.pull_from(edit self, service: Books) {
+pub fn Run.pull_from(edit self, service: Books, token_server: TokenServer) {
   proved require @is_in_step()
   claim never uses Books.send except [carry_out]
 
-  // Each client has one request at a time, so neither queue can fill up.
+  // Each client has one request at a time, as does the token server, so neither queue can fill up.
   capacity = @jobs.size + 1
-  with Replies = queue.Queue<Reply>.new(capacity) {
-    queue.Queue<Errand>.new(capacity).feed_workers(
+  with Replies = queue.Queue<Done>.new(capacity) {
+    queue.Queue<Work>.new(capacity).feed_workers(
       max_tasks: tasks.unlimited,
       hand_out => @coordinate(service, hand_out),
-      errand => carry_out(service, errand),
+      work => do_work(service, token_server, work),
     )
   }
 
@@ -193,7 +196,18 @@ pub fn Run.pull_from(edit self, service: Books) {
   }
 }
 
-fn carry_out(service: Books, take errand: Errand) {
+fn do_work(service: Books, token_server: TokenServer, take work: Work) {
+  claim Books.send.calls.size <= 1
+
+  done: Done = match take work {
+    :errand(errand) => :reply(carry_out(service, errand))
+    :renewal => :renewal(token_server.fetch())
+  }
+
+  if not queue.try_put(replies, done) { panic("the queue has room for every reply") }
+}
+
+fn carry_out(service: Books, take errand: Errand) -> Reply {
   claim Books.send.calls.size <= 1
   claim before Books.send(_, _, client, query) {
     client == (old errand).client and query == (old errand).query
@@ -203,13 +217,14 @@ fn carry_out(service: Books, take errand: Errand) {
     errand.expires - Clock.monotonic(),
     () => service.send(errand.token, errand.client, errand.query),
   )
-  if not queue.try_put(replies, Reply { errand, sent, ended: Clock.monotonic() }) {
-    panic("the queue has room for every client's reply")
-  }
+  Reply { errand, sent, ended: Clock.monotonic() }
 }
 
-fn Run.coordinate(edit self, service: Books, hand_out: fn(take Errand) -> Bool) {
+fn Run.coordinate(edit self, service: Books, hand_out: fn(take Work) -> Bool) {
   proved require @is_in_step()
+
+  // Everyone would wait for a call that was made from here.
+  claim never uses network except [hand_out]
 
   loop {
     invariant @is_in_step()
@@ -219,16 +234,48 @@ fn Run.coordinate(edit self, service: Books, hand_out: fn(take Errand) -> Bool) 
     if @is_over() { return }
 
     // Replies come first, since one may say that a limit has been reached.
-    if queue.try_pop(replies) is :ok(reply) {
-      @receive(reply, service.interpret(reply.errand.query, reply.sent, Clock.now()))
-    } else if not @is_sending() or @schedule.next() is none {
+    if queue.try_pop(replies) is :ok(done) {
+      match done {
+        :reply(reply) =>
+          @receive(reply, service.interpret(reply.errand.query, reply.sent, Clock.now()))
+        :renewal(renewal) => @end_renewal(renewal)
+      }
+    } else if not @is_sending() {
       @wait_for_change()
-    } else if @tokens.fresh(@schedule.now()) is some(token) {
-      if @next_errand(token) is some(errand) and not hand_out(errand) { fail NoAnswer {} }
-      @report_if_due()
+    } else if @tokens.should_renew(@schedule.now(), has_request: @schedule.next() is not none) {
+      @tokens.start_renewal()
+      if not hand_out(:renewal) { fail NoAnswer {} }
+    } else if @schedule.next() is some(lane) {
+      if @tokens.for_client(@jobs[lane].client.id, @schedule.now()) is some(token) {
+        if @next_errand(token) is some(errand) and not hand_out(:errand(errand)) {
+          fail NoAnswer {}
+        }
+
+        @report_if_due()
+      } else {
+        @wait_for_token(lane)
+      }
     } else {
-      @renew_token()
+      @wait_for_change()
     }
+  }
+}
+
+fn Run.wait_for_token(edit self, lane: Size) {
+  // While there's a token, only the client that was refused it waits for another.
+  claim if (old @tokens).fresh((old @schedule).now()) is not none {
+    @schedule.paused_until == old @schedule.paused_until
+      and @has_only_changed(lane, since: old self)
+      and queue.wait_for_item never called
+  }
+
+  until_retry = @tokens.retry_at - @schedule.now()
+  if @tokens.fresh(@schedule.now()) is not none {
+    @schedule.pause_client(lane, max(until_retry, 1s))
+  } else if @tokens.is_renewing {
+    _ = queue.wait_for_item(replies)
+  } else {
+    @schedule.pause_firm(until_retry)
   }
 }
 
@@ -311,13 +358,11 @@ fn Run.remember(edit self, take event: Event) -> Bool {
   true
 }
 
-fn Run.renew_token(edit self) {
-  @tokens.renew() catch failure {
+fn Run.end_renewal(edit self, renewal: Renewal) {
+  @tokens.end_renewal(renewal, @schedule.now()) catch failure {
     match failure {
-      :try_again(wait, reason) => {
+      :try_again(wait, reason) =>
         log("the token server failed, and will be asked again in {wait}: {reason}")
-        @schedule.pause_firm(wait)
-      }
       :hopeless(reason) => @trouble = "can't get an access token: {reason}"
     }
   }
@@ -379,10 +424,12 @@ fn Run.receive(edit self, reply: Reply, take answer: Answer) {
   arrived_by = reply.arrived_by()
   match take answer {
     :totals(latest) => {
+      @tokens.note_success(reply.errand.client, reply.errand.token.number)
       @schedule.end_in_success(lane, arrived_by)
       @jobs[lane].take_totals(latest)
     }
     :page(entries) => {
+      @tokens.note_success(reply.errand.client, reply.errand.token.number)
       @schedule.end_in_success(lane, arrived_by)
       @jobs[lane].take_page(entries)
     }
@@ -396,7 +443,7 @@ fn Run.receive(edit self, reply: Reply, take answer: Answer) {
       _ = @remember(:client_pause(reply.errand.client, wait))
     }
     :token_refused => {
-      @tokens.discard(reply.errand.token.number)
+      @tokens.note_refusal(reply.errand.client, reply.errand.token.number)
       @set_back(lane, arrived_by, 0s, "the service refused the token")
     }
     :failed(reason, wait) => @set_back(lane, arrived_by, wait, reason)
