@@ -59,6 +59,11 @@ pub fn Books.interpret(self, query: Query, sent: web.SendResult, now: Moment) ->
 
   claim if result is :page(_) { query is :entries(_, _) and sent.status() == 200 }
 
+  // An error's status counts, whatever became of the rest of the answer.
+  claim (result is :over_client_limit(_) | :over_firm_limit(_)) == (sent.status() == 429)
+  claim (result is :token_refused) == (sent.status() == 401)
+  claim if sent.status() is some(403 | 404) { result is :refused(_) }
+
   if sent is :invalid(_) or (sent is :not_sent(cause) and cause.is_lasting()) {
     return :refused(sent.describe())
   }

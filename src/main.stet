@@ -14,6 +14,9 @@ import ./plan { Plan }
 import ./run { Run }
 import ./tokens { TokenServer }
 
+// An error's headers may ask for a wait, so every call keeps them even if the body breaks off.
+claim before web.Client.send(_, _, asked) { asked.truncate_body }
+
 // Pulls each client's ledger within the service's request limits, most urgent first.
 data Options {
   plan: cli.File,         // a JSON file of the months, limits, clients and deadlines
