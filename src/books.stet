@@ -39,7 +39,7 @@ pub fn Books.send(self, token: Token, client: Str, query: Query) -> web.SendResu
   }
 
   // Without `:once`, a GET on a broken connection is sent again, which no limit would count.
-  request = web.Request { effect: :once, max_body: max_body_bytes }
+  request = web.Request { effect: :once, max_body: max_body_bytes, truncate_body: true }
   path: Url = match query {
     :totals => "/clients/{client}/totals?from={@first_month.text()}&to={@last_month.text()}"
     :entries(month, offset) =>
@@ -68,16 +68,19 @@ pub fn Books.interpret(self, query: Query, sent: web.SendResult, now: Moment) ->
     return :refused(sent.describe())
   }
 
-  :response(response) = sent else return :failed(sent.describe(), 0s)
-  wait = response.retry_after(now, limit: forever)
-  match response.status {
-    200 => @read_body(query, response.body) catch e { :failed("its answer can't be read: {e}", 0s) }
+  status = sent.status() else return :failed(sent.describe(), 0s)
+  wait = if sent is :response(response) { response.retry_after(now, limit: forever) } else { none }
+  match status {
+    200 if sent is :response(response) => @read_body(query, response.body) catch e {
+      :failed("its answer can't be read: {e}", 0s)
+    }
+    200 => :failed(sent.describe(), 0s)
     401 => :token_refused
-    429 if response.header("x-limit-scope") == "firm" =>
+    429 if sent is :response(response) and response.header("x-limit-scope") == "firm" =>
       :over_firm_limit(max(wait else default_wait, 1s))
     429 => :over_client_limit(wait else default_wait)
-    408 | 500..=599 => :failed("status {response.status}", wait else 0s)
-    else => :refused("the service refused it with status {response.status}")
+    408 | 500..=599 => :failed("status {status}", wait else 0s)
+    else => :refused("the service refused it with status {status}")
   }
 }
 

@@ -97,7 +97,7 @@ pub fn TokenServer.new(url: Url, client_id: Str) -> TokenServer {
 pub fn TokenServer.fetch(self) -> Renewal {
   asked_at = Clock.monotonic()
   form = web.form([("grant_type", "client_credentials"), ("client_id", @client_id)])
-  sent = @api.send("/", web.Request { method: "POST", body: :form(form) })
+  sent = @api.send("/", web.Request { method: "POST", body: :form(form), truncate_body: true })
   :response(response) = sent else return :refused(Refusal { reason: sent.describe() })
   if not response.ok() {
     return :refused(Refusal {
