@@ -219,6 +219,17 @@ test "whenever a month is edited, the ledger has the edit and no other month is 
   })
 }
 
+test "an entry whose memo is null is saved without one" {
+  with_servers(() => {
+    Peers.months = [1]
+    ids = plan_alike(1, month_size: 1)
+    entry = json.encode(Peers.entries(ids[0], 1)[0]).replace("\"{ids[0]}\"", "null")
+    Peers.single_overrides[(ids[0], 2)] = FakeResponse { body: "\{\"entries\": [{entry}]\}" }
+    expect pull().exit_code == 0
+    expect saved_ledger(ids[0])?.lines()[1] == "m1e0,2026-01-01,Sales,,1.00,0.00"
+  })
+}
+
 test "whichever request fails, the client's last one is for the totals" {
   failing = each(1..=8)
   blockage = each(Blockage.broken, :hanging)
