@@ -1,6 +1,10 @@
 import ./samples
 
 fn answer_to_totals(status: u16, body: Str = "", headers: [(Str, Str)] = []) -> Answer {
+  answer_to(:totals, status, body, headers)
+}
+
+fn answer_to(query: Query, status: u16, body: Str, headers: [(Str, Str)] = []) -> Answer {
   books = Books {
     url: "https://books.example",
     first_month: samples.month(1),
@@ -9,7 +13,7 @@ fn answer_to_totals(status: u16, body: Str = "", headers: [(Str, Str)] = []) -> 
   }
 
   response = web.Response { status, headers: web.Headers.of(headers), body: copy body.bytes }
-  books.interpret(:totals, :response(response), Clock.now())
+  books.interpret(query, :response(response), Clock.now())
 }
 
 fn totals_body(months: [Int]) -> Text {
@@ -35,4 +39,27 @@ test "only some statuses are worth another try" {
   expect answer_to_totals(401) == :token_refused
   expect answer_to_totals(403) == :refused("the service refused it with status 403")
   expect answer_to_totals(503, headers: [("retry-after", "9")]) == :failed("status 503", 9s)
+}
+
+type Memo = missing | null | text(Text)
+
+// This is written by hand, so that it doesn't share the reader's idea of an entry.
+fn entry_json(memo: Memo, has_extra: Bool) -> Text {
+  fields = `"id": "e", "date": "2026-01-01", "account": "Bank", "debit_cents": 5, "credit_cents": 0`
+  memo_field = match memo {
+    :missing => ""
+    :null => `, "memo": null`
+    :text(text) => `, "memo": ` + json.quote(text)
+  }
+
+  "\{{fields}{memo_field}{if has_extra { `, "tags": null` } else { "" }}\}"
+}
+
+test "a page is read however its entries' optional parts are written" (drawn: List<(Memo, Bool)>) {
+  entries = drawn.map(((memo, has_extra)) => entry_json(memo, has_extra)).join(",")
+  answer = answer_to(:entries(samples.month(1), 0), 200, "\{\"entries\": [{entries}]\}")
+  expect answer is :page(page) and page.size == drawn.size
+  for at, (memo, _) in drawn {
+    if memo is :text(text) { expect answer is :page(page) and page[at].memo == text }
+  }
 }
