@@ -1,6 +1,6 @@
 // The bookkeeping service. README.md describes its API.
 import json { Json }
-import time { YearMonth }
+import time { Date, YearMonth }
 import web
 import ./ledger { Entry, Totals }
 import ./pull { Query }
@@ -26,7 +26,22 @@ pub type Answer =
   | failed(reason: Text, wait: Duration)  // it's worth asking again
 
 data TotalsBody is Json { months: List<Totals> }
-data PageBody is Json { entries: List<Entry> }
+data PageBody is Json { entries: List<SentEntry> }
+
+// An entry as the service writes it, with a memo that may be missing or null.
+data SentEntry {
+  id: Text,
+  date: Date,
+  account: Text,
+  memo: Text?,
+  debit_cents: Int,
+  credit_cents: Int,
+}
+
+fn SentEntry.entry(self) -> Entry {
+  SentEntry { id, date, account, memo, debit_cents, credit_cents } = self
+  Entry { id, date, account, memo: memo else "", debit_cents, credit_cents }
+}
 
 pub fn Books.send(self, token: Token, client: Str, query: Query) -> web.SendResult {
   // One turn is one request: it's never repeated or redirected, since no limit would count that.
@@ -85,7 +100,9 @@ pub fn Books.interpret(self, query: Query, sent: web.SendResult, now: Moment) ->
 }
 
 fn Books.read_body(self, query: Query, body: [u8]) -> Answer {
-  if query is :entries(_, _) { return :page(json.decode<PageBody>(body).entries) }
+  if query is :entries(_, _) {
+    return :page(json.decode<PageBody>(body).entries.map(sent => sent.entry()))
+  }
 
   // If a month could be left out, a ledger without it would pass for complete.
   latest = json.decode<TotalsBody>(body).months.sorted_by(totals => totals.month)
