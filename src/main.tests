@@ -89,6 +89,13 @@ test "a bad plan or setting stops the command before any request" {
   })
 }
 
+test "a BOOKS_URL that no token may be sent to stops the command, and costs no quota" {
+  with_servers(() => {
+    expect run_command("BOOKS_URL=http://books.example plan.json out").exit_code == 2
+    expect read_file("out/requests.jsonl") is none
+  })
+}
+
 // The clients' lines of the first table that was printed, or of the last.
 fn first_rows(result: CommandResult) -> List<Str> { copy result.stdout.lines()[2..5] }
 fn last_rows(result: CommandResult) -> List<Str> { copy result.stdout.lines().last_items(3) }
