@@ -96,6 +96,24 @@ test "a BOOKS_URL that no token may be sent to stops the command, and costs no q
   })
 }
 
+test "an address that can't be used is named before either server is called" {
+  name = each("BOOKS_URL", "TOKEN_URL")
+  address = each(
+    "books.example",
+    "ftp://books.example",
+    "http://books.example",
+    "https://user@books.example",
+    "https://books.example/v1/../v2",
+    "https://books.example/#top",
+    "https://books.example:0",
+    "https://books.example:99999",
+  )
+  with_servers(() => {
+    result = run_command("{name}={address} plan.json out")
+    expect result.exit_code == 2 and result.stderr.contains(name) and Peers.first_request is none
+  })
+}
+
 // The clients' lines of the first table that was printed, or of the last.
 fn first_rows(result: CommandResult) -> List<Str> { copy result.stdout.lines()[2..5] }
 fn last_rows(result: CommandResult) -> List<Str> { copy result.stdout.lines().last_items(3) }
