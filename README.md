@@ -59,6 +59,8 @@ the verified months and a log of recent requests.
 
 ## What it expects of the servers
 
+Both addresses have to be https, unless they're on this machine.
+
 `TOKEN_URL` takes OAuth's client credentials grant, with the id and secret in the form, and returns
 `access_token` and `expires_in`. `BOOKS_URL` takes that as a bearer token, on two routes:
 

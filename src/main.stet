@@ -37,8 +37,8 @@ table Outcome     | exit_code: u8 {
 
 fn pull_ledgers(options: Options) -> Outcome {
   wanted = settings.json_file<Plan>(options.plan.path())
-  books_url = settings.url("BOOKS_URL") else fail error.other("BOOKS_URL isn't set")
-  token_url = settings.url("TOKEN_URL") else fail error.other("TOKEN_URL isn't set")
+  books_url = server_address("BOOKS_URL", settings.url("BOOKS_URL"))
+  token_url = server_address("TOKEN_URL", settings.url("TOKEN_URL"))
   firm_id = settings.text("TOKEN_CLIENT_ID") else fail error.other("TOKEN_CLIENT_ID isn't set")
   token_server = TokenServer(token_url, firm_id)
   service = Books {
@@ -63,6 +63,15 @@ fn pull_ledgers(options: Options) -> Outcome {
   Console.print(month_end.report().trim_end())
   if month_end.trouble is some(reason) { Log.line("month-end: {system.unquoted_line(reason)}") }
   outcome_of(month_end)
+}
+
+fn server_address(name: Literal, take setting: Url?) -> Url {
+  url = setting else fail error.other("{name} isn't set")
+  if not tokens.is_usable_address(url) {
+    fail error.other("{name} has to be https or on this machine, with no . or .. in its path")
+  }
+
+  url
 }
 
 fn outcome_of(ended: Run) -> Outcome {

@@ -13,6 +13,12 @@ pub type Token { pub readonly number: Size, secret: Text, renew_at: MonotonicTim
 
 pub fn Token.auth_for(self, url: Url) -> web.Auth { web.bearer_from_secret(@secret, url) }
 
+// Whether the HTTP client would send a token or a secret there.
+pub fn is_usable_address(url: Url) -> Bool {
+  _ = (web.site(url), web.bearer_from_secret("placeholder", url)) catch _ { return false }
+  true
+}
+
 // All clients share one token. A 401 may be about the token or about one client, so that client
 // waits for a new token while the others carry on with the one that they have.
 pub type Tokens {
