@@ -1,7 +1,19 @@
 # Notes
 
 ## Open questions
-None.
+- **Should a ledger for another period be removed when one of its months changes?** It's kept as a
+  record. So once a plan for January to February has seen an edit to January, the ledger for January
+  alone is out of date, and nothing says so. Removing it would also remove last month's close.
+- **Are ledgers for Excel, or for other programs?** They're UTF-8 with no byte-order mark, so Excel
+  may garble accented letters, and show the account 0100 as 100. Marking those for Excel would change
+  what other programs read, as the `'` before a formula already does.
+- **May the service send fewer entries than `page_size`?** The ledgers are right if it does, but the
+  forecast and the room that's kept suppose full pages, so the forecast is too early. The page size
+  could be learned from the answers.
+- **Should a restart remember more?** It forgets a 408's or a 5xx's `Retry-After`, and it can't count
+  another folder's requests, or those that a plan with a shorter period dropped from the log. Each
+  could take us over a limit until the service sends a 429. The log could keep those waits and a
+  day's requests, and be shared by all of a firm's folders.
 
 ## Rules that must always hold
 1. We never knowingly send a request that would put a client, or the firm, over its limit, even
@@ -37,6 +49,7 @@ None.
   with a longer period can't count those that were dropped.
 - A 429 with no `Retry-After` means a minute. Its wait outlasts a restart, unlike a 408's or a 5xx's.
   One that's about the firm is neither a failure nor a success of the client's.
+- An error's status and headers count even if its body is cut off.
 - A client is stuck for the rest of the run after eight failed requests in a row, a status that
   retrying won't mend (such as 403 or 404), a file that can't be saved or read, two reads of an
   unchanged month that don't add up, or five reads of a month that keeps changing.
@@ -45,11 +58,13 @@ None.
   another token if the one that it tried works for others.
 - The run ends if the token server refuses the credentials, or if it has failed eight times in a row
   and the last token is too old to use.
-- A saved ledger is removed as soon as the service's totals are seen to have changed.
+- The saved ledger for the plan's period is removed as soon as the service's totals are seen to have
+  changed. If its client is stuck before that can be checked, it stays.
 - A saved month that's damaged or no longer adds up is read again.
 - A forecast supposes that the command keeps running, or is started again at once, and that nothing
   more fails or is edited. So the one at the end of a run allows for the next run's rechecks, by the
   ages that the ledgers have then. Times are in UTC.
 - The table comes every ten minutes during a wait for quota too. If some clients' counts come late,
   it's printed once the others' are in, and again when the last of them is.
-- In a ledger, a cell that a spreadsheet would run as a formula gets a leading `'`.
+- In a ledger, a cell that a spreadsheet would run as a formula gets a leading `'`. So does such a
+  part of a cell that follows a comma, a semicolon, a tab or a line break.

@@ -87,8 +87,10 @@ takes up one place in the firm's limit**, which no other client can use.
   after that, whatever the answer, and one that timed out with no response until at least a period
   after its time limit.
 
-  Noting those times, and that a turn reaches the service just once, are only tested, against a
-  service that keeps its own count.
+  It's also proved that a 429 always starts a wait, even if its body is cut off.
+
+  Noting those times, reading how long the wait is and whom it's for, and that a turn reaches the
+  service just once are only tested, against a service that keeps its own count.
 - **Restarts.** It's proved that each request that's read from the log counts until a period and
   30 s after it was logged: against the firm, even if its client has left the plan, and against a
   client that hasn't. Each logged wait is taken up again too.
@@ -117,8 +119,8 @@ takes up one place in the firm's limit**, which no other client can use.
   service says that the firm is over its limit. Failures that are worth retrying make a client stuck
   just when there are eight with no success between.
 
-  Working out the requests left, telling the kinds of failure apart, and that the loop acts on each
-  turn promptly are only tested.
+  Working out the requests left, telling which failures are worth retrying, and that the loop acts
+  on each turn promptly, even while a token is being replaced, are only tested.
 - **Rereading.** It's proved that a round of reading never includes a month that's verified at its
   current totals, that a run forgets no verified month, and that each is saved as soon as it's
   verified, or else its client is stuck.
