@@ -68,8 +68,8 @@ Both addresses have to be https, unless they're on this machine.
   `revision`, `count`, `debit_cents` and `credit_cents` for every month. `revision` is a text that
   changes at each edit.
 - `GET /clients/ID/entries?month=2026-01&offset=0&limit=100` returns `{"entries": […]}`, each with an
-  `id`, `date`, `account`, `debit_cents`, `credit_cents` and a `memo`, which may be missing or
-  null. The amounts are whole numbers, and the rest are texts. No two entries of a month share an `id`.
+  `id`, `date`, `account`, `debit_cents`, `credit_cents` and a `memo`, which may be missing or null.
+  The amounts are whole numbers, and the rest are texts. No two entries of a month share an `id`.
 
 A 429 pauses that client for its `Retry-After`, or every client if it has `X-Limit-Scope: firm`.
 
