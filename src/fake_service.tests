@@ -19,6 +19,8 @@ pub shared type Service {
   pub client_limit: Limit = Limit { requests: 6, seconds: 60 },
   pub months: List<Int> = [1, 2, 3],
   pub month_sizes: Map<Text, Size> = Map(),  // by client, where it isn't three entries
+  pub last_months: Map<Text, Int> = Map(),   // by client, where the later ones are empty
+  pub max_page: Size = 1000,
   pub delay_ms: Int = 0,
   pub extra_delays_ms: Map<Text, Int> = Map(),  // by client
   pub calls: List<Call> = [],
@@ -111,6 +113,7 @@ fn Service.edits_made(self, client: Str, month: Int) -> List<Edit> {
 
 // Every edit also moves an entry to another account.
 pub fn Service.entries(self, client: Str, month: Int) -> List<Entry> {
+  if @last_months.get(client) is some(last_month) and month > last_month { return [] }
   size = @month_sizes.get(client) else 3
   var entries = samples.entries(month, size).map(entry => Entry { ..entry, memo: client })
   for change in @edits_made(client, month) {
@@ -130,7 +133,8 @@ fn Service.totals(self, client: Str) -> Text {
 
 fn Service.page(self, client: Str, month: Int, request: PeerRequest) -> Text {
   entries = @entries(client, month)
-  page = copy entries[number_in(request, "offset")..].first_items(number_in(request, "limit"))
+  size = min(number_in(request, "limit"), @max_page)
+  page = copy entries[number_in(request, "offset")..].first_items(size)
   json.object().put("entries", page).finish()
 }
 

@@ -411,13 +411,13 @@ fn due_in(id: Str, time_left: Duration) -> Client {
   Client { id, deadline: Clock.now() + time_left }
 }
 
-fn write_plan(wanted: [Client]) {
+fn write_plan(wanted: [Client], page_size: Positive = 5) {
   written = Plan {
     first_month: samples.month(1),
     last_month: samples.month(Peers.months.size),
     firm_limit: Peers.firm_limit,
     client_limit: Peers.client_limit,
-    page_size: 5,
+    page_size,
     clients: copy wanted,
   }
 
@@ -425,10 +425,10 @@ fn write_plan(wanted: [Client]) {
 }
 
 // Writes a plan for clients of one size, and returns their ids, the most urgent first.
-fn plan_alike(count: Size, month_size: Size) -> List<Text> {
+fn plan_alike(count: Size, month_size: Size, page_size: Positive = 5) -> List<Text> {
   ids = List.filled_by(count, rank => "client-{rank}")
   for id in ids { Peers.month_sizes[id] = month_size }
-  write_plan(List.filled_by(count, rank => due_in(ids[rank], 1h * (rank + 1))))
+  write_plan(List.filled_by(count, rank => due_in(ids[rank], 1h * (rank + 1))), page_size)
   ids
 }
 
@@ -591,6 +591,69 @@ test "a page that was cut off is asked for again after a pause" {
     Peers.single_overrides[(ids[0], 2)] = response_for(:cut_off)
     expect pull().exit_code == 0 and is_current(ids[0])
     expect Peers.calls[2].at - Peers.calls[1].at >= 1s
+  })
+}
+
+// ## Short pages
+
+fn send_pages_of(size: Size) {
+  Peers.max_page = size
+  Peers.delay_ms = 100
+}
+
+fn last_row(result: CommandResult, id: Str) -> Text {
+  row = result.stdout.lines().last_where(line => line.starts_with("{id} "))
+  row else panic("every client has a row")
+}
+
+fn requests_shown(result: CommandResult, id: Str) -> Int? {
+  last_row(result, id).words().get(2)?.to_int()
+}
+
+test "short pages don't hand the most urgent client's quota to the others" {
+  with_servers(() => {
+    set_limits(firm: 40, client: 40, seconds: 10)
+    send_pages_of(10)
+    Peers.months = [1, 2, 3, 4]
+    ids = plan_alike(6, month_size: 100, page_size: 100)
+    Peers.last_months[ids[0]] = 2
+    expect pull().exit_code == 0 and ids.all(id => is_current(id))
+    expect Peers.requests_for(ids[0]) == 22 and is_done_within(ids[0], 5s)
+  })
+}
+
+test "the forecast allows for short pages, and so does that of a restart that sends nothing" {
+  with_servers(() => {
+    set_limits(firm: 10, client: 10, seconds: 60)
+    send_pages_of(10)
+    Peers.month_sizes = Map.of_pairs([("acme", 100), ("birch", 1000)])
+    write_plan([due_in("acme", 10m), due_in("birch", 20m)], page_size: 100)
+    for _ in 0..2 {
+      result = run_command("plan.json out --for 5s")
+      expect result.exit_code == 1 and Peers.calls.size == 10
+      for (id, requests, minutes, is_late) in [("acme", 32, 4, false), ("birch", 302, 34, true)] {
+        row = last_row(result, id)
+        expect requests_shown(result, id) == requests and row.ends_with("(late)") == is_late
+        expect expected_at(row) is some(at) and (at - Peers.calls[0].at - 1m * minutes).abs() < 1m
+      }
+    }
+  })
+}
+
+test "a page that's short because entries were deleted doesn't spoil the others' forecast" {
+  with_servers(() => {
+    set_limits(firm: 5, client: 5, seconds: 60)
+    Peers.months = [1]
+    Peers.month_sizes = Map.of_pairs([("acme", 150), ("birch", 1000)])
+    for (number, size) in [(3, 5), (4, 0)] {
+      body = json.object().put("entries", copy samples.entries(1, 100 + size)[100..]).finish()
+      Peers.single_overrides[("acme", number)] = FakeResponse { body }
+    }
+
+    write_plan([due_in("acme", 1h), due_in("birch", 2h)], page_size: 100)
+    result = run_command("plan.json out --for 5s")
+    expect Peers.pages_read("acme") == [3] and requests_shown(result, "birch") == 12
+    expect table_times(result).size == 2
   })
 }
 
