@@ -657,6 +657,64 @@ test "a page that's short because entries were deleted doesn't spoil the others'
   })
 }
 
+data Paging { sent: Few, asked_beyond: Few, entries_beyond: [Few; 3], quota: Few }
+
+// Every month takes several of the service's pages, so the first page that's sent is short.
+fn plan_short_pages(drawn: Paging) {
+  set_limits(firm: 2 + 4 * drawn.quota, client: 99, seconds: 60)
+  send_pages_of(drawn.sent)
+  Peers.months = [1, 2]
+  for at, id in clients {
+    Peers.month_sizes[id] = drawn.sent + 2 * drawn.entries_beyond[at]
+  }
+
+  write_plan(clients.map(id => due_in(id, 1h)), page_size: drawn.sent + 3 * drawn.asked_beyond)
+}
+
+test "whatever size the pages are, once one is seen the earliest deadline gets the quota" (
+  drawn: Paging,
+) {
+  with_servers(() => {
+    plan_short_pages(drawn)
+    expect pull().exit_code == 0 and clients.all(id => is_current(id))
+
+    start = Peers.calls[0].at
+    first_page = Peers.calls.first_where(call => call.month is not none) else panic("none is empty")
+    for call in Peers.calls.filter(call => call.at >= first_page.at + 100ms) {
+      ahead = clients[..clients.find(call.client) else panic("only these are in the plan")]
+      expect ahead.all(id => (finished_at(id) - start) / 1m <= (call.at - start) / 1m)
+    }
+  })
+}
+
+test "whatever size the pages are, the table is printed again once one is seen, and comes true" (
+  drawn: Paging,
+) {
+  with_servers(() => {
+    plan_short_pages(drawn)
+    result = pull()
+    expect table_times(result).size == 3 and table_times(result)[1] < 2s
+    second_table = result.stdout.split_text("STATUS\n").list()[2]
+    expect came_true(second_table.lines()[..3], within: 2s)
+  })
+}
+
+test "whatever size the pages are, a restart's table has the requests that are really left" (
+  drawn: Paging,
+) {
+  with_servers(() => {
+    plan_short_pages(drawn)
+    tables = List.filled_by(2, _ => run_command("plan.json out --for 5s"))
+    earlier = clients.map(id => Peers.requests_for(id))
+    expect pull().exit_code == 0
+    for at, id in clients {
+      if last_row(tables[0], id).ends_with("complete") { continue }
+      left = Peers.requests_for(id) - earlier[at]
+      expect tables.all(result => requests_shown(result, id) == left)
+    }
+  })
+}
+
 // ## Limits across restarts
 // The service's own count fails these tests if a limit is exceeded.
 
