@@ -7,9 +7,6 @@
 - **Are ledgers for Excel, or for other programs?** They're UTF-8 with no byte-order mark, so Excel
   may garble accented letters, and show the account 0100 as 100. Marking those for Excel would change
   what other programs read, as the `'` before a formula already does.
-- **May the service send fewer entries than `page_size`?** The ledgers are right if it does, but the
-  forecast and the room that's kept suppose full pages, so the forecast is too early. The page size
-  could be learned from the answers.
 - **Should a restart remember more?** It forgets a 408's or a 5xx's `Retry-After`, and it can't count
   another folder's requests, or those that a plan with a shorter period dropped from the log. Each
   could take us over a limit until the service sends a 429. The log could keep those waits and a
@@ -22,7 +19,8 @@
 3. One blocked client never holds up the others. A client whose requests fail costs them no more of
    the firm's quota than the same requests would if they succeeded, unless they get no response.
 4. When there isn't quota for everyone, the client with the earliest deadline gets it, whether or
-   not an older ledger is saved for that client.
+   not an older ledger is saved for that client. Once a short page has been seen, that holds, and
+   the forecast is as good, as if the plan had given the service's page size.
 5. A restart keeps all verified months, and a verified month is read again only if it changed.
 6. Every client that isn't finished is reported, with when to expect it or why it's stuck.
 
@@ -33,6 +31,9 @@
   as much as it could use at the speed of the run's quickest first answer. So under a client limit
   that's close to the firm's, rechecks may go one at a time. None is kept for a ledger that's
   rechecked last, but its rereading goes by deadline.
+- A page with more entries than were asked for counts as one of `page_size`.
+- The page size that was learned stays in the folder until a short page or a larger one changes it,
+  whatever plans are run. If it can't be saved, the run says so and carries on.
 - A client has one request in flight at a time, which times out after 30 s.
 - A client is blocked if its last request failed, it's told to wait, its answer takes 2 s more than
   twice the usual time, or it has used up a limit whose period is at least as long as the firm's.

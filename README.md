@@ -37,6 +37,13 @@ It prints a table of the clients once it has their record counts, about every te
 works, and at the end. Each is `complete`, `stuck` with a reason, or has a count of the requests left
 and the time when it's `expected`, with `(late)` if that's past its deadline.
 
+The service may send fewer entries than `page_size`. A page is short if it isn't empty, has fewer
+entries than were asked for, and leaves its month unfinished. From a run's first short page on, the
+requests left and the forecasts go by the largest page that the run has received, and the table is
+printed again if that lowers the size. One size serves all clients, and **forecasts may be early
+until it's known**. The next run on the folder starts from that size, or `page_size` if that's
+smaller, and a larger page raises it. Each request still asks for `page_size`.
+
 With `--for 30m` it stops sending after that long, or sooner if no more quota will come by then. It's
 also safe to kill. Run it again on the same folder to carry on, or to bring the ledgers up to date.
 A restart keeps only whole verified months, so **`--for` has to leave time for the largest month**.
@@ -48,7 +55,7 @@ totals less than ten minutes before the run started is rechecked last. If that t
 the future, the ledger goes by deadline.
 
 A complete ledger is saved as `FOLDER/ledgers/2026-01_2026-12/acme.csv`. The rest of the folder holds
-the verified months and a log of recent requests.
+the verified months, the page size and a log of recent requests.
 
 | Exit code | Meaning |
 |-|-|

@@ -28,7 +28,7 @@ pub fn Archive.new(folder: Path, client: Str, first: YearMonth, last: YearMonth)
 }
 
 // A damaged file counts as missing, since the service can send all of it again.
-fn load<T: Json + Owned>(file: Path) -> T? {
+pub fn load<T: Json + Owned>(file: Path) -> T? {
   contents = io.read(file) catch io.Error { reason: :missing, .. } { return none }
   json.try_decode<T>(try contents.utf8())
 }

@@ -4,6 +4,7 @@ import ./archive { Archive }
 import ./ledger { Entry, Totals }
 import ./plan { Client, Plan }
 import ./pull { Pull, Query }
+import ./quota { Positive }
 import ./schedule { Need }
 
 // A ledger that matched more recently is rechecked last, so that short runs get on with the rest.
@@ -43,19 +44,19 @@ pub fn Job.new(plan: Plan, client: Client, folder: Path, run_start: Moment) -> J
   claim result.client == client
 
   archive = Archive(folder, client.id, plan.first_month, plan.last_month)
-  var job = Job { client, pull: Pull(plan.page_size, none, []), archive, run_start }
+  var job = Job { client, pull: Pull(none, []), archive, run_start }
   job.resume(plan) catch e { job.give_up("{e}") }
   job
 }
 
 fn Job.resume(edit self, plan: Plan) {
   verified = plan.months().filter_map(month => @archive.load_month(month)?.totals)
-  @pull = Pull(plan.page_size, @archive.load_totals(), verified)
+  @pull = Pull(@archive.load_totals(), verified)
   @matched_at = @archive.load_matched_at()
   if @archive.has_ledger() { @state = :unconfirmed }
 }
 
-pub fn Job.need(self) -> Need {
+pub fn Job.need(self, page_size: Positive) -> Need {
   claim (result is :nothing) == (@state is :complete | :stuck(_))
 
   // Only a saved ledger that matched in the ten minutes before the run loses its place in line.
@@ -63,15 +64,15 @@ pub fn Job.need(self) -> Need {
     == (@state is :unconfirmed and @matched_at is some(at) and 0s <= @run_start - at < 10m)
 
   match @state {
-    :pulling => if @pull.requests_left() is some(left) { :requests(left) } else { :sizing }
+    :pulling => if @pull.requests_left(page_size) is some(left) { :requests(left) } else { :sizing }
     :unconfirmed => recheck_of(@matched_at, @run_start)
     :complete | :stuck(_) => :nothing
   }
 }
 
 // What a run that started now would find, which includes a recheck of a ledger that's complete.
-pub fn Job.need_on_restart(self, now: Moment) -> Need {
-  if @state is :unconfirmed | :complete { recheck_of(@matched_at, now) } else { @need() }
+pub fn Job.need_on_restart(self, page_size: Positive, now: Moment) -> Need {
+  if @state is :unconfirmed | :complete { recheck_of(@matched_at, now) } else { @need(page_size) }
 }
 
 fn recheck_of(matched_at: Moment?, run_start: Moment) -> Need {
@@ -82,7 +83,7 @@ fn recheck_of(matched_at: Moment?, run_start: Moment) -> Need {
 // Returns what to ask for next. From then on, only an answer of that kind is taken.
 pub fn Job.ask(edit self) -> Query {
   require @state is not :complete
-  claim @need() == (old self).need()
+  claim every page_size: Positive { @need(page_size) == (old self).need(page_size) }
 
   query = @pull.next_query()
   @awaited = query
@@ -90,6 +91,8 @@ pub fn Job.ask(edit self) -> Query {
     proof_only(@steps + [if query is :totals { Step.asked_for_totals } else { :asked_for_page }])
   query
 }
+
+pub fn Job.is_mid_month(self) -> Bool { @pull.is_mid_month() }
 
 pub fn Job.interrupt(edit self) { @pull.interrupt() }
 

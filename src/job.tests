@@ -37,19 +37,19 @@ fn Job.fetch_month(edit self, number: Int) {
 
 test "each start takes up from the months that are verified" {
   var job = start()
-  expect job.need() == :sizing
+  expect job.need(page_size: 100) == :sizing
   job.fetch_totals()
   job.fetch_month(1)
 
   job = start()
-  expect job.need() == :requests(3)
+  expect job.need(page_size: 100) == :requests(3)
   job.fetch_totals()
   job.fetch_month(2)
   expect job.state == :pulling
   job.fetch_totals()
   expect job.state == :complete
 
-  expect start().need() == :deferred_recheck
+  expect start().need(page_size: 100) == :deferred_recheck
 }
 
 test "a client isn't complete if a month goes missing from the disk" {
@@ -73,10 +73,12 @@ test "a recheck is deferred for less than ten minutes after a match, and never b
   save_ledger()
   matched_at = start().matched_at else panic("a complete ledger has matched")
   for age in [0s, 10m - 1ms] {
-    expect start_at(matched_at + age).need() == :deferred_recheck
+    expect start_at(matched_at + age).need(page_size: 100) == :deferred_recheck
   }
 
-  for age in [10m, 24h * 400, -1ms, -24h] { expect start_at(matched_at + age).need() == :recheck }
+  for age in [10m, 24h * 400, -1ms, -24h] {
+    expect start_at(matched_at + age).need(page_size: 100) == :recheck
+  }
 }
 
 test "a ledger counts as older if its totals are damaged, or were saved without the time" {
@@ -84,7 +86,7 @@ test "a ledger counts as older if its totals are damaged, or were saved without 
   contents = each("?", json.object().put("months", latest_totals()).finish())
   io.save("out/months/acme/totals-2026-01_2026-02.json", contents)
   var job = start()
-  expect job.need() == :recheck
+  expect job.need(page_size: 100) == :recheck
   job.fetch_totals()
-  expect job.state == :complete and start().need() == :deferred_recheck
+  expect job.state == :complete and start().need(page_size: 100) == :deferred_recheck
 }

@@ -657,6 +657,35 @@ test "a page that's short because entries were deleted doesn't spoil the others'
   })
 }
 
+test "a size that was learned outlasts a kill, and when it's raised no table is printed" {
+  with_servers(() => {
+    set_limits(firm: 5, client: 5, seconds: 60)
+    send_pages_of(10)
+    Peers.months = [1]
+    ids = plan_alike(2, month_size: 1000, page_size: 100)
+    pull_until_killed(1s)
+    scenarios.power_loss()
+    expect requests_shown(run_command("plan.json out --for 5s"), ids[1]) == 102
+
+    wait(2m)
+    send_pages_of(50)
+    result = run_command("plan.json out --for 5s")
+    expect requests_shown(result, ids[1]) == 22 and table_times(result).size == 2
+  })
+}
+
+test "a size that can't be saved stops no client" {
+  with_servers(() => {
+    send_pages_of(10)
+    ids = plan_alike(1, month_size: 20, page_size: 100)
+    process = start_command("plan.json out")
+    wait(50ms)
+    write_file("out/page-size.json/in-the-way", "")
+    expect process.wait_for_exit(10m) == 0 and is_current(ids[0])
+    expect process.stderr().count("can't save the page size") == 1
+  })
+}
+
 data Paging { sent: Few, asked_beyond: Few, entries_beyond: [Few; 3], quota: Few }
 
 // Every month takes several of the service's pages, so the first page that's sent is short.

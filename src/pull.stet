@@ -13,7 +13,6 @@ pub type Query = totals | entries(month: YearMonth, offset: Size)
 pub type Verdict = up_to_date | outdated | does_not_add_up(YearMonth) | keeps_changing(YearMonth)
 
 pub type Pull {
-  page_size: Positive,
   latest: List<Totals>?,
   verified: Map<YearMonth, Totals>,
   unread: List<Totals> = [],  // the rest of this round
@@ -24,8 +23,8 @@ pub type Pull {
   claim every method except [take_page] { identical(@verified, old @verified) }
 
 // `latest` and `verified` are what earlier runs saved. The former is only used for estimates.
-pub fn Pull.new(page_size: Positive, take latest: List<Totals>?, verified: [Totals]) -> Pull {
-  Pull { page_size, latest, verified: Map.of(verified, totals => (totals.month, totals)) }
+pub fn Pull.new(take latest: List<Totals>?, verified: [Totals]) -> Pull {
+  Pull { latest, verified: Map.of(verified, totals => (totals.month, totals)) }
 }
 
 pub fn Pull.next_query(self) -> Query {
@@ -84,6 +83,8 @@ pub fn Pull.take_page(edit self, take page: List<Entry>) -> VerifiedMonth? {
   month
 }
 
+pub fn Pull.is_mid_month(self) -> Bool { not @entries.is_empty() }
+
 // Drops the round in progress, as a restart does.
 pub fn Pull.interrupt(edit self) {
   @unread.clear()
@@ -91,13 +92,13 @@ pub fn Pull.interrupt(edit self) {
 }
 
 // How many more requests it takes if nothing is edited, or none if there are no counts to go by.
-pub fn Pull.requests_left(self) -> Int? {
+pub fn Pull.requests_left(self, page_size: Positive) -> Int? {
   latest = try @latest
   var pages = 0
   for totals in latest {
     if not @needs_reading(totals) { continue }
     received = if @unread.first() == totals { @entries.size } else { 0 }
-    pages += max((Int(totals.count) - received).ceil_div(@page_size), 1)
+    pages += max((Int(totals.count) - received).ceil_div(page_size), 1)
   }
 
   opening_check = if pages > 0 and @unread.is_empty() { 1 } else { 0 }

@@ -19,8 +19,8 @@ fn totals_of(books: [List<Entry>]) -> List<Totals> {
 
 test "the estimate is exact when nothing is edited" (counts: [Few; 3], extra: Few) {
   books = List.filled_by(3, at => samples.entries(at + 1, counts[at]))
-  var pull = Pull(extra + 1, totals_of(books), [])
-  estimate = pull.requests_left()
+  var pull = Pull(totals_of(books), [])
+  estimate = pull.requests_left(extra + 1)
   var requests = 1
   while pull.take_totals(totals_of(books)) is not :up_to_date {
     requests += read_round(edit pull, books, extra + 1) + 1
@@ -32,7 +32,7 @@ test "the estimate is exact when nothing is edited" (counts: [Few; 3], extra: Fe
 test "only the edited month is read again, even if its sums are the same" {
   books = [samples.entries(1, 4), samples.entries(2, 3), samples.entries(3, 4)]
   var latest = totals_of(books)
-  var pull = Pull(2, none, latest)
+  var pull = Pull(none, latest)
   latest[1].revision = "r1"
   expect pull.take_totals(latest) == :outdated
   expect pull.next_query() == :entries(samples.month(2), 0)
@@ -42,7 +42,7 @@ test "only the edited month is read again, even if its sums are the same" {
 
 test "the service may send smaller pages than were asked for" {
   books = [samples.entries(1, 5)]
-  var pull = Pull(100, none, [])
+  var pull = Pull(none, [])
   expect pull.take_totals(totals_of(books)) == :outdated
   expect read_round(edit pull, books, 2) == 3
   expect pull.take_totals(totals_of(books)) == :up_to_date
@@ -50,7 +50,7 @@ test "the service may send smaller pages than were asked for" {
 
 test "a month that is short of an entry is read twice, and then given up" {
   latest = totals_of([samples.entries(1, 3)])
-  var pull = Pull(2, none, [])
+  var pull = Pull(none, [])
   for _ in 0..2 {
     expect pull.take_totals(latest) == :outdated
     _ = read_round(edit pull, [samples.entries(1, 2)], 2)
@@ -61,7 +61,7 @@ test "a month that is short of an entry is read twice, and then given up" {
 
 test "a month that is edited during five reads is given up" {
   entries = samples.entries(1, 3)
-  var pull = Pull(2, none, [])
+  var pull = Pull(none, [])
   for revision in 0..5 {
     expect pull.take_totals([samples.totals(1, entries, revision)]) == :outdated
     _ = read_round(edit pull, [entries], 2)
@@ -72,6 +72,6 @@ test "a month that is edited during five reads is given up" {
 
 test "a month whose amounts are all zero is still read" {
   entries = samples.entries(1, 2).map(entry => Entry { ..entry, debit_cents: 0, credit_cents: 0 })
-  var pull = Pull(2, none, [])
+  var pull = Pull(none, [])
   expect pull.take_totals(totals_of([entries])) == :outdated
 }

@@ -3,16 +3,17 @@ import time { Timestamp }
 import unicode
 import ./forecast { Estimate }
 import ./job { Job }
+import ./quota { Positive }
 import ./schedule { Schedule }
 
-pub fn render(jobs: [Job], schedule: Schedule, now: Moment) -> Text {
+pub fn render(jobs: [Job], schedule: Schedule, page_size: Positive, now: Moment) -> Text {
   var rows: List<List<Text>> = [["CLIENT", "DEADLINE", "REQUESTS", "STATUS"]]
   for lane, estimate in forecast.estimates(schedule) {
     job = jobs[lane]
     rows.push([
       job.client.id,
       shown(job.client.deadline),
-      requests_left(job),
+      requests_left(job, page_size),
       status(job, estimate, now),
     ])
   }
@@ -22,8 +23,8 @@ pub fn render(jobs: [Job], schedule: Schedule, now: Moment) -> Text {
     + unicode.format_table(rows, [:left, :left, :right])
 }
 
-fn requests_left(job: Job) -> Text {
-  match job.need() {
+fn requests_left(job: Job, page_size: Positive) -> Text {
+  match job.need(page_size) {
     :sizing => "?"
     :requests(left) => "{left}"
     :recheck | :deferred_recheck => "1"

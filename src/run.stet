@@ -7,12 +7,13 @@ import web
 import ./archive { Archive }
 import ./books { Answer, Books }
 import ./job { Job }
+import ./page_size { PageSize }
 import ./plan { Plan }
 import ./pull { Query }
 import ./quota { Window }
 import ./report
 import ./request_log { Event, Record, RequestLog }
-import ./schedule { Schedule }
+import ./schedule { Need, Schedule }
 import ./tokens { Renewal, Token, TokenServer, Tokens }
 
 // A client is given up after this many failed requests in a row.
@@ -26,6 +27,7 @@ pub type Run {
   pub readonly schedule: Schedule,
   pub readonly trouble: Text? = none,  // why no more requests can be sent for anyone
   tokens: Tokens = Tokens(),
+  page_size: PageSize,
   request_log: RequestLog,
   stop_at: MonotonicTime,  // no request is sent after this
   report_due: MonotonicTime = MonotonicTime.distant_past(),
@@ -51,10 +53,12 @@ spec fn are_by_deadline(jobs: [Job]) -> Bool {
   }
 }
 
-// Each lane asks for what its client's job needs.
+// Each lane asks for what its client's job needs, at the page size that's now expected.
 spec fn Run.is_in_step(self) -> Bool {
-  every lane in 0..@jobs.size { @schedule.lanes[lane].need == @jobs[lane].need() }
+  every lane in 0..@jobs.size { @schedule.lanes[lane].need == @need_of(lane) }
 }
+
+fn Run.need_of(self, lane: Size) -> Need { @jobs[lane].need(@page_size.expected()) }
 
 data Errand { lane: Size, client: Text, query: Query, token: Token, expires: MonotonicTime }
 data Reply { errand: Errand, sent: web.SendResult, ended: MonotonicTime }
@@ -88,13 +92,14 @@ pub fn Run.new(plan: Plan, folder: Path, time_limit: Duration) -> Run {
   }
 
   jobs = jobs_by_deadline(plan, folder, Clock.now())
-  needs = jobs.map(job => job.need())
+  page_size = PageSize(folder, plan.page_size)
+  needs = jobs.map(job => job.need(page_size.expected()))
 
   // The date is read first, so that a delay between the two can't make a request look older.
   now = Clock.now()
   schedule = Schedule(plan.firm_limit, plan.client_limit, needs, Clock.monotonic())
   stop_at = schedule.now() + time_limit
-  var run = Run { jobs, schedule, request_log: RequestLog(folder), stop_at }
+  var run = Run { jobs, schedule, page_size, request_log: RequestLog(folder), stop_at }
 
   lifetime = books.timeout + max(plan.firm_limit.period(), plan.client_limit.period())
   run.recall_all(run.request_log.recover(now, lifetime), now)
@@ -192,7 +197,7 @@ pub fn Run.pull_from(edit self, service: Books, token_server: TokenServer) {
   // From here on, a forecast is about the next run, which starts from what's saved.
   for lane, edit job in @jobs {
     job.interrupt()
-    @schedule.set_need(lane, job.need_on_restart(Clock.now()))
+    @schedule.set_need(lane, job.need_on_restart(@page_size.expected(), Clock.now()))
   }
 }
 
@@ -303,7 +308,9 @@ fn Run.note_counts(edit self) {
   }
 }
 
-pub fn Run.report(self) -> Text { report.render(@jobs, @schedule, Clock.now()) }
+pub fn Run.report(self) -> Text {
+  report.render(@jobs, @schedule, @page_size.expected(), Clock.now())
+}
 
 fn Run.is_sending(self) -> Bool {
   @trouble is none and @schedule.has_work() and @schedule.now() < @stop_at
@@ -333,11 +340,11 @@ fn Run.next_errand(edit self, token: Token) -> Errand? {
   }
 
   // A later deadline only goes first for a new client's counts, or ahead of a deferred recheck.
-  claim if result is some(errand) and (old @jobs)[errand.lane].need() is not :sizing {
+  claim if result is some(errand) and (old self).need_of(errand.lane) is not :sizing {
     every lane, job in old @jobs {
       if job.client.deadline < @jobs[errand.lane].client.deadline
           and (old @schedule).may_send(lane) {
-        job.need() is :deferred_recheck
+        (old self).need_of(lane) is :deferred_recheck
       }
     }
   }
@@ -369,6 +376,8 @@ fn Run.end_renewal(edit self, renewal: Renewal) {
 }
 
 fn Run.receive(edit self, reply: Reply, take answer: Answer) {
+  require reply.errand.lane < @jobs.size
+
   // Once the other end has dealt with a request, it costs the same whatever the answer was.
   claim if is_answered_or_closed(reply.sent) {
     @schedule.has_counted(reply.errand.lane, reply.ended, since: old @schedule)
@@ -414,8 +423,18 @@ fn Run.receive(edit self, reply: Reply, take answer: Answer) {
     @schedule.paused_until == old @schedule.paused_until
   }
 
-  // Whatever happens to one client, the others' jobs and lanes are left as they were.
-  claim @has_only_changed(reply.errand.lane, since: old self)
+  // Whatever happens to one client, the others' jobs and lanes are left as they were, except that
+  // their requests are reckoned again if a page changes the size that's expected.
+  claim if old answer is :page(_) and @page_size.expected() != (old @page_size).expected() {
+    every other in 0..@jobs.size {
+      if other != reply.errand.lane {
+        identical(@jobs[other], (old @jobs)[other])
+          and @schedule.lanes[other].differs_only_in_need((old @schedule).lanes[other])
+      }
+    }
+  } else {
+    @has_only_changed(reply.errand.lane, since: old self)
+  }
 
   // So is the token that they share.
   claim every now: MonotonicTime { @tokens.fresh(now) == (old @tokens).fresh(now) }
@@ -431,7 +450,11 @@ fn Run.receive(edit self, reply: Reply, take answer: Answer) {
     :page(entries) => {
       @tokens.note_success(reply.errand.client, reply.errand.token.number)
       @schedule.end_in_success(lane, arrived_by)
+      count = entries.size
       @jobs[lane].take_page(entries)
+      prove @schedule.has_counted(lane, arrived_by, since: old @schedule)
+      @note_page(count, @jobs[lane].is_mid_month())
+      prove @schedule.has_counted(lane, arrived_by, since: old @schedule)
     }
     :over_firm_limit(wait) => {
       log("the service says that the firm is over its limit, so all clients wait {wait}")
@@ -453,6 +476,7 @@ fn Run.receive(edit self, reply: Reply, take answer: Answer) {
     }
   }
 
+  prove @schedule.has_counted(lane, arrived_by, since: old @schedule)
   @note_progress(lane)
 }
 
@@ -471,12 +495,44 @@ spec fn Run.has_only_changed(self, lane: Size, since: Run) -> Bool {
   }
 }
 
+fn Run.note_page(edit self, entries: Size, leaves_month_unfinished: Bool) {
+  claim identical(@jobs, old @jobs) and @schedule.differs_only_in_needs(old @schedule)
+  claim if @page_size.expected() == (old @page_size).expected() {
+    identical(@schedule, old @schedule)
+  } else {
+    @is_in_step()
+  }
+
+  earlier = @page_size.expected()
+  @page_size.note_page(entries, leaves_month_unfinished) catch e {
+    log("can't save the page size for the next run: {e}")
+  }
+
+  if @page_size.expected() != earlier { @reckon_again() }
+
+  // Only a run's first short page can lower it.
+  if @page_size.expected() < earlier { @report_due = @schedule.now() }
+}
+
+fn Run.reckon_again(edit self) {
+  claim @is_in_step() and @schedule.differs_only_in_needs(old @schedule)
+
+  for lane in 0..@jobs.size {
+    invariant @schedule.differs_only_in_needs(old @schedule)
+    invariant every done in 0..lane { @schedule.lanes[done].need == @need_of(done) }
+
+    @schedule.set_need(lane, @need_of(lane))
+  }
+}
+
 fn Run.note_progress(edit self, lane: Size) {
   claim @has_only_changed(lane, since: old self)
+  claim identical(@jobs, old @jobs) and @schedule.differs_only_in_needs(old @schedule)
+  claim @schedule.lanes[lane].need == @need_of(lane)
 
   job = @jobs[lane]
-  is_newly_sized = @schedule.lanes[lane].need is :sizing and job.need() is not :sizing
-  @schedule.set_need(lane, job.need())
+  is_newly_sized = @schedule.lanes[lane].need is :sizing and @need_of(lane) is not :sizing
+  @schedule.set_need(lane, @need_of(lane))
 
   match job.state {
     :complete => log("{job.client.id} is complete")

@@ -30,6 +30,10 @@ pub type Lane {
   pub readonly failures: Size = 0,  // in a row
 }
 
+pub spec fn Lane.differs_only_in_need(self, other: Lane) -> Bool {
+  identical(self, Lane { ..other, need: @need })
+}
+
 fn Lane.is_ready(self, now: MonotonicTime) -> Bool {
   @need is not :nothing and @sent_at is none and @paused_until <= now and @own.room() > 0
 }
@@ -118,6 +122,13 @@ pub spec fn Schedule.carries_on(self, earlier: Schedule) -> Bool {
   @firm.carries_on(earlier.firm)
     and @lanes.size == earlier.lanes.size
     and every at in 0..@lanes.size { @lanes[at].own.carries_on(earlier.lanes[at].own) }
+}
+
+pub spec fn Schedule.differs_only_in_needs(self, other: Schedule) -> Bool {
+  identical(@firm, other.firm)
+    and @paused_until == other.paused_until
+    and @lanes.size == other.lanes.size
+    and every at in 0..@lanes.size { @lanes[at].differs_only_in_need(other.lanes[at]) }
 }
 
 pub fn Schedule.new(
@@ -276,6 +287,8 @@ fn Schedule.end_turn(edit self, client: Size, arrived_by: MonotonicTime) {
 }
 
 pub fn Schedule.end_in_success(edit self, client: Size, answered_at: MonotonicTime) {
+  claim @has_counted(client, answered_at, since: old self)
+
   edit lane = @lanes[client]
   taken = answered_at - (lane.sent_at else panic("only a turn that was started can end"))
   lane.latency = moving_average(lane.latency, taken)
@@ -300,6 +313,8 @@ pub fn Schedule.end_in_failure(
   arrived_by: MonotonicTime,
   wait: Duration = 0s,
 ) {
+  claim @has_counted(client, arrived_by, since: old self)
+
   @end_turn(client, arrived_by)
   @lanes[client].failures += 1
   @pause_client(client, max(wait, backoff.delay_after(@lanes[client].failures, 1s, 1m)))
@@ -312,6 +327,8 @@ pub fn Schedule.end_in_firm_pause(
   answered_at: MonotonicTime,
   wait: Duration,
 ) {
+  claim @has_counted(client, answered_at, since: old self)
+
   @end_turn(client, answered_at)
   @pause_firm(wait)
 }
