@@ -764,6 +764,21 @@ test "a restart counts earlier requests for the longer of the two periods" {
   })
 }
 
+test "a plan with shorter periods doesn't make the folder forget another plan's requests" {
+  with_servers(() => {
+    Peers.months = [1]
+    Peers.month_sizes["acme"] = 30
+    for (id, seconds, exit_code) in [("acme", 3600, 1), ("birch", 1, 0), ("acme", 3600, 1)] {
+      Peers.firm_limit = Limit { requests: 100, seconds: 1 }
+      Peers.client_limit = Limit { requests: 3, seconds }
+      write_plan([due_in(id, 2h)])
+      expect run_command("plan.json out --for 2s").exit_code == exit_code
+      expect Peers.requests_for("acme") == 3
+      wait(35s)
+    }
+  })
+}
+
 test "the requests of a client that has left the plan still count against the firm" {
   with_servers(() => {
     set_limits(firm: 3, client: 3, seconds: 60)
