@@ -826,8 +826,8 @@ test "however runs end and the clients change between them, no limit is exceeded
   restarts: [Restart; 4],
 ) {
   with_servers(() => {
-    Peers.firm_limit = Limit { requests: firm.requests, seconds: firm.period.seconds }
-    Peers.client_limit = Limit { requests: own.requests, seconds: own.period.seconds }
+    Peers.firm_limit = firm.limit()
+    Peers.client_limit = own.limit()
     for restart in restarts {
       ids = [0, 1, 2].filter(at => restart.in_plan[at]).map(at => clients[at])
       write_plan(ids.map(id => due_in(id, 1h)))
@@ -841,6 +841,48 @@ test "however runs end and the clients change between them, no limit is exceeded
     write_plan(clients.map(id => due_in(id, 1h)))
     process = start_command("plan.json out")
     expect process.wait_for_exit(30h) == 0 and clients.all(id => is_current(id))
+  })
+}
+
+table Gap       | time: Duration {
+  at_once       | 0s
+  past_a_minute | 95s
+  hours         | 2h
+  nearly_a_day  | 24h - 1m
+}
+
+data OtherPlan { after: Gap, firm: DrawnLimit, own: DrawnLimit, has_clients: Bool }
+
+fn DrawnLimit.limit(self) -> Limit { Limit { requests: @requests, seconds: @period.seconds } }
+
+fn run_briefly(ids: [Text], firm: Limit, own: Limit) {
+  Peers.firm_limit = firm
+  Peers.client_limit = own
+  write_plan(ids.map(id => due_in(id, 1h)))
+  expect run_command("plan.json out --for 3s").exit_code is 0 | 1
+}
+
+test "whatever plans are run in between, a limit of up to a day isn't exceeded" (
+  requests: Few,
+  is_daily: Bool,
+  is_firms: Bool,
+  others: [OtherPlan; 3],
+) {
+  tight = Limit { requests, seconds: if is_daily { 86_400 } else { 3600 } }
+  ample = Limit { requests: 99, seconds: 1 }
+  (firm, own) = if is_firms { (tight, ample) } else { (ample, tight) }
+  with_servers(() => {
+    for id in clients { Peers.month_sizes[id] = 100 }
+    run_briefly(clients, firm, own)
+    for other in others {
+      wait(other.after.time)
+      run_briefly(
+        if other.has_clients { clients } else { [] },
+        other.firm.limit(),
+        other.own.limit(),
+      )
+      run_briefly(clients, firm, own)
+    }
   })
 }
 

@@ -24,6 +24,22 @@ pub spec fn requests_within(span: Duration, records: [Record], now: Moment, only
   )
 }
 
+// Whether both count the same, for the firm and for each client, over any span up to `within`.
+pub spec fn has_same_requests(
+  kept: [Record],
+  found: [Record],
+  now: Moment,
+  within: Duration,
+) -> Bool {
+  every span: Duration {
+    every only: Text? {
+      if span <= within {
+        requests_within(span, kept, now, only) == requests_within(span, found, now, only)
+      }
+    }
+  }
+}
+
 pub type RequestLog { file: Path }
 
 pub fn RequestLog.new(folder: Path) -> RequestLog { RequestLog { file: "{folder}/requests.jsonl" } }
@@ -35,13 +51,7 @@ pub fn RequestLog.add(self, take event: Event) {
 // Returns the records that still matter, and drops the others from the file.
 pub fn RequestLog.recover(self, now: Moment, request_lifetime: Duration) -> List<Record> {
   claim if succeeds {
-    last RequestLog.read returned found and every span: Duration {
-      every only: Text? {
-        if span <= request_lifetime {
-          requests_within(span, result, now, only) == requests_within(span, found, now, only)
-        }
-      }
-    }
+    last RequestLog.read returned found and has_same_requests(result, found, now, request_lifetime)
   }
 
   // The run after this one needs them too.

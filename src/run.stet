@@ -91,6 +91,15 @@ pub fn Run.new(plan: Plan, folder: Path, time_limit: Duration) -> Run {
       and result.has_recalled(logged, date)
   }
 
+  // Whatever this plan's periods are, the log still serves a later one with periods of up to a day.
+  claim if succeeds {
+    last RequestLog.read returned logged
+      and last Clock.now returned date
+      and every RequestLog.rewrite(_, kept) returned _ {
+        request_log.has_same_requests(kept, logged, date, within: 24h + 30s)
+      }
+  }
+
   jobs = jobs_by_deadline(plan, folder, Clock.now())
   page_size = PageSize(folder, plan.page_size)
   needs = jobs.map(job => job.need(page_size.expected()))
