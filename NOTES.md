@@ -14,7 +14,8 @@
 
 ## Rules that must always hold
 1. We never knowingly send a request that would put a client, or the firm, over its limit, even
-   after a restart.
+   after a restart. For a limit with a period of up to a day, that holds whatever plans were run on
+   the folder in between.
 2. A ledger is marked complete only when its entries match the service's totals to the cent.
 3. One blocked client never holds up the others. A client whose requests fail costs them no more of
    the firm's quota than the same requests would if they succeeded, unless they get no response.
@@ -46,8 +47,6 @@
   restart may wait up to 30 s longer than the last forecast said.
 - Requests are counted for each folder. Other users of the quota only show as 429s, and setting the
   clock forward between runs makes the earlier requests look older than they are.
-- A run keeps logged requests for the longer of its own plan's two periods, and 30 s. A later plan
-  with a longer period can't count those that were dropped.
 - A 429 with no `Retry-After` means a minute. Its wait outlasts a restart, unlike a 408's or a 5xx's.
   One that's about the firm is neither a failure nor a success of the client's.
 - An error's status and headers count even if its body is cut off.

@@ -57,6 +57,10 @@ the future, the ledger goes by deadline.
 A complete ledger is saved as `FOLDER/ledgers/2026-01_2026-12/acme.csv`. The rest of the folder holds
 the verified months, the page size and a log of recent requests.
 
+Every run keeps the logged requests for **a day and 30 s**, or for its plan's longest period and 30 s
+if that's more. So a limit with a period of up to a day holds whatever plans are run in between. A
+longer one may be exceeded if a plan with shorter periods has dropped requests from the log.
+
 | Exit code | Meaning |
 |-|-|
 | 0 | Every ledger is complete. |

@@ -21,6 +21,9 @@ const max_failures = 8
 
 const report_interval = 10m
 
+// Logged requests are kept for a limit with this period, in case a later plan has one.
+const min_logged_period = 24h
+
 pub type Run {
   // A client has the same position in `jobs` as among the schedule's lanes.
   pub readonly jobs: List<Job>,
@@ -110,7 +113,8 @@ pub fn Run.new(plan: Plan, folder: Path, time_limit: Duration) -> Run {
   stop_at = schedule.now() + time_limit
   var run = Run { jobs, schedule, page_size, request_log: RequestLog(folder), stop_at }
 
-  lifetime = books.timeout + max(plan.firm_limit.period(), plan.client_limit.period())
+  longest_period = max(plan.firm_limit.period(), plan.client_limit.period())
+  lifetime = books.timeout + max(longest_period, min_logged_period)
   run.recall_all(run.request_log.recover(now, lifetime), now)
   run
 }
