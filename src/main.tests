@@ -206,6 +206,21 @@ test "a wait that the service asked for outlasts a restart" {
   })
 }
 
+test "an error's wait outlasts a restart, for that client alone" {
+  status = each(503, 408, 500)
+  with_servers(() => {
+    set_limits(firm: 99, client: 99)
+    Peers.overrides["acme"] = FakeResponse { status, headers: [("retry-after", "600")] }
+    write_plan([due_in("acme", 1h), due_in("birch", 2h)])
+    for birch_requests in [5, 6] {
+      result = run_command("plan.json out --for 2s")
+      expect result.exit_code == 1 and last_row(result, "birch").ends_with("complete")
+      expect Peers.requests_for("acme") == 1 and Peers.requests_for("birch") == birch_requests
+      expect last_row(result, "acme").ends_with("expected after 2027-03-01T09:10:00Z")
+    }
+  })
+}
+
 test "a later run asks once for each client, and rereads only an edited month" {
   with_servers(() => {
     Peers.edits.push(Edit { client: "birch", before_request: 9, month: 2, cents: 1 })
