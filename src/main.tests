@@ -221,6 +221,48 @@ test "an error's wait outlasts a restart, for that client alone" {
   })
 }
 
+type ServerError = Int where 500 <= it <= 599
+type WaitStatus = timeout | too_many | server_error(ServerError)
+
+test "whichever request is told to wait, and however the run ends, the wait is taken in full" (
+  kind: WaitStatus,
+  request: Few,
+  failures_before: [Bool; 7],
+  hours: Few,
+  is_killed: Bool,
+) {
+  status = match kind {
+    :timeout => 408
+    :too_many => 429
+    :server_error(code) => code
+  }
+
+  with_servers(() => {
+    set_limits(firm: 99, client: 99)
+    write_plan([due_in("acme", 1h)])
+    told = request + failures_before.count(fails_first => fails_first)
+    for number in request..told {
+      Peers.single_overrides[("acme", number)] = response_for(:broken)
+    }
+
+    headers: List<(Text, Text)> = [("retry-after", "{hours * 10 * 3600}")]
+    Peers.single_overrides[("acme", told)] = FakeResponse { status, headers }
+    if is_killed and told - request < 7 {
+      pull_until_killed(3m)
+    } else {
+      _ = run_command("plan.json out --for 3m")
+    }
+
+    // The wait has to outlast a plan that doesn't have this client, too.
+    write_plan([due_in("birch", 1h)])
+    expect run_command("plan.json out --for 2s").exit_code == 0
+    write_plan([due_in("acme", 1h)])
+    expect start_command("plan.json out").wait_for_exit(41h) == 0
+    calls = Peers.calls.filter(call => call.client == "acme")
+    expect 0s <= calls[told].at - calls[told - 1].at - 10h * hours < 1s
+  })
+}
+
 test "a later run asks once for each client, and rereads only an edited month" {
   with_servers(() => {
     Peers.edits.push(Edit { client: "birch", before_request: 9, month: 2, cents: 1 })

@@ -436,6 +436,19 @@ fn Run.receive(edit self, reply: Reply, take answer: Answer) {
     @schedule.paused_until == old @schedule.paused_until
   }
 
+  // It's logged for the next run too, or else this one ends in trouble.
+  claim if old answer is :over_client_limit(wait) | :failed(_, wait) and wait > 0s {
+    @trouble is not none
+      or any RequestLog.add(_, event) returned _ {
+        event is :client_pause(client, logged) and client == reply.errand.client and logged == wait
+      }
+  }
+
+  claim if old answer is :over_firm_limit(wait) {
+    @trouble is not none
+      or any RequestLog.add(_, event) returned _ { event is :firm_pause(logged) and logged == wait }
+  }
+
   // Whatever happens to one client, the others' jobs and lanes are left as they were, except that
   // their requests are reckoned again if a page changes the size that's expected.
   claim if old answer is :page(_) and @page_size.expected() != (old @page_size).expected() {
