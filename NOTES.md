@@ -24,6 +24,7 @@
    the forecast is as good, as if the plan had given the service's page size.
 5. A restart keeps all verified months, and a verified month is read again only if it changed.
 6. Every client that isn't finished is reported, with when to expect it or why it's stuck.
+7. No wait that the bookkeeping service asked for is cut short by a restart.
 
 ## Other rules
 - Each new client gets one request for its record counts before any pull or recheck goes on. Equal
@@ -47,8 +48,10 @@
   restart may wait up to 30 s longer than the last forecast said.
 - Requests are counted for each folder. Other users of the quota only show as 429s, and setting the
   clock forward between runs makes the earlier requests look older than they are.
-- A 429 with no `Retry-After` means a minute. Its wait outlasts a restart, unlike a 408's or a 5xx's.
-  One that's about the firm is neither a failure nor a success of the client's.
+- A 429 with no `Retry-After` means a minute. One that's about the firm is neither a failure nor a
+  success of the client's.
+- Only a 408, a 429 or a 5xx can ask for a wait. A restart forgets the token server's waits, and the
+  pauses that we add after a failure.
 - An error's status and headers count even if its body is cut off.
 - A client is stuck for the rest of the run after eight failed requests in a row, a status that
   retrying won't mend (such as 403 or 404), a file that can't be saved or read, two reads of an

@@ -83,6 +83,7 @@ Both addresses have to be https, unless they're on this machine.
   The amounts are whole numbers, and the rest are texts. No two entries of a month share an `id`.
 
 A 429 pauses that client for its `Retry-After`, or every client if it has `X-Limit-Scope: firm`.
+The `Retry-After` of a 408 or a 5xx pauses that client alone. These waits all outlast a restart.
 
 A request that's answered, with any status or body, or whose connection is refused or closed, counts
 against both limits just as one that succeeded at that moment would. One that gets no response at

@@ -247,6 +247,8 @@ test "whichever request is told to wait, and however the run ends, the wait is t
 
     headers: List<(Text, Text)> = [("retry-after", "{hours * 10 * 3600}")]
     Peers.single_overrides[("acme", told)] = FakeResponse { status, headers }
+
+    // The eighth failure in a row ends the run, so there's none to kill.
     if is_killed and told - request < 7 {
       pull_until_killed(3m)
     } else {

@@ -20,6 +20,13 @@ test "records last for as long as they matter, and a torn line is skipped" {
   expect io.read("requests.jsonl").is_empty()
 }
 
+test "a wait of any length is read back" {
+  log = RequestLog(".")
+  wait = each(1s, 24h * 400, forever)
+  log.add(:client_pause("acme", wait))
+  expect events_at(log, Clock.now()) == [:client_pause("acme", wait)]
+}
+
 test "setting the clock back a year doesn't use up a year's quota" {
   log = RequestLog(".")
   log.add(:request("acme"))

@@ -487,15 +487,12 @@ fn Run.receive(edit self, reply: Reply, take answer: Answer) {
       @schedule.end_in_firm_pause(lane, arrived_by, wait)
       _ = @remember(:firm_pause(wait))
     }
-    :over_client_limit(wait) => {
-      @set_back(lane, arrived_by, wait, "the service says that it's over its limit")
-      _ = @remember(:client_pause(reply.errand.client, wait))
-    }
+    :over_client_limit(wait) => @set_back(reply, wait, "the service says that it's over its limit")
     :token_refused => {
       @tokens.note_refusal(reply.errand.client, reply.errand.token.number)
-      @set_back(lane, arrived_by, 0s, "the service refused the token")
+      @set_back(reply, 0s, "the service refused the token")
     }
-    :failed(reason, wait) => @set_back(lane, arrived_by, wait, reason)
+    :failed(reason, wait) => @set_back(reply, wait, reason)
     :refused(reason) => {
       @schedule.end_in_failure(lane, arrived_by)
       @jobs[lane].give_up(reason)
@@ -569,8 +566,14 @@ fn Run.note_progress(edit self, lane: Size) {
   if is_newly_sized { @note_counts() }
 }
 
-fn Run.set_back(edit self, lane: Size, arrived_by: MonotonicTime, wait: Duration, reason: Str) {
-  @schedule.end_in_failure(lane, arrived_by, wait)
+// `wait` is what the service asked for, if anything, and the next run has to take it too.
+fn Run.set_back(edit self, reply: Reply, wait: Duration, reason: Str) {
+  claim @schedule.has_counted(reply.errand.lane, reply.arrived_by(), since: old @schedule)
+
+  if wait > 0s { _ = @remember(:client_pause(reply.errand.client, wait)) }
+
+  lane = reply.errand.lane
+  @schedule.end_in_failure(lane, reply.arrived_by(), wait)
   if @schedule.lanes[lane].failures >= max_failures {
     return @jobs[lane].give_up("{max_failures} requests in a row failed: {reason}")
   }
