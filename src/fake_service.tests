@@ -6,8 +6,6 @@ import ./ledger { Entry }
 import ./quota { Limit }
 import ./samples
 
-const token_life = 90s
-
 // `month` is none in a request for the totals.
 pub data Call { at: Moment, client: Text, month: Int? }
 
@@ -27,6 +25,8 @@ pub shared type Service {
   pub edits: List<Edit> = [],
   pub overrides: Map<Text, FakeResponse> = Map(),                // by client
   pub single_overrides: Map<(Text, Int), FakeResponse> = Map(),  // by client and request number
+  pub token_life: Duration = 90s,
+  pub token_delay_ms: Int = 0,
   pub token_expiries: List<Moment> = [],
   pub renewal_override: FakeResponse? = none,  // for each request for a token once one is issued
   pub revoked_tokens: Int = 0,                 // this many of the first tokens never work
@@ -68,9 +68,13 @@ fn Service.issue_token(edit self, request: PeerRequest) -> FakeResponse {
 
   if not @token_expiries.is_empty() and @renewal_override is some(response) { return response }
   token = "token-{@token_expiries.size}"
-  @token_expiries.push(@now() + token_life)
+  @token_expiries.push(@now() + @token_life)
   FakeResponse {
-    body: json.object().put("access_token", token).put("expires_in", token_life.seconds()).finish(),
+    body: json.object()
+      .put("access_token", token)
+      .put("expires_in", @token_life.seconds())
+      .finish(),
+    delay_ms: @token_delay_ms,
   }
 }
 

@@ -565,6 +565,26 @@ test "however a client is blocked and the token server fails, a good token serve
   })
 }
 
+test "clients that got over a revoked token don't wait with one that's refused the next" {
+  with_servers(() => {
+    set_limits(firm: 100, client: 4)
+    Peers.token_life = 1h
+    Peers.token_delay_ms = 100  // So all three try the first token before there's a second.
+    Peers.months = [1]
+    ids = plan_alike(3, month_size: 100)
+    process = start_command("plan.json out --for 30s")
+    wait(100ms + 300ms)  // This is from when the first token comes.
+    Peers.revoked_tokens = 1
+    wait(2200ms)
+    expect Peers.refused_tokens == 3 and Peers.token_expiries.size == 2
+
+    Peers.overrides[ids[0]] = response_for(:token_refused)
+    Peers.renewal_override = FakeResponse { status: 429, headers: [("retry-after", "600")] }
+    expect process.wait_for_exit(1m) == 1
+    expect ids[1..].all(id => is_done_within(id, 8s))
+  })
+}
+
 test "three failing clients of sixty don't stall the other 57" {
   with_servers(() => {
     set_limits(firm: 10, client: 5)

@@ -465,6 +465,14 @@ fn Run.receive(edit self, reply: Reply, take answer: Answer) {
   // So is the token that they share.
   claim every now: MonotonicTime { @tokens.fresh(now) == (old @tokens).fresh(now) }
 
+  // A client that's served may use that token from then on, whoever else is refused it.
+  claim if old answer is :totals(_) | :page(_) { not @tokens.was_refused(reply.errand.client) }
+  claim every other: Text {
+    if other != reply.errand.client {
+      @tokens.was_refused(other) == (old @tokens).was_refused(other)
+    }
+  }
+
   lane = reply.errand.lane
   arrived_by = reply.arrived_by()
   match take answer {

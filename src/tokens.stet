@@ -41,8 +41,11 @@ pub fn Tokens.fresh(self, now: MonotonicTime) -> Token? {
   if now < token.renew_at { token } else { none }
 }
 
+// Only such a client ever has to wait while there's a fresh token.
+pub spec fn Tokens.was_refused(self, client: Str) -> Bool { @refused.has(client) }
+
 pub fn Tokens.for_client(self, client: Str, now: MonotonicTime) -> Token? {
-  claim if not @refused.has(client) { result == @fresh(now) }
+  claim if not @was_refused(client) { result == @fresh(now) }
 
   if @is_doubted and @refused.has(client) { none } else { @fresh(now) }
 }
