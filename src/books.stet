@@ -79,6 +79,25 @@ pub fn Books.interpret(self, query: Query, sent: web.SendResult, now: Moment) ->
   claim (result is :token_refused) == (sent.status() == 401)
   claim if sent.status() is some(403 | 404) { result is :refused(_) }
 
+  // A request that can't go until someone mends a certificate or a setting isn't tried again.
+  claim if sent is :invalid(_) | :not_sent(
+    :untrusted(_)
+      | :wrong_fingerprint
+      | :needs_client_certificate
+      | :tls_mismatch
+      | :tls_unavailable
+      | :proxy_refused(_)
+      | :denied
+  ) {
+    result is :refused(_)
+  }
+
+  // One that the network or the service let down is.
+  claim if sent is :timed_out | :lost(_) | :not_sent(:refused(_) | :timed_out | :peer_closed)
+      or sent.status() is some(408 | 500..=599) {
+    result is :failed(_, _)
+  }
+
   if sent is :invalid(_) or (sent is :not_sent(cause) and cause.is_lasting()) {
     return :refused(sent.describe())
   }

@@ -5,6 +5,11 @@ fn answer_to_totals(status: u16, body: Str = "", headers: [(Str, Str)] = []) -> 
 }
 
 fn answer_to(query: Query, status: u16, body: Str, headers: [(Str, Str)] = []) -> Answer {
+  response = web.Response { status, headers: web.Headers.of(headers), body: copy body.bytes }
+  interpreted(query, :response(response))
+}
+
+fn interpreted(query: Query, sent: web.SendResult) -> Answer {
   books = Books {
     url: "https://books.example",
     first_month: samples.month(1),
@@ -12,8 +17,7 @@ fn answer_to(query: Query, status: u16, body: Str, headers: [(Str, Str)] = []) -
     page_size: 9,
   }
 
-  response = web.Response { status, headers: web.Headers.of(headers), body: copy body.bytes }
-  books.interpret(query, :response(response), Clock.now())
+  books.interpret(query, sent, Clock.now())
 }
 
 fn totals_body(months: [Int]) -> Text {
@@ -39,6 +43,11 @@ test "only some statuses are worth another try" {
   expect answer_to_totals(401) == :token_refused
   expect answer_to_totals(403) == :refused("the service refused it with status 403")
   expect answer_to_totals(503, headers: [("retry-after", "9")]) == :failed("status 503", 9s)
+}
+
+test "a certificate that can't be accepted isn't worth another try, and the reason says so" {
+  sent: web.SendResult = :not_sent(:untrusted(each(:chain, :wrong_host, :expired_or_not_yet_valid)))
+  expect interpreted(:totals, sent) is :refused(reason) and reason.contains("certificate")
 }
 
 type Memo = missing | null | text(Text)

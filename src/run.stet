@@ -425,6 +425,11 @@ fn Run.receive(edit self, reply: Reply, take answer: Answer) {
       }
   }
 
+  // A failure that retrying won't mend makes the client stuck at once, with its reason.
+  claim if old answer is :refused(reason) {
+    @jobs[reply.errand.lane].state is :stuck(shown) and shown == reason
+  }
+
   // A wait that the service asks for is taken in full, and only the firm's stops everyone.
   claim if old answer is :over_client_limit(wait) | :failed(_, wait) {
     @schedule.lanes[reply.errand.lane].paused_until >= @schedule.now() + wait
