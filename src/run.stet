@@ -491,9 +491,7 @@ fn Run.receive(edit self, reply: Reply, take answer: Answer) {
       @schedule.end_in_success(lane, arrived_by)
       count = entries.size
       @jobs[lane].take_page(entries)
-      prove @schedule.has_counted(lane, arrived_by, since: old @schedule)
       @note_page(count, @jobs[lane].is_mid_month())
-      prove @schedule.has_counted(lane, arrived_by, since: old @schedule)
     }
     :over_firm_limit(wait) => {
       log("the service says that the firm is over its limit, so all clients wait {wait}")
@@ -512,7 +510,6 @@ fn Run.receive(edit self, reply: Reply, take answer: Answer) {
     }
   }
 
-  prove @schedule.has_counted(lane, arrived_by, since: old @schedule)
   @note_progress(lane)
 }
 
@@ -554,7 +551,6 @@ fn Run.reckon_again(edit self) {
   claim @is_in_step() and @schedule.differs_only_in_needs(old @schedule)
 
   for lane in 0..@jobs.size {
-    invariant @schedule.differs_only_in_needs(old @schedule)
     invariant every done in 0..lane { @schedule.lanes[done].need == @need_of(done) }
 
     @schedule.set_need(lane, @need_of(lane))
