@@ -1,17 +1,5 @@
 # Notes
 
-## Open questions
-- **Should a ledger for another period be removed when one of its months changes?** It's kept as a
-  record. So once a plan for January to February has seen an edit to January, the ledger for January
-  alone is out of date, and nothing says so. Removing it would also remove last month's close.
-- **Are ledgers for Excel, or for other programs?** They're UTF-8 with no byte-order mark, so Excel
-  may garble accented letters, and show the account 0100 as 100. Marking those for Excel would change
-  what other programs read, as the `'` before a formula already does.
-- **Should a restart remember more?** It forgets a 408's or a 5xx's `Retry-After`, and it can't count
-  another folder's requests, or those that a plan with a shorter period dropped from the log. Each
-  could take us over a limit until the service sends a 429. The log could keep those waits and a
-  day's requests, and be shared by all of a firm's folders.
-
 ## Rules that must always hold
 1. We never knowingly send a request that would put a client, or the firm, over its limit, even
    after a restart. For a limit with a period of up to a day, that holds whatever plans were run on
@@ -46,8 +34,8 @@
   sent for any other reason counts as a refused connection does.
 - A request that an earlier run made counts as if it arrived 30 s after it was sent. So a quick
   restart may wait up to 30 s longer than the last forecast said.
-- Requests are counted for each folder. Other users of the quota only show as 429s, and setting the
-  clock forward between runs makes the earlier requests look older than they are.
+- Other users of the quota only show as 429s. Setting the clock forward between runs makes the
+  earlier requests and waits look older than they are.
 - A 429 with no `Retry-After` means a minute. One that's about the firm is neither a failure nor a
   success of the client's.
 - Only a 408, a 429 or a 5xx can ask for a wait. A restart forgets the token server's waits, and the
@@ -69,5 +57,5 @@
   ages that the ledgers have then. Times are in UTC.
 - The table comes every ten minutes during a wait for quota too. If some clients' counts come late,
   it's printed once the others' are in, and again when the last of them is.
-- In a ledger, a cell that a spreadsheet would run as a formula gets a leading `'`. So does such a
-  part of a cell that follows a comma, a semicolon, a tab or a line break.
+- Tables that are due together are printed as one. So a short page that comes before the first
+  table, or just as the run ends, doesn't add another.

@@ -54,12 +54,18 @@ that short runs in quick succession get on with the rest, one that was found to 
 totals less than ten minutes before the run started is rechecked last. If that time is unknown or in
 the future, the ledger goes by deadline.
 
-A complete ledger is saved as `FOLDER/ledgers/2026-01_2026-12/acme.csv`. The rest of the folder holds
-the verified months, the page size and a log of recent requests.
+A complete ledger is saved as `FOLDER/ledgers/2026-01_2026-12/acme.csv`. The rest of the folder
+holds the verified months, the page size and a log of recent requests. A ledger for another period
+is kept as a record, and is only brought up to date by a plan for that period.
 
-Every run keeps the logged requests for **a day and 30 s**, or for its plan's longest period and 30 s
-if that's more. So a limit with a period of up to a day holds whatever plans are run in between. A
-longer one may be exceeded if a plan with shorter periods has dropped requests from the log.
+Ledgers are plain UTF-8, for other programs. A cell that a spreadsheet would run as a formula gets a
+leading `'`, and so does such a part of a cell that follows a comma, a semicolon, a tab or a line
+break. In a spreadsheet, import the ids and accounts as text.
+
+Requests are counted for each folder, so **a firm should use just one**. Every run keeps the logged
+requests for a day and 30 s, or for its plan's longest period and 30 s if that's more. So a limit
+with a period of up to a day holds whatever plans are run in between. A longer one may be exceeded
+if a plan with shorter periods has dropped requests from the log.
 
 | Exit code | Meaning |
 |-|-|
@@ -105,7 +111,9 @@ takes up one place in the firm's limit**, which no other client can use.
   service just once are only tested, against a service that keeps its own count.
 - **Restarts.** It's proved that each request that's read from the log counts until a period and
   30 s after it was logged: against the firm, even if its client has left the plan, and against a
-  client that hasn't. Each logged wait is taken up again too.
+  client that hasn't. Whatever the plan, a run that starts drops no request of the last day and 30 s
+  from the log. Each wait that's read from a 408, a 429 or a 5xx is logged, or else the run stops
+  sending, and each logged wait that's read back is taken up again.
 
   Writing and parsing the log, and that it outlasts a kill or a power cut, are only tested.
 - **Complete ledgers.** Each month's count, debits and credits are checked on every run, and it's
@@ -128,11 +136,17 @@ takes up one place in the firm's limit**, which no other client can use.
   other than its requests left or its own limit let it use. If a client could send, and the firm has
   more room than those ahead of it could use, a turn is given. A reply changes no other client's
   progress or pause, never discards the token that they share, and pauses them all only if the
-  service says that the firm is over its limit. Failures that are worth retrying make a client stuck
-  just when there are eight with no success between.
+  service says that the firm is over its limit. Once a client has been served, no reply to another
+  keeps it from using that token. A 403, a 404 or a certificate that can't be accepted makes a
+  client stuck at once. A 408, a 5xx, a timeout or a broken connection is worth retrying, and such
+  failures make a client stuck just when there are eight with no success between.
 
-  Working out the requests left, telling which failures are worth retrying, and that the loop acts
-  on each turn promptly, even while a token is being replaced, are only tested.
+  Working out the requests left, telling whether any other failure is worth retrying, and that the
+  loop acts on each turn promptly, even while a token is being replaced, are only tested.
+- **Short pages.** It's proved that whenever a turn is given, every client's requests left are
+  reckoned by the one page size that's then expected.
+
+  Learning that size, and saving it for the next run, are only tested.
 - **Rereading.** It's proved that a round of reading never includes a month that's verified at its
   current totals, that a run forgets no verified month, and that each is saved as soon as it's
   verified, or else its client is stuck.
