@@ -13,6 +13,13 @@
 5. A restart keeps all verified months, and a verified month is read again only if it changed.
 6. Every client that isn't finished is reported, with when to expect it or why it's stuck.
 7. No wait that the bookkeeping service asked for is cut short by a restart.
+8. Only `--sign-off` alters a sign-off. If it's killed or fails, that client's months are all as
+   before, or all as it would have left them.
+9. The signed-off entries, with the listed changes applied, are exactly the saved ledger's entries
+   for those months, whatever ran in between. No unchanged entry is listed.
+10. For each compared month, the signed-off sums plus the differences by account equal the totals
+    that the ledger matched, to the cent.
+11. A sign-off that can't be read or no longer adds up never counts as missing or unchanged.
 
 ## Other rules
 - Each new client gets one request for its record counts before any pull or recheck goes on. Equal
@@ -43,7 +50,8 @@
 - An error's status and headers count even if its body is cut off.
 - A client is stuck for the rest of the run after eight failed requests in a row, a status that
   retrying won't mend (such as 403 or 404), a file that can't be saved or read, two reads of an
-  unchanged month that don't add up, or five reads of a month that keeps changing.
+  unchanged month that don't add up, or five reads of a month that keeps changing. A damaged
+  sign-off only makes it stuck once its ledger has been saved.
 - After a 401, that client waits for a new token while the others carry on with the old one. So a
   revoked token costs each client one request at most. A client that's refused again doesn't get
   another token if the one that it tried works for others.
@@ -59,3 +67,10 @@
   it's printed once the others' are in, and again when the last of them is.
 - Tables that are due together are printed as one. So a short page that comes before the first
   table, or just as the run ends, doesn't add another.
+- A client's signed-off months are kept together, so damage to one counts against every plan, even
+  one that doesn't have that month.
+- `--sign-off` and `--changes` also refuse if the ledger's file no longer has the rows that its saved
+  months give, or if the totals that it matched are damaged. Pulling that plan again mends both.
+- A month that's empty in a ledger is no longer saved as it was once another plan has read entries
+  for it. A month that another plan has only seen to be empty is still saved as it was.
+- `--sign-off` and `--changes` exit 2 if a file can't be read or saved, or their output is lost.
