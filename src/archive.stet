@@ -4,6 +4,7 @@
 //     months/CLIENT/2026-01.json         a verified month
 //     months/CLIENT/totals-PERIOD.json   the latest totals, which a ledger always matches, and when
 //                                        it was last found to match the service's
+import csv
 import io
 import json { Json }
 import time { YearMonth }
@@ -66,16 +67,32 @@ pub fn Archive.save_matched_at(self, latest: [Totals], matched_at: Moment) {
 
 pub fn Archive.has_ledger(self) -> Bool { io.exists(@ledger_file) }
 
-// Puts the ledger together from the saved months. Returns false if they don't match `latest`.
-pub fn Archive.save_ledger(self, latest: [Totals]) -> Bool {
+// Returns the ledger that it saved, or none if the saved months don't match `latest`.
+pub fn Archive.save_ledger(self, latest: [Totals]) -> Ledger? {
+  complete = try @assemble(latest)
+  @write_ledger(complete)
+  complete
+}
+
+// The ledger's file doesn't have each cell exactly, so the entries come from the saved months.
+// Returns none unless those still give the rows that the file has.
+pub fn Archive.load_ledger(self) -> Ledger? {
+  saved = try @assemble(try @load_totals())
+  contents = io.read(@ledger_file) catch io.Error { reason: :missing, .. } { return none }
+  rows = csv.rows(try contents.utf8(), ',') catch _ { return none }
+  expected = csv.rows(saved.to_csv(), ',') catch _ { panic("a ledger is written as valid CSV") }
+  if rows == expected { saved } else { none }
+}
+
+// Puts the ledger together from the saved months. Returns none if they don't match `latest`.
+fn Archive.assemble(self, latest: [Totals]) -> Ledger? {
   var months = List<VerifiedMonth>()
   for totals in latest {
     month = if totals.is_empty() { ledger.verify(totals, []) } else { @load_month(totals.month) }
-    months.push(month else return false)
+    months.push(try month)
   }
 
-  @write_ledger(ledger.complete(months, latest) else return false)
-  true
+  ledger.complete(months, latest)
 }
 
 fn Archive.write_ledger(self, complete: Ledger) {

@@ -19,12 +19,12 @@ fn archive_with_january() -> Archive {
 test "a ledger lasts until the totals change" {
   archive = archive_with_january()
   expect not archive.has_ledger()
-  expect archive.save_ledger(latest_totals())
+  expect archive.save_ledger(latest_totals()) is not none
   archive.save_totals(latest_totals())
   expect archive.has_ledger()
 
   archive.save_totals(latest_totals(revision: 1))
-  expect not archive.save_ledger(latest_totals(revision: 1))
+  expect archive.save_ledger(latest_totals(revision: 1)) is none
   expect not archive.has_ledger()
   expect archive.load_totals() == latest_totals(revision: 1)
 }
@@ -36,7 +36,7 @@ test "a month that was damaged or altered on the disk is no longer verified" {
   file: Path = "out/months/acme/2026-01.json"
   io.save(file, io.read_text(file).replace("101", each("102", "?")))
   expect archive.load_month(samples.month(1)) is none
-  expect not archive.save_ledger(latest_totals())
+  expect archive.save_ledger(latest_totals()) is none
 }
 
 test "a month's file doesn't pass for another month's" {
@@ -47,8 +47,35 @@ test "a month's file doesn't pass for another month's" {
 
 test "a power cut doesn't bring back a ledger whose totals have changed" {
   archive = archive_with_january()
-  expect archive.save_ledger(latest_totals())
+  expect archive.save_ledger(latest_totals()) is not none
   archive.save_totals(latest_totals(revision: 1))
   Disk.restart(each(0..9))
   expect not archive.has_ledger()
+}
+
+test "a ledger reads back exactly, whatever its cells hold" (id: Text, account: Text, memo: Text) {
+  entries = [Entry { ..samples.entries(1, 1)[0], id, account, memo }]
+  totals = samples.totals(1, entries)
+  archive = Archive("out", "acme", samples.month(1), samples.month(1))
+  archive.save_totals([totals])
+  archive.save_month(ledger.verify(totals, entries) else panic("these totals are the entries' own"))
+  expect archive.load_ledger() is none
+  expect archive.save_ledger([totals]) is not none
+  expect archive.load_ledger() is some(saved) and saved.months[0].entries == entries
+}
+
+test "a ledger doesn't read back once it, its months or its totals have been altered" {
+  archive = archive_with_january()
+  expect archive.save_ledger(latest_totals()) is not none
+  (file, was, now) = each(
+    ("ledgers/2026-01_2026-02/acme.csv", "Sales", "Rent"),
+    ("ledgers/2026-01_2026-02/acme.csv", "Sales", `Sa"les`),
+    ("months/acme/2026-01.json", "Sales", "Rent"),
+    ("months/acme/2026-01.json", "r0", "r1"),
+    ("months/acme/totals-2026-01_2026-02.json", "months", "?"),
+  )
+  folder: Path = "out"
+  path = folder.inside(file) else panic("these files are in the folder")
+  io.save(path, io.read_text(path).replace(was, now))
+  expect archive.load_ledger() is none
 }

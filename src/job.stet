@@ -108,17 +108,17 @@ pub fn Job.take_totals(edit self, latest: [Totals]) {
 
 fn Job.settle(edit self, latest: [Totals]) -> State {
   // A client is only called complete once a ledger for these very totals has been saved.
-  claim if succeeds and result is :complete { Archive.save_ledger(_, latest) returned true }
+  claim if succeeds and result is :complete { Archive.save_ledger(_, latest) returned some(_) }
 
   // Only such a ledger is recorded as having matched.
   claim before Archive.save_matched_at(_, matched, _) {
-    Archive.save_ledger(_, matched) returned true
+    Archive.save_ledger(_, matched) returned some(_)
   }
 
   now = Clock.now()
   @archive.save_totals(latest)
   match @pull.take_totals(latest) {
-    :up_to_date => if @archive.save_ledger(latest) {
+    :up_to_date => if @archive.save_ledger(latest) is not none {
       @archive.save_matched_at(latest, now)
       @matched_at = now
       :complete
