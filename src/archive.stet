@@ -12,7 +12,7 @@ import ./ledger { Entry, Ledger, Totals, VerifiedMonth }
 
 pub type Archive { months_folder: Path, totals_file: Path, ledgers_folder: Path, ledger_file: Path }
 
-data SavedMonth { totals: Totals, entries: List<Entry> }
+pub data SavedMonth { totals: Totals, entries: List<Entry> }
 data SavedTotals { months: List<Totals>, matched_at: Moment? = none }
 
 SavedMonth is Json { is_saved = true }

@@ -1,9 +1,5 @@
 import ./samples
 
-fn verified(number: Int, entries: List<Entry>) -> VerifiedMonth {
-  verify(samples.totals(number, entries), entries) else panic("these totals are the entries' own")
-}
-
 test "a month that is off by a cent or an entry isn't verified" {
   entries = samples.entries(1, 3)
   right = samples.totals(1, entries)
@@ -30,8 +26,8 @@ test "huge amounts don't wrap around to a match" {
 }
 
 test "a ledger needs every month at its latest revision" {
-  january = verified(1, samples.entries(1, 2))
-  february = verified(2, [])
+  january = samples.verified(1, samples.entries(1, 2))
+  february = samples.verified(2, [])
   expect complete([january, february], [january.totals, february.totals]) is not none
   expect complete([january], [january.totals, february.totals]) is none
   expect complete([january], [Totals { ..january.totals, revision: "r1" }]) is none
@@ -39,7 +35,7 @@ test "a ledger needs every month at its latest revision" {
 
 test "the CSV has exact amounts, and no cell that a spreadsheet would run" {
   entry = Entry { ..samples.entries(1, 1)[0], memo: "=1+1", debit_cents: -5, credit_cents: 123_450 }
-  month = verified(1, [entry])
+  month = samples.verified(1, [entry])
   books = complete([month], [month.totals]) else panic("these totals are the month's own")
   expect books.to_csv().lines() == [
     "id,date,account,memo,debit,credit",

@@ -1,6 +1,6 @@
 // Small books for the tests. Months are numbered within 2026.
 import time { YearMonth }
-import ./ledger { Entry, Totals }
+import ./ledger { Entry, Ledger, Totals, VerifiedMonth }
 
 pub fn month(number: Int) -> YearMonth { YearMonth { year: 2026, month: number } }
 
@@ -22,4 +22,14 @@ pub fn totals(number: Int, of: [Entry], revision: Int = 0) -> Totals {
     debit_cents: of.sum(entry => entry.debit_cents),
     credit_cents: of.sum(entry => entry.credit_cents),
   }
+}
+
+pub fn verified(number: Int, of: List<Entry>) -> VerifiedMonth {
+  ledger.verify(totals(number, of), of) else panic("these totals are the entries' own")
+}
+
+pub fn ledger_of(numbers: [Int], entries_of: fn(Int) -> List<Entry>) -> Ledger {
+  months = numbers.map(number => verified(number, entries_of(number)))
+  latest = months.map(checked => checked.totals)
+  ledger.complete(months, latest) else panic("these totals are the months' own")
 }

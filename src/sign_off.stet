@@ -1,0 +1,67 @@
+// The months of one client's books that the firm works from. They're all in sign-offs/CLIENT.json,
+// so that one save changes them all or none.
+import io
+import json { Json }
+import time { YearMonth }
+import ./archive { SavedMonth }
+import ./ledger { Ledger, VerifiedMonth }
+
+pub type SignOff { months: Map<YearMonth, VerifiedMonth> }
+
+// Each of the ledger's months takes the place of its earlier sign-off, and the others keep theirs.
+pub fn SignOff.accept(edit self, saved: Ledger) {
+  for month in saved.months { @months[month.totals.month] = month }
+}
+
+pub type SignOffFile { folder: Path, file: Path }
+
+data SavedSignOff { months: List<SavedMonth> }
+
+SavedSignOff is Json { is_saved = true }
+
+pub type Unusable = unreadable(io.Error) | damaged(file: Text)
+
+pub Unusable is Shown {
+  fn text(self) -> LogLine {
+    remedy: LogLine = "restore that file, or delete it and sign off again"
+    match self {
+      :unreadable(e) => "can't read the sign-off {e}: {remedy}"
+      :damaged(file) => "the sign-off {file} is damaged: {remedy}"
+    }
+  }
+}
+
+pub fn SignOffFile.new(folder: Path, client: Str) -> SignOffFile {
+  SignOffFile { folder: "{folder}/sign-offs", file: "{folder}/sign-offs/{client}.json" }
+}
+
+// A sign-off can't be fetched again, so unlike the archive's files, a damaged one isn't missing.
+pub fn SignOffFile.load(self) -> SignOff {
+  contents = io.read(@file) catch e {
+    // A link to nothing reads as missing too.
+    is_missing = e.reason is :missing and not (io.exists(@file) catch _ { true })
+    if is_missing { return SignOff { months: Map() } }
+    fail Unusable.unreadable(e)
+  }
+
+  parse(contents) else fail Unusable.damaged(@file.display())
+}
+
+fn parse(contents: [u8]) -> SignOff? {
+  saved = try json.try_decode<SavedSignOff>(try contents.utf8())
+  var months = Map<YearMonth, VerifiedMonth>()
+  for month in take saved.months {
+    SavedMonth { totals, entries } = take month
+    if months.has(totals.month) { return none }
+    months[totals.month] = try ledger.verify(totals, entries)
+  }
+
+  if months.is_empty() { none } else { SignOff { months } }
+}
+
+pub fn SignOffFile.save(self, signed: SignOff) {
+  months =
+    signed.months.map((_, month) => SavedMonth { totals: month.totals, entries: month.entries })
+  io.make_folders(@folder)
+  io.save(@file, json.encode(SavedSignOff { months }))
+}

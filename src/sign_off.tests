@@ -1,0 +1,58 @@
+import system { FakeDisk }
+import ./samples
+
+with Fs, Disk, FileInfo, FileControl = FakeDisk.new()
+
+const acme_path: Path = "out/sign-offs/acme.json"
+
+fn acme() -> SignOffFile { SignOffFile("out", "acme") }
+
+// Signs off these months, each with this many entries.
+fn sign_off(numbers: [Int], count: Size) {
+  var signed = acme().load()
+  signed.accept(samples.ledger_of(numbers, number => samples.entries(number, count)))
+  acme().save(signed)
+}
+
+test "a sign-off replaces its own months, even with empty ones, and keeps the others" {
+  sign_off([1, 2], count: 3)
+  sign_off([2, 3], count: 0)
+  expect acme().load().months.map((month, signed) => (month.month, signed.entries))
+    == [(1, samples.entries(1, 3)), (2, []), (3, [])]
+  expect SignOffFile("out", "birch").load().months.is_empty()
+}
+
+test "a sign-off that's cut short anywhere isn't missing" {
+  sign_off([1], count: 1)
+  contents = io.read(acme_path)
+  for size in 0..contents.size {
+    io.save(acme_path, contents[..size])
+    expect acme().load() fails :damaged(_)
+  }
+}
+
+test "nor is one that no longer adds up, repeats a month or has none" {
+  sign_off([1], count: 3)
+  sign_off([2, 3], count: 0)
+  contents = io.read_text(acme_path)
+  altered = each(
+    contents.replace("101", "102"),
+    contents.replace("m1e1", "m1e0"),
+    contents.replace("2026-03", "2026-02"),
+    `{"months": []}`,
+    "\{\}",
+  )
+  io.save(acme_path, altered)
+  expect acme().load() fails :damaged(_)
+}
+
+test "nor is one that can't be read" {
+  if each(true, false) {
+    io.make_folders(acme_path)
+  } else {
+    io.make_folders("out")
+    io.save("out/sign-offs", "")
+  }
+
+  expect acme().load() fails :unreadable(_)
+}
