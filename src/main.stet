@@ -1,7 +1,7 @@
-// month-end PLAN FOLDER
+// month-end PLAN FOLDER [--for TIME | --sign-off ID]
 //
 // BOOKS_URL and TOKEN_URL say where the two servers are, and TOKEN_CLIENT_ID and
-// TOKEN_CLIENT_SECRET are the firm's credentials for the second.
+// TOKEN_CLIENT_SECRET are the firm's credentials for the second. Only a pull needs them.
 import cli
 import client
 import error
@@ -11,6 +11,7 @@ import system
 import web
 import ./books { Books }
 import ./plan { Plan }
+import ./review { Review }
 import ./run { Run }
 import ./tokens { TokenServer }
 
@@ -19,17 +20,18 @@ claim before web.Client.send(_, _, asked) { asked.truncate_body }
 
 // Pulls each client's ledger within the service's request limits, most urgent first.
 data Options {
-  plan: cli.File,         // a JSON file of the months, limits, clients and deadlines
-  folder: cli.File,       // where ledgers and progress are saved
-  time_limit: Duration?,  // stop after this long, such as 30m, and say when to expect the rest
-}
+  plan: cli.File,          // a JSON file of the months, limits, clients and deadlines
+  folder: cli.File,        // where ledgers and progress are saved
+  time_limit: Duration?,   // stop after this long, such as 30m, and say when to expect the rest
+  sign_off: cli.AnyText?,  // record this client's saved ledger as the one to work from
+} where sign_off is none or time_limit is none, "--sign-off can't be given with --for"
 
 Options is cli.Cli {
-  plan as "PLAN", folder as "FOLDER", time_limit as "--for TIME"
+  plan as "PLAN", folder as "FOLDER", time_limit as "--for TIME", sign_off as "--sign-off ID"
 }
 
 table Outcome     | exit_code: u8 {
-  all_complete    | 0
+  success         | 0
   out_of_time     | 1
   cannot_start    | 2
   needs_attention | 3
@@ -51,9 +53,7 @@ fn pull_ledgers(options: Options) -> Outcome {
   // Two runs at once would each think that they had the whole quota.
   folder = options.folder.path()
   io.make_folders(folder)
-  _lock = io.lock("{folder}/lock", 0s) catch io.Error { reason: :busy, .. } {
-    fail error.other("another run is using {options.folder}")
-  }
+  _lock = lock(folder)
 
   var month_end = Run(wanted, folder, options.time_limit else forever)
   with Http = client.new_pool(quiet: true) {
@@ -63,6 +63,12 @@ fn pull_ledgers(options: Options) -> Outcome {
   Console.print(month_end.report().trim_end())
   if month_end.trouble is some(reason) { Log.line("month-end: {system.unquoted_line(reason)}") }
   outcome_of(month_end)
+}
+
+fn lock(folder: Path) -> io.Lock {
+  io.lock("{folder}/lock", 0s) catch io.Error { reason: :busy, .. } {
+    fail error.other("another run is using {folder}")
+  }
 }
 
 fn server_address(name: Literal, take setting: Url?) -> Url {
@@ -82,14 +88,31 @@ fn outcome_of(ended: Run) -> Outcome {
       and ended.jobs.any(job => job.state is :pulling | :unconfirmed))
   claim result.exit_code is 0 | 1 | 3
 
-  if ended.jobs.all(job => job.state is :complete) { return :all_complete }
+  if ended.jobs.all(job => job.state is :complete) { return :success }
   is_stuck = ended.trouble is not none or ended.jobs.any(job => job.state is :stuck(_))
   if is_stuck { :needs_attention } else { :out_of_time }
 }
 
+fn sign_off_ledger(options: Options, id: Str) -> Outcome {
+  wanted = settings.json_file<Plan>(options.plan.path())
+  folder = options.folder.path()
+  _lock = lock(folder)
+  var review = Review(wanted, folder, id)
+  review.sign_off()
+
+  Log.line("month-end: {system.unquoted_line(review.last_match())}")
+  io.write_stdout("{id}: signed off {wanted.first_month} to {wanted.last_month}\n")
+  :success
+}
+
+fn carry_out(options: Options) -> Outcome {
+  if options.sign_off is some(id) { return sign_off_ledger(options, id.text()) }
+  pull_ledgers(options)
+}
+
 fn main() -> u8 {
   options = cli.read<Options>("month-end") catch e { return cli.report(e) }
-  outcome = pull_ledgers(options) catch e {
+  outcome = carry_out(options) catch e {
     return io.report(Outcome.cannot_start.exit_code, "month-end: {e}")
   }
 

@@ -9,6 +9,7 @@ import server/scenarios {
   start_command, wait, write_file,
 }
 import ./fake_service { Edit, Service }
+import ./old_folder
 import ./plan { Client }
 import ./quota { Limit, Positive }
 import ./samples
@@ -1236,5 +1237,90 @@ test "a slow service doesn't get its rechecks one at a time" {
     Peers.delay_ms = 1000
     start = Clock.now()
     expect pull().exit_code == 0 and Clock.now() - start < 6s
+  })
+}
+
+// ## Sign-offs
+// These tests start from the old folder, whose plan has acme and birch for January and February.
+
+const sign_off_file = "out/sign-offs/acme.json"
+
+fn write_files(files: [(Text, Text)]) {
+  for (path, contents) in files { write_file(path, contents) }
+}
+
+// There are no servers, and none of the four variables is set.
+fn offline(scene: fn()) {
+  scenarios.run(main, autostart: false, () => {
+    write_files(old_folder.files)
+    scene()
+  })
+}
+
+fn run_with(options: Str) -> CommandResult { run_command("plan.json out {options}") }
+
+fn is_refused(options: Str, reason: Str) -> Bool {
+  earlier = read_file(sign_off_file)
+  result = run_with(options)
+  result.exit_code == 2
+    and result.stdout.is_empty()
+    and result.stderr.contains(reason)
+    and read_file(sign_off_file) == earlier
+}
+
+fn edit_file(path: Str, was: Str, now: Str) {
+  write_file(path, read_file(path)?.replace(was, now) else panic("the test wrote this file"))
+}
+
+test "a ledger that an earlier build saved is signed off, with no servers or variables" {
+  offline(() => {
+    expect run_with("--sign-off acme") == CommandResult {
+      stdout: "acme: signed off 2026-01 to 2026-02\n",
+      stderr: "month-end: acme's ledger last matched the service's totals at "
+        + "2027-01-05T09:00:00Z\n",
+    }
+  })
+}
+
+test "a ledger that was saved without its time says that it's unknown" {
+  offline(() => {
+    totals_file = "out/months/acme/totals-2026-01_2026-02.json"
+    edit_file(totals_file, `,"matched_at":"2027-01-05T09:00:00Z"`, "")
+    result = run_with("--sign-off acme")
+    expect result.exit_code == 0 and result.stderr.contains("unknown")
+  })
+}
+
+test "a client, a ledger or a month that isn't there is refused, as are other options" {
+  command = "--sign-off"
+  offline(() => {
+    expect run_with("--sign-off acme").exit_code == 0
+    expect is_refused("{command} cedar", "isn't in the plan")
+    expect is_refused("{command} ../acme", "isn't in the plan")
+    expect is_refused("{command} acme --for 1m", "--for")
+    expect run_command("plan.json elsewhere {command} acme").exit_code == 2
+
+    remove_file("out/months/acme/2026-01.json")
+    expect is_refused("{command} acme", "no longer saved as they were")
+    remove_file("out/ledgers/2026-01_2026-02/acme.csv")
+    expect is_refused("{command} acme", "no saved ledger")
+  })
+}
+
+test "a folder that a pull is using is refused" {
+  with_servers(() => {
+    process = start_command("plan.json out")
+    wait(70s)
+    expect is_current("acme") and is_refused("--sign-off acme", "another run is using")
+    expect process.wait_for_exit(10m) == 0 and run_with("--sign-off acme").exit_code == 0
+  })
+}
+
+test "a sign-off that's killed or fails changes all of its months or none" {
+  is_first = each(true, false)
+  offline(() => {
+    if not is_first { expect run_with("--sign-off acme").exit_code == 0 }
+    write_files(old_folder.edited_files)
+    scenarios.check_all_or_nothing("plan.json out --sign-off acme", ignored_files: ["out/lock"])
   })
 }

@@ -50,4 +50,4 @@ fn expectation(estimate: Estimate, now: Moment, deadline: Moment) -> Text {
   "{words} {shown(at)}{if at > deadline { " (late)" } else { "" }}"
 }
 
-fn shown(moment: Moment) -> Text { Timestamp.of(moment.round_down(1s)).text() }
+pub fn shown(moment: Moment) -> Text { Timestamp.of(moment.round_down(1s)).text() }

@@ -1,0 +1,97 @@
+// A plan and a folder, byte for byte as the program wrote them before it had sign-offs.
+
+pub const files: List<(Text, Text)> = [
+  (
+    "out/ledgers/2026-01_2026-02/acme.csv",
+    "id,date,account,memo,debit,credit\r\n"
+      + "e1,2026-01-05,Bank,Invoice 7,120.00,0.00\r\n"
+      + "e2,2026-01-05,Sales,Invoice 7,0.00,120.00\r\n"
+      + "e9,2026-01-20,Rent,January,50.00,0.00\r\n"
+      + "e10,2026-01-20,Bank,January,0.00,50.00\r\n",
+  ),
+  (
+    "out/ledgers/2026-01_2026-02/birch.csv",
+    "id,date,account,memo,debit,credit\r\n" + "b1,2026-02-10,Bank,,7.00,0.00\r\n",
+  ),
+  (
+    "out/months/acme/2026-01.json",
+    `{"totals":{"month":"2026-01","revision":"r1",`
+      + `"count":4,"debit_cents":17000,"credit_cents":17000},"entries":[`
+      + `{"id":"e1","date":"2026-01-05","account":"Bank","memo":"Invoice 7",`
+      + `"debit_cents":12000,"credit_cents":0},`
+      + `{"id":"e2","date":"2026-01-05","account":"Sales","memo":"Invoice 7",`
+      + `"debit_cents":0,"credit_cents":12000},`
+      + `{"id":"e9","date":"2026-01-20","account":"Rent","memo":"January",`
+      + `"debit_cents":5000,"credit_cents":0},`
+      + `{"id":"e10","date":"2026-01-20","account":"Bank","memo":"January",`
+      + `"debit_cents":0,"credit_cents":5000}]}`,
+  ),
+  (
+    "out/months/acme/totals-2026-01_2026-02.json",
+    `{"months":[{"month":"2026-01","revision":"r1",`
+      + `"count":4,"debit_cents":17000,"credit_cents":17000},`
+      + `{"month":"2026-02","revision":"r1","count":0,"debit_cents":0,"credit_cents":0}],`
+      + `"matched_at":"2027-01-05T09:00:00Z"}`,
+  ),
+  (
+    "out/months/birch/2026-02.json",
+    `{"totals":{"month":"2026-02","revision":"r0",`
+      + `"count":1,"debit_cents":700,"credit_cents":0},"entries":[`
+      + `{"id":"b1","date":"2026-02-10","account":"Bank","memo":"",`
+      + `"debit_cents":700,"credit_cents":0}]}`,
+  ),
+  (
+    "out/months/birch/totals-2026-01_2026-02.json",
+    `{"months":[{"month":"2026-01","revision":"r0",`
+      + `"count":0,"debit_cents":0,"credit_cents":0},{"month":"2026-02","revision":"r0",`
+      + `"count":1,"debit_cents":700,"credit_cents":0}],"matched_at":"2027-01-05T09:00:00Z"}`,
+  ),
+  (
+    "plan.json",
+    `{"first_month": "2026-01", "last_month": "2026-02", "page_size": 100, `
+      + `"firm_limit": {"requests": 100, "seconds": 1}, `
+      + `"client_limit": {"requests": 20, "seconds": 1}, "clients": [`
+      + `{"id": "acme", "deadline": "2027-01-11T09:00:00Z"}, `
+      + `{"id": "birch", "deadline": "2027-01-12T17:00:00Z"}]}`,
+  ),
+]
+
+// What a later pull replaced, once acme had edited both months.
+pub const edited_files: List<(Text, Text)> = [
+  (
+    "out/ledgers/2026-01_2026-02/acme.csv",
+    "id,date,account,memo,debit,credit\r\n"
+      + "e1,2026-01-05,Bank,Invoice 7,120.00,0.00\r\n"
+      + "e2,2026-01-05,Sales,Invoice 7a,0.00,120.00\r\n"
+      + "e9,2026-01-20,Office,January,50.00,0.00\r\n"
+      + "e11,2026-01-31,Bank,Fee,0.00,0.01\r\n"
+      + "e10,2026-02-01,Bank,January,0.00,50.00\r\n",
+  ),
+  (
+    "out/months/acme/2026-01.json",
+    `{"totals":{"month":"2026-01","revision":"r2",`
+      + `"count":4,"debit_cents":17000,"credit_cents":12001},"entries":[`
+      + `{"id":"e1","date":"2026-01-05","account":"Bank","memo":"Invoice 7",`
+      + `"debit_cents":12000,"credit_cents":0},`
+      + `{"id":"e2","date":"2026-01-05","account":"Sales","memo":"Invoice 7a",`
+      + `"debit_cents":0,"credit_cents":12000},`
+      + `{"id":"e9","date":"2026-01-20","account":"Office","memo":"January",`
+      + `"debit_cents":5000,"credit_cents":0},`
+      + `{"id":"e11","date":"2026-01-31","account":"Bank","memo":"Fee",`
+      + `"debit_cents":0,"credit_cents":1}]}`,
+  ),
+  (
+    "out/months/acme/2026-02.json",
+    `{"totals":{"month":"2026-02","revision":"r2",`
+      + `"count":1,"debit_cents":0,"credit_cents":5000},"entries":[`
+      + `{"id":"e10","date":"2026-02-01","account":"Bank","memo":"January",`
+      + `"debit_cents":0,"credit_cents":5000}]}`,
+  ),
+  (
+    "out/months/acme/totals-2026-01_2026-02.json",
+    `{"months":[{"month":"2026-01","revision":"r2",`
+      + `"count":4,"debit_cents":17000,"credit_cents":12001},`
+      + `{"month":"2026-02","revision":"r2","count":1,"debit_cents":0,"credit_cents":5000}],`
+      + `"matched_at":"2027-01-07T14:30:00Z"}`,
+  ),
+]
