@@ -85,15 +85,19 @@ pub fn complete(take months: List<VerifiedMonth>, latest: [Totals]) -> Ledger? {
 
 type Amount = Decimal(2)
 
+pub const columns: List<Text> = ["id", "date", "account", "memo", "debit", "credit"]
+
+pub fn Entry.cells(self) -> [Text; 6] {
+  debit = Amount.units(@debit_cents)
+  credit = Amount.units(@credit_cents)
+  [@id, "{@date}", @account, @memo, "{debit}", "{credit}"]
+}
+
 pub fn Ledger.to_csv(self) -> Text {
   var out = csv.Writer.for_people(',')
-  out.write_row(["id", "date", "account", "memo", "debit", "credit"])
+  out.write_row(columns)
   for month in @months {
-    for entry in month.entries {
-      debit = Amount.units(entry.debit_cents)
-      credit = Amount.units(entry.credit_cents)
-      out.write_row([entry.id, "{entry.date}", entry.account, entry.memo, "{debit}", "{credit}"])
-    }
+    for entry in month.entries { out.write_row(entry.cells()) }
   }
 
   out.take_text()

@@ -4,6 +4,7 @@ import io
 import json { Json }
 import time { YearMonth }
 import ./archive { SavedMonth }
+import ./changes { Comparison, MonthPair }
 import ./ledger { Ledger, VerifiedMonth }
 
 pub type SignOff { months: Map<YearMonth, VerifiedMonth> }
@@ -11,6 +12,18 @@ pub type SignOff { months: Map<YearMonth, VerifiedMonth> }
 // Each of the ledger's months takes the place of its earlier sign-off, and the others keep theirs.
 pub fn SignOff.accept(edit self, saved: Ledger) {
   for month in saved.months { @months[month.totals.month] = month }
+}
+
+// Returns none if none of the ledger's months is signed off.
+pub fn SignOff.compare(self, saved: Ledger) -> Comparison? {
+  var months = List<MonthPair>()
+  for month in saved.months {
+    if @months.get(month.totals.month) is some(signed) {
+      months.push(MonthPair { signed, saved: month })
+    }
+  }
+
+  if months.is_empty() { none } else { Comparison { months } }
 }
 
 pub type SignOffFile { folder: Path, file: Path }

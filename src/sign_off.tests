@@ -1,4 +1,5 @@
 import system { FakeDisk }
+import ./ledger { Entry }
 import ./samples
 
 with Fs, Disk, FileInfo, FileControl = FakeDisk.new()
@@ -55,4 +56,25 @@ test "nor is one that can't be read" {
   }
 
   expect acme().load() fails :unreadable(_)
+}
+
+test "only the months that both have are compared, and an entry that moves is removed and added" {
+  sign_off([1, 2, 3], count: 1)
+  signed = acme().load()
+  moved = Entry { ..samples.entries(3, 1)[0], id: "m2e0" }
+  saved = samples.ledger_of([2, 3, 4], number => match number {
+    2 => []
+    3 => samples.entries(3, 1) + [moved]
+    else => samples.entries(number, 5)
+  })
+
+  comparison = signed.compare(saved) else panic("February and March are signed off")
+  expect comparison.tally() == changes.Tally { added: 1, removed: 1, edited: 0 }
+  expect comparison.to_csv().split('\n').list() == [
+    "change,id,date,account,memo,debit,credit",
+    "removed,m2e0,2026-02-01,Sales,,1.00,0.00",
+    "added,m2e0,2026-03-01,Sales,,1.00,0.00",
+    "",
+  ]
+  expect signed.compare(samples.ledger_of([4], _ => [])) is none
 }
