@@ -1,4 +1,4 @@
-// month-end PLAN FOLDER [--for TIME | --sign-off ID]
+// month-end PLAN FOLDER [--for TIME | --sign-off ID | --changes ID]
 //
 // BOOKS_URL and TOKEN_URL say where the two servers are, and TOKEN_CLIENT_ID and
 // TOKEN_CLIENT_SECRET are the firm's credentials for the second. Only a pull needs them.
@@ -24,10 +24,15 @@ data Options {
   folder: cli.File,        // where ledgers and progress are saved
   time_limit: Duration?,   // stop after this long, such as 30m, and say when to expect the rest
   sign_off: cli.AnyText?,  // record this client's saved ledger as the one to work from
-} where sign_off is none or time_limit is none, "--sign-off can't be given with --for"
+  changes: cli.AnyText?,   // list how this client's saved ledger differs from its sign-off
+}
+  where sign_off is none or changes is none, "--sign-off can't be given with --changes",
+    sign_off is none or time_limit is none, "--sign-off can't be given with --for",
+    changes is none or time_limit is none, "--changes can't be given with --for"
 
 Options is cli.Cli {
-  plan as "PLAN", folder as "FOLDER", time_limit as "--for TIME", sign_off as "--sign-off ID"
+  plan as "PLAN", folder as "FOLDER", time_limit as "--for TIME"
+  sign_off as "--sign-off ID", changes as "--changes ID"
 }
 
 table Outcome     | exit_code: u8 {
@@ -35,6 +40,7 @@ table Outcome     | exit_code: u8 {
   out_of_time     | 1
   cannot_start    | 2
   needs_attention | 3
+  changed         | 4
 }
 
 fn pull_ledgers(options: Options) -> Outcome {
@@ -98,15 +104,39 @@ fn sign_off_ledger(options: Options, id: Str) -> Outcome {
   folder = options.folder.path()
   _lock = lock(folder)
   var review = Review(wanted, folder, id)
-  review.sign_off()
+  accepting = if review.comparison()?.tally() is some(tally) and not tally.is_empty() {
+    ", accepting {tally}"
+  } else {
+    ""
+  }
 
-  Log.line("month-end: {system.unquoted_line(review.last_match())}")
-  io.write_stdout("{id}: signed off {wanted.first_month} to {wanted.last_month}\n")
+  review.sign_off()
+  log_last_match(review)
+  io.write_stdout("{id}: signed off {wanted.first_month} to {wanted.last_month}{accepting}\n")
   :success
+}
+
+fn list_changes(options: Options, id: Str) -> Outcome {
+  wanted = settings.json_file<Plan>(options.plan.path())
+  folder = options.folder.path()
+  held = lock(folder)
+  review = Review(wanted, folder, id)
+  _ = take held  // Someone who pages through the output shouldn't keep a pull from starting.
+
+  comparison =
+    review.comparison() else fail error.other("none of the plan's months is signed off for {id}")
+  log_last_match(review)
+  io.write_stdout(comparison.to_csv())
+  if comparison.tally().is_empty() { :success } else { :changed }
+}
+
+fn log_last_match(review: Review) {
+  Log.line("month-end: {system.unquoted_line(review.last_match())}")
 }
 
 fn carry_out(options: Options) -> Outcome {
   if options.sign_off is some(id) { return sign_off_ledger(options, id.text()) }
+  if options.changes is some(id) { return list_changes(options, id.text()) }
   pull_ledgers(options)
 }
 

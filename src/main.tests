@@ -1268,6 +1268,10 @@ fn is_refused(options: Str, reason: Str) -> Bool {
     and read_file(sign_off_file) == earlier
 }
 
+fn are_both_refused(reason: Str) -> Bool {
+  is_refused("--sign-off acme", reason) and is_refused("--changes acme", reason)
+}
+
 fn edit_file(path: Str, was: Str, now: Str) {
   write_file(path, read_file(path)?.replace(was, now) else panic("the test wrote this file"))
 }
@@ -1282,22 +1286,61 @@ test "a ledger that an earlier build saved is signed off, with no servers or var
   })
 }
 
+const changes_header = "change,id,date,account,memo,debit,credit\n"
+
+test "a ledger that's just been signed off has no changes, and another client's is refused" {
+  offline(() => {
+    signing = run_with("--sign-off acme")
+    expect run_with("--changes acme")
+      == CommandResult { stdout: changes_header, stderr: signing.stderr }
+    expect is_refused("--changes birch", "none of the plan's months is signed off")
+  })
+}
+
+// What `--changes` lists once the old folder has its edited files.
+const edited_rows = changes_header
+  + "removed,e10,2026-01-20,Bank,January,0.00,50.00\n"
+  + "added,e11,2026-01-31,Bank,Fee,0.00,0.01\n"
+  + "was,e2,2026-01-05,Sales,Invoice 7,0.00,120.00\n"
+  + "now,e2,2026-01-05,Sales,Invoice 7a,0.00,120.00\n"
+  + "was,e9,2026-01-20,Rent,January,50.00,0.00\n"
+  + "now,e9,2026-01-20,Office,January,50.00,0.00\n"
+  + "added,e10,2026-02-01,Bank,January,0.00,50.00\n"
+
+test "changes are listed until they're accepted" {
+  offline(() => {
+    expect run_with("--sign-off acme").exit_code == 0
+    write_files(old_folder.edited_files)
+    stderr = "month-end: acme's ledger last matched the service's totals at 2027-01-07T14:30:00Z\n"
+    expect run_with("--changes acme") == CommandResult { exit_code: 4, stdout: edited_rows, stderr }
+    expect run_with("--sign-off acme") == CommandResult {
+      stdout: "acme: signed off 2026-01 to 2026-02, accepting 2 added, 1 removed, 2 edited\n",
+      stderr,
+    }
+
+    expect run_with("--changes acme") == CommandResult { stdout: changes_header, stderr }
+  })
+}
+
 test "a ledger that was saved without its time says that it's unknown" {
   offline(() => {
     totals_file = "out/months/acme/totals-2026-01_2026-02.json"
     edit_file(totals_file, `,"matched_at":"2027-01-05T09:00:00Z"`, "")
-    result = run_with("--sign-off acme")
-    expect result.exit_code == 0 and result.stderr.contains("unknown")
+    for command in ["--sign-off", "--changes"] {
+      result = run_with("{command} acme")
+      expect result.exit_code == 0 and result.stderr.contains("unknown")
+    }
   })
 }
 
 test "a client, a ledger or a month that isn't there is refused, as are other options" {
-  command = "--sign-off"
+  command = each("--sign-off", "--changes")
   offline(() => {
     expect run_with("--sign-off acme").exit_code == 0
     expect is_refused("{command} cedar", "isn't in the plan")
     expect is_refused("{command} ../acme", "isn't in the plan")
     expect is_refused("{command} acme --for 1m", "--for")
+    expect is_refused("--sign-off acme --changes acme", "can't be given with")
     expect run_command("plan.json elsewhere {command} acme").exit_code == 2
 
     remove_file("out/months/acme/2026-01.json")
@@ -1311,7 +1354,7 @@ test "a folder that a pull is using is refused" {
   with_servers(() => {
     process = start_command("plan.json out")
     wait(70s)
-    expect is_current("acme") and is_refused("--sign-off acme", "another run is using")
+    expect is_current("acme") and are_both_refused("another run is using")
     expect process.wait_for_exit(10m) == 0 and run_with("--sign-off acme").exit_code == 0
   })
 }
@@ -1322,5 +1365,18 @@ test "a sign-off that's killed or fails changes all of its months or none" {
     if not is_first { expect run_with("--sign-off acme").exit_code == 0 }
     write_files(old_folder.edited_files)
     scenarios.check_all_or_nothing("plan.json out --sign-off acme", ignored_files: ["out/lock"])
+  })
+}
+
+test "a damaged sign-off is refused by name, and left as it is" {
+  offline(() => {
+    expect run_with("--sign-off acme").exit_code == 0
+    edit_file(sign_off_file, "12000", each("12001", "?"))
+    expect are_both_refused(
+      "month-end: the sign-off {sign_off_file} is damaged: "
+        + "restore that file, or delete it and sign off again\n"
+    )
+    remove_file(sign_off_file)
+    expect run_with("--sign-off acme").exit_code == 0
   })
 }

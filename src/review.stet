@@ -1,6 +1,7 @@
 // One client's saved ledger beside its sign-off, for the commands that send nothing.
 import error
 import ./archive { Archive }
+import ./changes { Comparison }
 import ./ledger { Ledger }
 import ./plan { Plan }
 import ./report
@@ -38,6 +39,9 @@ pub fn Review.last_match(self) -> Text {
   when = if @matched_at is some(at) { "at {report.shown(at)}" } else { "at an unknown time" }
   "{@client}'s ledger last matched the service's totals {when}"
 }
+
+// Returns none if none of the plan's months is signed off.
+pub fn Review.comparison(self) -> Comparison? { @signed.compare(@saved) }
 
 pub fn Review.sign_off(edit self) {
   @signed.accept(@saved)
