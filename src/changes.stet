@@ -57,3 +57,54 @@ pub fn Comparison.to_csv(self) -> Text {
   for row in @rows() { out.write_row([row.change.name] + row.entry.cells()) }
   out.take_text()
 }
+
+// An account's amounts can add up to more than an Int holds, even though its month's don't.
+data Sums { debit_cents: i128 = 0, credit_cents: i128 = 0 }
+
+// The saved sums minus the signed-off sums, for each account that either list has.
+fn differences(signed: [Entry], saved: [Entry]) -> Map<Text, Sums> {
+  var by_account = Map<Text, Sums>()
+  for entry in saved {
+    edit sums = by_account.get_or_insert(entry.account, Sums {})
+    sums.debit_cents += entry.debit_cents
+    sums.credit_cents += entry.credit_cents
+  }
+
+  for entry in signed {
+    edit sums = by_account.get_or_insert(entry.account, Sums {})
+    sums.debit_cents -= entry.debit_cents
+    sums.credit_cents -= entry.credit_cents
+  }
+
+  by_account
+}
+
+data AccountRow { account: Text, difference: Sums }
+
+fn MonthPair.account_rows(self) -> List<AccountRow> {
+  differences(@signed.entries, @saved.entries)
+    .entry_list()
+    .map(found => AccountRow { account: found.key, difference: found.value })
+    .filter(row => row.difference != Sums {})
+    .sorted_by(row => row.account[..])
+}
+
+pub fn Comparison.to_csv_by_account(self) -> Text {
+  var out = csv.Writer.for_people(',', line_ending: :lf)
+  out.write_row(["month", "account", "debit", "credit"])
+  for pair in @months {
+    for row in pair.account_rows() {
+      Sums { debit_cents, credit_cents } = row.difference
+      month = pair.saved.totals.month.text()
+      out.write_row([month, row.account, amount(debit_cents), amount(credit_cents)])
+    }
+  }
+
+  out.take_text()
+}
+
+// Written as in a ledger, whose Decimal can't hold this much.
+fn amount(cents: i128) -> Text {
+  sign = if cents < 0 { "-" } else { "" }
+  "{sign}{(cents / 100).abs()}.{Int(cents % 100).abs().zero_pad(2)}"
+}

@@ -52,3 +52,32 @@ test "the rows are those of a plain comparison, id by id" (signed: Slots, saved:
 
   expect rows_between(entries_in(signed), entries_in(saved).reversed()) == expected
 }
+
+test "a difference is written as a ledger's amount is" (cents: Int) {
+  expect amount(cents) == Entry { ..entry("a"), debit_cents: cents }.cells()[4]
+}
+
+fn posted(id: Str, account: Str, debit_cents: Int, credit_cents: Int = 0) -> Entry {
+  Entry { ..entry(id), account, debit_cents, credit_cents }
+}
+
+fn by_account(signed: List<Entry>, saved: List<Entry>) -> List<Text> {
+  (was, now) = (samples.verified(1, signed), samples.verified(1, saved))
+  comparison = Comparison { months: [MonthPair { signed: was, saved: now }] }
+  csv.rows(comparison.to_csv_by_account(), ',').split_off(1).map(cells => cells.join(","))
+}
+
+test "accounts go by their bytes, and one whose changes cancel out is left out" {
+  signed = [posted("a", "bank", 5), posted("b", "Rent", 7, 7), posted("c", "=1", 0, 100)]
+  saved = [posted("d", "Rent", 3, 7), posted("e", "Rent", 4), posted("a", "Sales", 5)]
+  expect by_account(signed, saved)
+    == ["2026-01,'=1,0.00,-1.00", "2026-01,Sales,0.05,0.00", "2026-01,bank,-0.05,0.00"]
+}
+
+test "a difference that's too large for an Int is exact" {
+  most = Int.max_value()
+  signed = [posted("a", "A", most), posted("b", "B", -most)]
+  saved = [posted("a", "B", most), posted("b", "A", -most)]
+  expect by_account(signed, saved)
+    == ["2026-01,A,-184467440737095516.14,0.00", "2026-01,B,184467440737095516.14,0.00"]
+}

@@ -1,4 +1,4 @@
-// month-end PLAN FOLDER [--for TIME | --sign-off ID | --changes ID]
+// month-end PLAN FOLDER [--for TIME | --sign-off ID | --changes ID [--by-account]]
 //
 // BOOKS_URL and TOKEN_URL say where the two servers are, and TOKEN_CLIENT_ID and
 // TOKEN_CLIENT_SECRET are the firm's credentials for the second. Only a pull needs them.
@@ -25,10 +25,12 @@ data Options {
   time_limit: Duration?,   // stop after this long, such as 30m, and say when to expect the rest
   sign_off: cli.AnyText?,  // record this client's saved ledger as the one to work from
   changes: cli.AnyText?,   // list how this client's saved ledger differs from its sign-off
+  by_account: Bool,        // with --changes, list the differences in each account's monthly sums
 }
   where sign_off is none or changes is none, "--sign-off can't be given with --changes",
     sign_off is none or time_limit is none, "--sign-off can't be given with --for",
-    changes is none or time_limit is none, "--changes can't be given with --for"
+    changes is none or time_limit is none, "--changes can't be given with --for",
+    changes is not none or not by_account, "--by-account needs --changes"
 
 Options is cli.Cli {
   plan as "PLAN", folder as "FOLDER", time_limit as "--for TIME"
@@ -126,7 +128,8 @@ fn list_changes(options: Options, id: Str) -> Outcome {
   comparison =
     review.comparison() else fail error.other("none of the plan's months is signed off for {id}")
   log_last_match(review)
-  io.write_stdout(comparison.to_csv())
+  listing = if options.by_account { comparison.to_csv_by_account() } else { comparison.to_csv() }
+  io.write_stdout(listing)
   if comparison.tally().is_empty() { :success } else { :changed }
 }
 

@@ -1307,18 +1307,34 @@ const edited_rows = changes_header
   + "now,e9,2026-01-20,Office,January,50.00,0.00\n"
   + "added,e10,2026-02-01,Bank,January,0.00,50.00\n"
 
+const by_account_header = "month,account,debit,credit\n"
+
+const edited_accounts = by_account_header
+  + "2026-01,Bank,0.00,-49.99\n"
+  + "2026-01,Office,50.00,0.00\n"
+  + "2026-01,Rent,-50.00,0.00\n"
+  + "2026-02,Bank,0.00,50.00\n"
+
+// None of these tests' cells has a quote or a comma of its own.
+fn lists(options: Str, exit_code: Int, rows: Str) -> Bool {
+  result = run_with("--changes acme {options}")
+  result.exit_code == exit_code and result.stdout.replace(`"`, "") == rows
+}
+
 test "changes are listed until they're accepted" {
   offline(() => {
     expect run_with("--sign-off acme").exit_code == 0
     write_files(old_folder.edited_files)
     stderr = "month-end: acme's ledger last matched the service's totals at 2027-01-07T14:30:00Z\n"
     expect run_with("--changes acme") == CommandResult { exit_code: 4, stdout: edited_rows, stderr }
+    expect lists("--by-account", 4, edited_accounts)
     expect run_with("--sign-off acme") == CommandResult {
       stdout: "acme: signed off 2026-01 to 2026-02, accepting 2 added, 1 removed, 2 edited\n",
       stderr,
     }
 
     expect run_with("--changes acme") == CommandResult { stdout: changes_header, stderr }
+    expect lists("--by-account", 0, by_account_header)
   })
 }
 
@@ -1341,6 +1357,10 @@ test "a client, a ledger or a month that isn't there is refused, as are other op
     expect is_refused("{command} ../acme", "isn't in the plan")
     expect is_refused("{command} acme --for 1m", "--for")
     expect is_refused("--sign-off acme --changes acme", "can't be given with")
+    for other in ["", "--sign-off acme"] {
+      expect is_refused("{other} --by-account", "--by-account needs --changes")
+    }
+
     expect run_command("plan.json elsewhere {command} acme").exit_code == 2
 
     remove_file("out/months/acme/2026-01.json")
