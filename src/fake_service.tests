@@ -23,7 +23,8 @@ pub shared type Service {
   pub extra_delays_ms: Map<Text, Int> = Map(),  // by client
   pub calls: List<Call> = [],
   pub edits: List<Edit> = [],
-  pub overrides: Map<Text, FakeResponse> = Map(),                // by client
+  pub versions: Map<(Text, Int), List<List<Entry>>> = Map(),  // of each month that a test has set
+  pub overrides: Map<Text, FakeResponse> = Map(),  // by client
   pub single_overrides: Map<(Text, Int), FakeResponse> = Map(),  // by client and request number
   pub token_life: Duration = 90s,
   pub token_delay_ms: Int = 0,
@@ -115,8 +116,18 @@ fn Service.edits_made(self, client: Str, month: Int) -> List<Edit> {
   )
 }
 
+// Gives the month these entries, and a new revision.
+pub fn Service.set_entries(edit self, client: Str, month: Int, entries: List<Entry>) {
+  @versions.get_or_insert((client, month), []).push(entries)
+}
+
+fn Service.revision(self, client: Str, month: Int) -> Int {
+  @edits_made(client, month).size + (@versions.get((client, month))?.size else 0)
+}
+
 // Every edit also moves an entry to another account.
 pub fn Service.entries(self, client: Str, month: Int) -> List<Entry> {
+  if @versions.get((client, month))?.last() is some(latest) { return latest }
   if @last_months.get(client) is some(last_month) and month > last_month { return [] }
   size = @month_sizes.get(client) else 3
   var entries = samples.entries(month, size).map(entry => Entry { ..entry, memo: client })
@@ -129,9 +140,8 @@ pub fn Service.entries(self, client: Str, month: Int) -> List<Entry> {
 }
 
 fn Service.totals(self, client: Str) -> Text {
-  months = @months.map(
-    month => samples.totals(month, @entries(client, month), @edits_made(client, month).size)
-  )
+  months =
+    @months.map(month => samples.totals(month, @entries(client, month), @revision(client, month)))
   json.object().put("months", months).finish()
 }
 

@@ -1,11 +1,13 @@
 // Joins one client's pull to its files. Whatever goes wrong here stops this client alone.
 import io
 import ./archive { Archive }
+import ./changes { Tally }
 import ./ledger { Entry, Totals }
 import ./plan { Client, Plan }
 import ./pull { Pull, Query }
 import ./quota { Positive }
 import ./schedule { Need }
+import ./sign_off { SignOffFile }
 
 // A ledger that matched more recently is rechecked last, so that short runs get on with the rest.
 const recent = 10m
@@ -13,7 +15,7 @@ const recent = 10m
 pub type State =
   | pulling
   | unconfirmed  // an earlier run saved a ledger, which this run hasn't checked yet
-  | complete
+  | complete(since_sign_off: Tally?)  // none if none of the period's months is signed off
   | stuck(reason: Text)
 
 type Step = asked_for_totals | asked_for_page | got_totals | got_page
@@ -23,6 +25,7 @@ pub type Job {
   pub readonly state: State = :pulling,
   pull: Pull,
   archive: Archive,
+  sign_off_file: SignOffFile,
   run_start: Moment,
   matched_at: Moment? = none,  // when its ledger was last found to match the service's totals
   awaited: Query? = none,  // the last thing that was asked for, until its answer is taken
@@ -31,12 +34,12 @@ pub type Job {
   claim if @awaited is some(:totals) { @steps.last() is some(:asked_for_totals) }
 
   // A client is only complete on totals that this run asked for after it took its last page.
-  claim if @state is :complete {
+  claim if @state is :complete(_) {
     @awaited is none and @steps is [.., :asked_for_totals, :got_totals]
   }
 
   claim every method except [take_totals] {
-    if @state is :complete { old @state is :complete }
+    if @state is :complete(_) { old @state is :complete(_) }
   }
 
 // Takes up from what earlier runs saved in `folder`.
@@ -44,7 +47,8 @@ pub fn Job.new(plan: Plan, client: Client, folder: Path, run_start: Moment) -> J
   claim result.client == client
 
   archive = Archive(folder, client.id, plan.first_month, plan.last_month)
-  var job = Job { client, pull: Pull(none, []), archive, run_start }
+  sign_off_file = SignOffFile(folder, client.id)
+  var job = Job { client, pull: Pull(none, []), archive, sign_off_file, run_start }
   job.resume(plan) catch e { job.give_up("{e}") }
   job
 }
@@ -57,7 +61,7 @@ fn Job.resume(edit self, plan: Plan) {
 }
 
 pub fn Job.need(self, page_size: Positive) -> Need {
-  claim (result is :nothing) == (@state is :complete | :stuck(_))
+  claim (result is :nothing) == (@state is :complete(_) | :stuck(_))
 
   // Only a saved ledger that matched in the ten minutes before the run loses its place in line.
   claim (result is :deferred_recheck)
@@ -66,13 +70,17 @@ pub fn Job.need(self, page_size: Positive) -> Need {
   match @state {
     :pulling => if @pull.requests_left(page_size) is some(left) { :requests(left) } else { :sizing }
     :unconfirmed => recheck_of(@matched_at, @run_start)
-    :complete | :stuck(_) => :nothing
+    :complete(_) | :stuck(_) => :nothing
   }
 }
 
 // What a run that started now would find, which includes a recheck of a ledger that's complete.
 pub fn Job.need_on_restart(self, page_size: Positive, now: Moment) -> Need {
-  if @state is :unconfirmed | :complete { recheck_of(@matched_at, now) } else { @need(page_size) }
+  if @state is :unconfirmed | :complete(_) {
+    recheck_of(@matched_at, now)
+  } else {
+    @need(page_size)
+  }
 }
 
 fn recheck_of(matched_at: Moment?, run_start: Moment) -> Need {
@@ -82,7 +90,7 @@ fn recheck_of(matched_at: Moment?, run_start: Moment) -> Need {
 
 // Returns what to ask for next. From then on, only an answer of that kind is taken.
 pub fn Job.ask(edit self) -> Query {
-  require @state is not :complete
+  require @state is not :complete(_)
   claim every page_size: Positive { @need(page_size) == (old self).need(page_size) }
 
   query = @pull.next_query()
@@ -91,6 +99,8 @@ pub fn Job.ask(edit self) -> Query {
     proof_only(@steps + [if query is :totals { Step.asked_for_totals } else { :asked_for_page }])
   query
 }
+
+pub fn Job.has_changes(self) -> Bool { @state is :complete(some(tally)) and not tally.is_empty() }
 
 pub fn Job.is_mid_month(self) -> Bool { @pull.is_mid_month() }
 
@@ -103,12 +113,12 @@ pub fn Job.take_totals(edit self, latest: [Totals]) {
 
   @awaited = none
   @steps = proof_only(@steps + [Step.got_totals])
-  @state = @settle(latest) catch io.Error(e) { :stuck("{e}") }
+  @state = @settle(latest) catch e { :stuck("{e}") }
 }
 
 fn Job.settle(edit self, latest: [Totals]) -> State {
   // A client is only called complete once a ledger for these very totals has been saved.
-  claim if succeeds and result is :complete { Archive.save_ledger(_, latest) returned some(_) }
+  claim if succeeds and result is :complete(_) { Archive.save_ledger(_, latest) returned some(_) }
 
   // Only such a ledger is recorded as having matched.
   claim before Archive.save_matched_at(_, matched, _) {
@@ -118,10 +128,11 @@ fn Job.settle(edit self, latest: [Totals]) -> State {
   now = Clock.now()
   @archive.save_totals(latest)
   match @pull.take_totals(latest) {
-    :up_to_date => if @archive.save_ledger(latest) is not none {
+    :up_to_date => if @archive.save_ledger(latest) is some(saved) {
       @archive.save_matched_at(latest, now)
       @matched_at = now
-      :complete
+      signed = @sign_off_file.load()
+      :complete(signed.compare(saved)?.tally())
     } else {
       :stuck("its saved months were altered during the run")
     }

@@ -47,7 +47,7 @@ test "each start takes up from the months that are verified" {
   job.fetch_month(2)
   expect job.state == :pulling
   job.fetch_totals()
-  expect job.state == :complete
+  expect job.state == :complete(none)
 
   expect start().need(page_size: 100) == :deferred_recheck
 }
@@ -66,7 +66,7 @@ fn save_ledger() {
   job.fetch_totals()
   for number in 1..=2 { job.fetch_month(number) }
   job.fetch_totals()
-  expect job.state == :complete
+  expect job.state == :complete(none)
 }
 
 test "a recheck is deferred for less than ten minutes after a match, and never before it" {
@@ -88,5 +88,5 @@ test "a ledger counts as older if its totals are damaged, or were saved without 
   var job = start()
   expect job.need(page_size: 100) == :recheck
   job.fetch_totals()
-  expect job.state == :complete and start().need(page_size: 100) == :deferred_recheck
+  expect job.state == :complete(none) and start().need(page_size: 100) == :deferred_recheck
 }

@@ -89,14 +89,23 @@ fn server_address(name: Literal, take setting: Url?) -> Url {
 }
 
 fn outcome_of(ended: Run) -> Outcome {
-  claim (result.exit_code == 0) == every job in ended.jobs { job.state is :complete }
+  claim (result.exit_code is 0 | 4) == every job in ended.jobs { job.state is :complete(_) }
+  claim if result.exit_code is 0 | 4 {
+    (result.exit_code == 4) == any job in ended.jobs {
+      job.state is :complete(some(tally)) and tally.added + tally.removed + tally.edited > 0
+    }
+  }
+
   claim (result.exit_code == 1)
     == (ended.trouble is none
       and ended.jobs.all(job => job.state is not :stuck(_))
       and ended.jobs.any(job => job.state is :pulling | :unconfirmed))
-  claim result.exit_code is 0 | 1 | 3
+  claim result.exit_code is 0 | 1 | 3 | 4
 
-  if ended.jobs.all(job => job.state is :complete) { return :success }
+  if ended.jobs.all(job => job.state is :complete(_)) {
+    return if ended.jobs.any(job => job.has_changes()) { :changed } else { :success }
+  }
+
   is_stuck = ended.trouble is not none or ended.jobs.any(job => job.state is :stuck(_))
   if is_stuck { :needs_attention } else { :out_of_time }
 }

@@ -9,6 +9,7 @@ import server/scenarios {
   start_command, wait, write_file,
 }
 import ./fake_service { Edit, Service }
+import ./ledger { Entry }
 import ./old_folder
 import ./plan { Client }
 import ./quota { Limit, Positive }
@@ -1398,5 +1399,172 @@ test "a damaged sign-off is refused by name, and left as it is" {
     )
     remove_file(sign_off_file)
     expect run_with("--sign-off acme").exit_code == 0
+  })
+}
+
+// ## Pulls after a sign-off
+
+fn entry(
+  id: Str,
+  date: Str,
+  account: Str,
+  memo: Str,
+  debit_cents: Int,
+  credit_cents: Int,
+) -> Entry {
+  day = time.Date.read(date) else panic("that's a date")
+  Entry { id, date: day, account, memo, debit_cents, credit_cents }
+}
+
+const january: List<Entry> = [
+  entry("e1", "2026-01-05", "Bank", "Invoice 7", 12_000, 0),
+  entry("e2", "2026-01-05", "Sales", "Invoice 7", 0, 12_000),
+  entry("e9", "2026-01-20", "Rent", "January", 5000, 0),
+  entry("e10", "2026-01-20", "Bank", "January", 0, 5000),
+]
+
+// Moves the plan to these months, which are the ones that the service then gives totals for.
+fn set_period(first: Int, last: Int) {
+  Peers.months = List.filled_by(last - first + 1, at => first + at)
+  old_plan = json.decode<Plan>(read_file("plan.json") else panic("the old folder has a plan"))
+  moved = Plan { ..old_plan, first_month: samples.month(first), last_month: samples.month(last) }
+  write_file("plan.json", json.encode(moved))
+}
+
+// The service has the old folder's books at the same revisions, and acme's are signed off.
+fn after_sign_off(scene: fn()) {
+  with_servers(() => {
+    write_files(old_folder.files)
+    set_limits(firm: 100, client: 20)
+    set_period(1, 2)
+    Peers.set_entries("acme", 1, january)
+    Peers.set_entries("acme", 2, [])
+    Peers.month_sizes = Map.of_pairs([("acme", 0), ("birch", 0)])
+    Peers.set_entries("birch", 2, [entry("b1", "2026-02-10", "Bank", "", 700, 0)])
+    expect run_with("--sign-off acme").exit_code == 0
+    scene()
+  })
+}
+
+fn edit_both_months() {
+  Peers.set_entries("acme", 1, [
+    january[0],
+    Entry { ..january[1], memo: "Invoice 7a" },
+    Entry { ..january[2], account: "Office" },
+    entry("e11", "2026-01-31", "Bank", "Fee", 0, 1),
+  ])
+  Peers.set_entries("acme", 2, [Entry { ..january[3], date: samples.month(2).first_day() }])
+}
+
+fn status_of(result: CommandResult, id: Str) -> Text {
+  last_row(result, id).words().list()[3..].join(" ")
+}
+
+const edited_status = "complete, changed since sign-off: 2 added, 1 removed, 2 edited"
+const unchanged_status = "complete, signed-off months unchanged"
+
+test "each pull says what has changed since the sign-off, until the edits are undone" {
+  after_sign_off(() => {
+    signed = read_file(sign_off_file)
+    edit_both_months()
+    for is_first in [true, false] {
+      earlier = Peers.calls.size
+      result = pull()
+      expect result.exit_code == 4 and result.stdout.contains("2 of 2 complete")
+      expect status_of(result, "acme") == edited_status and status_of(result, "birch") == "complete"
+      expect is_first or Peers.calls[earlier..].map(call => call.client).sorted() == clients[..2]
+    }
+
+    Peers.overrides["birch"] = response_for(:forbidden)
+    blocked = pull()
+    expect blocked.exit_code == 3 and status_of(blocked, "acme") == edited_status
+    calls = Peers.calls.size
+    expect lists("", 4, edited_rows) and lists("--by-account", 4, edited_accounts)
+    expect Peers.calls.size == calls
+
+    Peers.overrides.clear()
+    Peers.set_entries("acme", 1, january.reversed())
+    Peers.set_entries("acme", 2, [])
+    undone = pull()
+    expect undone.exit_code == 0 and status_of(undone, "acme") == unchanged_status
+    expect lists("", 0, changes_header) and read_file(sign_off_file) == signed
+  })
+}
+
+test "a pull that runs out of time exits 1, even if a client has changed" {
+  after_sign_off(() => {
+    edit_both_months()
+    Peers.overrides["birch"] = response_for(:throttled)
+    result = run_with("--for 10s")
+    expect result.exit_code == 1 and status_of(result, "acme") == edited_status
+  })
+}
+
+test "a sign-off serves every plan, and each replaces just its own months" {
+  after_sign_off(() => {
+    Peers.set_entries("acme", 1, [Entry { ..january[0], memo: "=x" }] + january[1..])
+    Peers.set_entries("acme", 3, samples.entries(3, 2))
+    rows = changes_header
+      + "was,e1,2026-01-05,Bank,Invoice 7,120.00,0.00\n"
+      + "now,e1,2026-01-05,Bank,'=x,120.00,0.00\n"
+
+    set_period(1, 3)
+    result = pull()
+    expect result.exit_code == 4
+    expect status_of(result, "acme").ends_with(": 0 added, 0 removed, 1 edited")
+    expect lists("", 4, rows) and lists("--by-account", 4, by_account_header)
+
+    set_period(1, 2)
+    expect are_both_refused("no longer saved as they were")
+    expect pull().exit_code == 4 and lists("", 4, rows)
+
+    set_period(3, 3)
+    expect status_of(pull(), "acme") == "complete" and is_refused("--changes acme", "signed off")
+
+    set_period(2, 3)
+    expect pull().exit_code == 0
+    expect run_with("--sign-off acme").stdout == "acme: signed off 2026-02 to 2026-03\n"
+    set_period(1, 3)
+    expect lists("", 4, rows)
+  })
+}
+
+test "a sign-off outlasts a pull that's killed with no ledger saved" {
+  after_sign_off(() => {
+    edit_both_months()
+    Peers.delay_ms = 1000
+    pull_until_killed(1500ms)
+    expect saved_ledger("acme") is none and read_file(month_file("acme", 2)) is none
+    expect are_both_refused("no saved ledger")
+    expect pull().exit_code == 4 and lists("", 4, edited_rows)
+  })
+}
+
+test "a damaged sign-off makes its client stuck, once the ledger is saved" {
+  after_sign_off(() => {
+    whole = read_file(sign_off_file) else panic("acme is signed off")
+    half = whole.first_bytes(whole.size / 2)
+    write_file(sign_off_file, half)
+    expect are_both_refused("sign-off")
+
+    edit_both_months()
+    result = pull()
+    expect result.exit_code == 3 and is_current("acme") and is_current("birch")
+    expect status_of(result, "acme").starts_with("stuck: the sign-off {sign_off_file} is damaged")
+    expect status_of(result, "birch") == "complete" and read_file(sign_off_file) == half
+
+    write_file(sign_off_file, whole)
+    expect lists("", 4, edited_rows)
+  })
+}
+
+test "whatever fails during a pull, the sign-off stays, and no change is missed" {
+  after_sign_off(() => {
+    signed = read_file(sign_off_file)
+    edit_both_months()
+    result = simulate(() => pull())
+    expect result.exit_code != 0 and not result.stdout.contains("unchanged")
+    expect read_file(sign_off_file) == signed
+    expect pull().exit_code == 4 and lists("", 4, edited_rows)
   })
 }

@@ -18,7 +18,7 @@ pub fn render(jobs: [Job], schedule: Schedule, page_size: Positive, now: Moment)
     ])
   }
 
-  complete = jobs.count(job => job.state is :complete)
+  complete = jobs.count(job => job.state is :complete(_))
   "{complete} of {jobs.size} complete at {shown(now)}\n"
     + unicode.format_table(rows, [:left, :left, :right])
 }
@@ -34,7 +34,9 @@ fn requests_left(job: Job, page_size: Positive) -> Text {
 
 fn status(job: Job, estimate: Estimate, now: Moment) -> Text {
   match job.state {
-    :complete => "complete"
+    :complete(none) => "complete"
+    :complete(some(tally)) if tally.is_empty() => "complete, signed-off months unchanged"
+    :complete(some(tally)) => "complete, changed since sign-off: {tally}"
     :stuck(reason) => "stuck: {reason}"
     :pulling => expectation(estimate, now, job.client.deadline)
     :unconfirmed => "saved earlier, recheck {expectation(estimate, now, job.client.deadline)}"

@@ -406,8 +406,8 @@ fn Run.receive(edit self, reply: Reply, take answer: Answer) {
   }
 
   // Only totals make a client complete, and only once a ledger that matches them has been written.
-  claim if @jobs[reply.errand.lane].state is :complete
-      and (old @jobs)[reply.errand.lane].state is not :complete {
+  claim if @jobs[reply.errand.lane].state is :complete(_)
+      and (old @jobs)[reply.errand.lane].state is not :complete(_) {
     old answer is :totals(latest)
       and any Archive.write_ledger(_, written) returned _ { written.matches(latest) }
   }
@@ -567,7 +567,7 @@ fn Run.note_progress(edit self, lane: Size) {
   @schedule.set_need(lane, @need_of(lane))
 
   match job.state {
-    :complete => log("{job.client.id} is complete")
+    :complete(_) => log("{job.client.id} is complete")
     :stuck(reason) => log("{job.client.id} is stuck: {reason}")
     :pulling | :unconfirmed => {}
   }
