@@ -72,5 +72,6 @@
 - `--sign-off` and `--changes` also refuse if the ledger's file no longer has the rows that its saved
   months give, or if the totals that it matched are damaged. Pulling that plan again mends both.
 - A month that's empty in a ledger is no longer saved as it was once another plan has read entries
-  for it. A month that another plan has only seen to be empty is still saved as it was.
+  for it. That can't be told for a ledger last pulled by a build without sign-offs. A month that
+  another plan has only seen to be empty is still saved as it was.
 - `--sign-off` and `--changes` exit 2 if a file can't be read or saved, or their output is lost.

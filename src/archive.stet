@@ -13,7 +13,12 @@ import ./ledger { Entry, Ledger, Totals, VerifiedMonth }
 pub type Archive { months_folder: Path, totals_file: Path, ledgers_folder: Path, ledger_file: Path }
 
 pub data SavedMonth { totals: Totals, entries: List<Entry> }
-data SavedTotals { months: List<Totals>, matched_at: Moment? = none }
+
+data SavedTotals {
+  months: List<Totals>,
+  matched_at: Moment? = none,
+  leftovers: List<Totals>? = none,  // as they were at that time, if the build recorded them
+}
 
 SavedMonth is Json { is_saved = true }
 SavedTotals is Json { is_saved = true }
@@ -62,7 +67,14 @@ pub fn Archive.load_matched_at(self) -> Moment? { load<SavedTotals>(@totals_file
 
 // Records that the ledger matched the service's `latest` totals, until `save_totals` gets others.
 pub fn Archive.save_matched_at(self, latest: [Totals], matched_at: Moment) {
-  io.save(@totals_file, json.encode(SavedTotals { months: copy latest, matched_at }))
+  saved = SavedTotals { months: copy latest, matched_at, leftovers: @leftovers(latest) }
+  io.save(@totals_file, json.encode(saved))
+}
+
+// What's saved for the months that are empty in `latest`. An emptied month keeps its old file, so
+// only a new one shows that another plan has found entries there.
+fn Archive.leftovers(self, latest: [Totals]) -> List<Totals> {
+  latest.filter(totals => totals.is_empty()).filter_map(totals => @load_month(totals.month)?.totals)
 }
 
 pub fn Archive.has_ledger(self) -> Bool { io.exists(@ledger_file) }
@@ -77,7 +89,12 @@ pub fn Archive.save_ledger(self, latest: [Totals]) -> Ledger? {
 // The ledger's file doesn't have each cell exactly, so the entries come from the saved months.
 // Returns none unless those still give the rows that the file has.
 pub fn Archive.load_ledger(self) -> Ledger? {
-  saved = try @assemble(try @load_totals())
+  SavedTotals { months, leftovers, .. } = try load<SavedTotals>(@totals_file)
+  if leftovers is some(known) and @leftovers(months).any(found => not known.has(found)) {
+    return none
+  }
+
+  saved = try @assemble(months)
   contents = io.read(@ledger_file) catch io.Error { reason: :missing, .. } { return none }
   rows = csv.rows(try contents.utf8(), ',') catch _ { return none }
   expected = csv.rows(saved.to_csv(), ',') catch _ { panic("a ledger is written as valid CSV") }

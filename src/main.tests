@@ -1568,3 +1568,29 @@ test "whatever fails during a pull, the sign-off stays, and no change is missed"
     expect pull().exit_code == 4 and lists("", 4, edited_rows)
   })
 }
+
+test "a month that was empty is refused once another plan has read entries for it" {
+  after_sign_off(() => {
+    expect pull().exit_code == 0
+    for count in 1..=2 {
+      Peers.set_entries("acme", 2, samples.entries(2, count))
+      set_period(2, 3)
+      expect pull().exit_code == 4
+      set_period(1, 2)
+      expect are_both_refused("no longer saved as they were")
+
+      // Its file stays when it's emptied again, and that's no reason to refuse.
+      Peers.set_entries("acme", 2, [])
+      expect pull().exit_code == 0 and lists("", 0, changes_header)
+    }
+  })
+}
+
+test "an earlier build's ledger is signed off without the entries of a month that was emptied" {
+  offline(() => {
+    write_files(old_folder.edited_files.filter(((path, _)) => path == month_file("acme", 2)))
+    expect run_with("--sign-off acme").exit_code == 0
+    write_files(old_folder.edited_files)
+    expect lists("", 4, edited_rows)
+  })
+}
