@@ -120,6 +120,9 @@ fn Job.settle(edit self, latest: [Totals]) -> State {
   // A client is only called complete once a ledger for these very totals has been saved.
   claim if succeeds and result is :complete(_) { Archive.save_ledger(_, latest) returned some(_) }
 
+  // Nor is it if its sign-off couldn't be used.
+  claim if succeeds and result is :complete(_) { SignOffFile.load returned _ }
+
   // Only such a ledger is recorded as having matched.
   claim before Archive.save_matched_at(_, matched, _) {
     Archive.save_ledger(_, matched) returned some(_)

@@ -13,6 +13,7 @@ import ./books { Books }
 import ./plan { Plan }
 import ./review { Review }
 import ./run { Run }
+import ./sign_off { SignOffFile }
 import ./tokens { TokenServer }
 
 // An error's headers may ask for a wait, so every call keeps them even if the body breaks off.
@@ -111,6 +112,10 @@ fn outcome_of(ended: Run) -> Outcome {
 }
 
 fn sign_off_ledger(options: Options, id: Str) -> Outcome {
+  claim never uses network
+  claim SignOffFile.save.calls.size <= 1
+  claim if succeeds { SignOffFile.save returned _ }
+
   wanted = settings.json_file<Plan>(options.plan.path())
   folder = options.folder.path()
   _lock = lock(folder)
@@ -128,6 +133,9 @@ fn sign_off_ledger(options: Options, id: Str) -> Outcome {
 }
 
 fn list_changes(options: Options, id: Str) -> Outcome {
+  claim never uses network
+  claim never uses files except [files.read, io.lock]
+
   wanted = settings.json_file<Plan>(options.plan.path())
   folder = options.folder.path()
   held = lock(folder)
@@ -147,6 +155,9 @@ fn log_last_match(review: Review) {
 }
 
 fn carry_out(options: Options) -> Outcome {
+  claim never uses SignOffFile.save except [sign_off_ledger]
+  claim if options.sign_off is none { sign_off_ledger never called }
+
   if options.sign_off is some(id) { return sign_off_ledger(options, id.text()) }
   if options.changes is some(id) { return list_changes(options, id.text()) }
   pull_ledgers(options)

@@ -11,11 +11,30 @@ pub type SignOff { months: Map<YearMonth, VerifiedMonth> }
 
 // Each of the ledger's months takes the place of its earlier sign-off, and the others keep theirs.
 pub fn SignOff.accept(edit self, saved: Ledger) {
+  claim every month: YearMonth {
+    if saved.months.any(listed => listed.totals.month == month) {
+      @months.get(month) is some(signed)
+        and signed.totals.month == month
+        and saved.months.has(signed)
+    } else {
+      @months.get(month) == (old @months).get(month)
+    }
+  }
+
   for month in saved.months { @months[month.totals.month] = month }
 }
 
 // Returns none if none of the ledger's months is signed off.
 pub fn SignOff.compare(self, saved: Ledger) -> Comparison? {
+  claim (result is none) == every month in saved.months { not @months.has(month.totals.month) }
+
+  // Just the months that have a sign-off are compared, each with its own.
+  claim if result is some(comparison) {
+    comparison.months.map(pair => pair.saved)
+        == saved.months.filter(month => @months.has(month.totals.month))
+      and every pair in comparison.months { @months.get(pair.saved.totals.month) == pair.signed }
+  }
+
   var months = List<MonthPair>()
   for month in saved.months {
     if @months.get(month.totals.month) is some(signed) {
@@ -50,6 +69,9 @@ pub fn SignOffFile.new(folder: Path, client: Str) -> SignOffFile {
 
 // A sign-off can't be fetched again, so unlike the archive's files, a damaged one isn't missing.
 pub fn SignOffFile.load(self) -> SignOff {
+  claim never uses files except [files.read]
+  claim if succeeds and result.months.is_empty() { io.exists returned false }
+
   contents = io.read(@file) catch e {
     // A link to nothing reads as missing too.
     is_missing = e.reason is :missing and not (io.exists(@file) catch _ { true })
@@ -73,6 +95,9 @@ fn parse(contents: [u8]) -> SignOff? {
 }
 
 pub fn SignOffFile.save(self, signed: SignOff) {
+  claim io.save.calls.size <= 1
+  claim never uses files except [io.make_folders, io.save]
+
   months =
     signed.months.map((_, month) => SavedMonth { totals: month.totals, entries: month.entries })
   io.make_folders(@folder)
