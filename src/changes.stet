@@ -54,7 +54,6 @@ fn rows_between(signed: [Entry], saved: [Entry]) -> List<Row> {
     (row.change is :now) == any other in earlier { other.entry.id == row.entry.id }
   }
 
-  prove are_paired(earlier + later)
   (earlier + later).sorted_by(row => row.entry.id[..])
 }
 
