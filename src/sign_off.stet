@@ -70,7 +70,7 @@ pub fn SignOffFile.new(folder: Path, client: Str) -> SignOffFile {
 // A sign-off can't be fetched again, so unlike the archive's files, a damaged one isn't missing.
 pub fn SignOffFile.load(self) -> SignOff {
   claim never uses files except [files.read]
-  claim if succeeds and result.months.is_empty() { io.exists returned false }
+  claim if succeeds and result.months.is_empty() { io.exists(@file) returned false }
 
   contents = io.read(@file) catch e {
     // A link to nothing reads as missing too.
