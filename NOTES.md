@@ -1,5 +1,11 @@
 # Notes
 
+## Open questions
+- Should the two commands refuse a ledger once another plan has seen one of its months emptied? An
+  empty month isn't reread, so the ledger's months are still saved as they were, and today both
+  commands go on. Signing off that older ledger then puts the month's entries back in the sign-off,
+  and counts them as added if the empty month had been signed off.
+
 ## Rules that must always hold
 1. We never knowingly send a request that would put a client, or the firm, over its limit, even
    after a restart. For a limit with a period of up to a day, that holds whatever plans were run on
@@ -50,8 +56,7 @@
 - An error's status and headers count even if its body is cut off.
 - A client is stuck for the rest of the run after eight failed requests in a row, a status that
   retrying won't mend (such as 403 or 404), a file that can't be saved or read, two reads of an
-  unchanged month that don't add up, or five reads of a month that keeps changing. A damaged
-  sign-off only makes it stuck once its ledger has been saved.
+  unchanged month that don't add up, or five reads of a month that keeps changing.
 - After a 401, that client waits for a new token while the others carry on with the old one. So a
   revoked token costs each client one request at most. A client that's refused again doesn't get
   another token if the one that it tried works for others.
@@ -69,9 +74,9 @@
   table, or just as the run ends, doesn't add another.
 - A client's signed-off months are kept together, so damage to one counts against every plan, even
   one that doesn't have that month.
-- `--sign-off` and `--changes` also refuse if the ledger's file no longer has the rows that its saved
-  months give, or if the totals that it matched are damaged. Pulling that plan again mends both.
+- `--sign-off` and `--changes` also refuse if the ledger's file no longer has the rows that its
+  saved months give, or if the totals that it matched are damaged. Pulling that plan again mends
+  both.
 - A month that's empty in a ledger is no longer saved as it was once another plan has read entries
-  for it. That can't be told for a ledger last pulled by a build without sign-offs. A month that
-  another plan has only seen to be empty is still saved as it was.
+  for it. That can't be told for a ledger last pulled by a build without sign-offs.
 - `--sign-off` and `--changes` exit 2 if a file can't be read or saved, or their output is lost.

@@ -3,6 +3,7 @@
 Pulls many clients' ledgers from one bookkeeping service, under a request limit for each client and
 another for the whole firm. It finishes the earliest deadlines first, checks each month against the
 service's totals, rereads the months that were edited meanwhile, and says when to expect the rest.
+Once a ledger has been signed off, it also shows what the client has changed since.
 
 ## Try it
 
@@ -19,7 +20,7 @@ withdrawn access, so this ends with 59 ledgers in tmp/books/ledgers/, after abou
 
 ## Use it
 
-The command takes `PLAN FOLDER`, and the four variables above. A plan looks like this, and may also
+A pull takes `PLAN FOLDER`, and the four variables above. A plan looks like this, and may also
 have a `page_size`, which is 100 by default.
 
     {
@@ -55,8 +56,8 @@ totals less than ten minutes before the run started is rechecked last. If that t
 the future, the ledger goes by deadline.
 
 A complete ledger is saved as `FOLDER/ledgers/2026-01_2026-12/acme.csv`. The rest of the folder
-holds the verified months, the page size and a log of recent requests. A ledger for another period
-is kept as a record, and is only brought up to date by a plan for that period.
+holds the verified months, the sign-offs, the page size and a log of recent requests. A ledger for
+another period is kept as a record, and is only brought up to date by a plan for that period.
 
 Ledgers are plain UTF-8, for other programs. A cell that a spreadsheet would run as a formula gets a
 leading `'`, and so does such a part of a cell that follows a comma, a semicolon, a tab or a line
@@ -69,10 +70,56 @@ if a plan with shorter periods has dropped requests from the log.
 
 | Exit code | Meaning |
 |-|-|
-| 0 | Every ledger is complete. |
+| 0 | Every ledger is complete, and no signed-off month of the period has changed. |
 | 1 | Time ran out. Run it again for the rest. |
 | 2 | It couldn't start: a bad plan, setting or folder, or another run is using the folder. |
 | 3 | A client is stuck, or it couldn't get a token or log its requests. |
+| 4 | Every ledger is complete, but one has changed since its sign-off. |
+
+## Sign off a ledger
+
+    tmp/main PLAN FOLDER --sign-off acme
+    tmp/main PLAN FOLDER --changes acme
+    tmp/main PLAN FOLDER --changes acme --by-account
+
+`--sign-off` records the client's saved ledger as the one that you work from, and counts any changes
+that this accepts. Each of the plan's months, empty or not, takes the place of its earlier sign-off,
+and other months keep theirs. A sign-off serves every plan on the folder.
+
+A pull then shows a complete client that has a signed-off month in the period as
+`complete, signed-off months unchanged`, or as
+`complete, changed since sign-off: 2 added, 1 removed, 2 edited`.
+
+`--changes` compares the saved ledger with the sign-off, in those of the plan's months that have
+one. It exits 4 if there's a change, and else 0. Entries are matched by month and id, so one that
+moves to another month is removed and added. A new revision or order alone is no change. Rows go by
+month and then by the id's bytes, with cells as in a ledger, and each ends in a line feed.
+
+    change,id,date,account,memo,debit,credit
+    removed,e10,2026-01-20,Bank,January,0.00,50.00
+    was,e9,2026-01-20,Rent,January,50.00,0.00
+    now,e9,2026-01-20,Office,January,50.00,0.00
+    added,e10,2026-02-01,Bank,January,0.00,50.00
+
+With `--by-account` it prints `month,account,debit,credit` instead: the saved sums minus the
+signed-off sums, by month and then by the account's bytes, leaving out rows where both are zero. The
+exit code is the same.
+
+Neither command sends anything or needs the four variables, so **they're only as fresh as the last
+pull**. Each says on standard error when the ledger last matched the service's totals, or that this
+is unknown. Each refuses, with exit 2, a reason and no output, if:
+
+- the id isn't in the plan, or another run is using the folder;
+- the period has no saved ledger, or its months are no longer saved as they were, as when another
+  plan has reread one. Pull this plan again;
+- it's given with the other, or with `--for`.
+
+`--changes` also refuses if none of the plan's months is signed off, and `--by-account` is refused
+without it.
+
+A sign-off can't be fetched again, so **back up `FOLDER/sign-offs/`**, which has a file for each
+client. If one can't be read or no longer adds up, both commands refuse, and a pull saves the ledger
+and then calls that client stuck. Restore the file, or delete it and sign off again.
 
 ## What it expects of the servers
 
@@ -119,8 +166,8 @@ takes up one place in the firm's limit**, which no other client can use.
 - **Complete ledgers.** Each month's count, debits and credits are checked on every run, and it's
   proved that this check is exact. It's also proved that a client is only complete on totals that
   this run asked for after it took the client's last page, and once a ledger that matches them has
-  been written; that totals are only accepted if they cover every month; and that a run's exit code
-  is 0 just when every client is complete.
+  been written; that totals are only accepted if they cover every month; and that a pull's exit code
+  is 0 or 4 just when every client is complete.
 
   That an answer is of the kind that was last asked for is checked at run time. Getting each answer
   to the right client, parsing it, spotting a repeated or misdated entry, and the CSV's contents are
@@ -152,6 +199,24 @@ takes up one place in the firm's limit**, which no other client can use.
   verified, or else its client is stuck.
 
   That those months outlast a kill, a power cut or a failing disk is only tested.
+- **Sign-offs.** It's proved that signing off replaces just the ledger's months, that it saves once,
+  in one file, and that no other command calls the code that saves one. `--changes` writes no file
+  but the lock, and neither command uses the network. A sign-off only counts as missing if its file
+  doesn't exist, and a client is only complete once its sign-off has been read or found missing.
+  Each signed-off month's count and sums are checked whenever it's read.
+
+  That the file reads back as it was signed off, that nothing else touches it, and that a kill, a
+  power cut or a failing disk leaves all of the old months or all of the new are only tested.
+- **Changes.** It's proved that just the ledger's months that have a sign-off are compared; that a
+  month's signed-off entries, with its changes applied, are exactly its saved entries; that no
+  unchanged entry is among them; and that an entry is called edited just when its id is both taken
+  out and put in. The three counts are all zero just when no compared month differs, and a pull with
+  every client complete exits 4 just when some client has a count that isn't. A month's signed-off
+  sums, plus its differences by account, equal the totals that the ledger matched.
+
+  That the saved months still give the rows in the ledger's file is checked on each command. The
+  rest of when to refuse, which account a difference goes to, the counts themselves and their way to
+  the table, the order of the rows, the CSV and `--changes`'s exit code are only tested.
 - **Renewing tokens, forecasts and the table,** including when it's printed, are only tested.
 
 Most of the proofs are about calls that return, so they don't rule out a panic.
