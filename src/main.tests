@@ -1,7 +1,6 @@
 // These tests run the real main against fake servers, on a simulated disk, network and clock. They
 // begin on 2027-03-01 at 09:00 UTC. A client takes eight requests: two pages for each of three
 // months, with the totals before and after.
-import arrays
 import csv
 import json
 import tasks
@@ -1655,8 +1654,8 @@ fn expect_changes(signed: Map<Int, List<List<Text>>>, span: Span) {
     }
 
     for account in ["Bank", "Rent"] {
-      [debit, credit] =
-        arrays.map([4, 5], at => cents_in(now, account, at) - cents_in(was, account, at))
+      debit = cents_in(now, account, 4) - cents_in(was, account, 4)
+      credit = cents_in(now, account, 5) - cents_in(was, account, 5)
       if debit == 0 and credit == 0 { continue }
       accounts.push(["2026-0{month}", account, "{debit / 100}.00", "{credit / 100}.00"])
     }
