@@ -1,10 +1,10 @@
 # Notes
 
 ## Open questions
-- Should the two commands refuse a ledger once another plan has seen one of its months emptied? An
-  empty month isn't reread, so the ledger's months are still saved as they were, and today both
-  commands go on. Signing off that older ledger then puts the month's entries back in the sign-off,
-  and counts them as added if the empty month had been signed off.
+- Should two pulls with no client in common run at once? A run should only be refused over a client
+  that it needs, but each pull counts the firm's quota by itself, so together they would exceed the
+  limit and ignore each other's deadlines (rules 1 and 4). So a pull is still refused until any other
+  has finished with all of its clients. To allow it, one scheduler would have to serve both.
 
 ## Rules that must always hold
 1. We never knowingly send a request that would put a client, or the firm, over its limit, even
@@ -26,6 +26,11 @@
 10. For each compared month, the signed-off sums plus the differences by account equal the totals
     that the ledger matched, to the cent.
 11. A sign-off that can't be read or no longer adds up never counts as missing or unchanged.
+12. For a client that a running pull has finished with, `--sign-off` and `--changes` give what they
+    would if that pull had ended.
+13. Neither command delays a running pull, or changes what it sends or saves.
+14. A sign-off that exits 0 is never lost to another that ran at the same time, except in the months
+    that both cover.
 
 ## Other rules
 - Each new client gets one request for its record counts before any pull or recheck goes on. Equal
@@ -80,3 +85,5 @@
 - A month that's empty in a ledger is no longer saved as it was once another plan has read entries
   for it. That can't be told for a ledger last pulled by a build without sign-offs.
 - `--sign-off` and `--changes` exit 2 if a file can't be read or saved, or their output is lost.
+- `--changes` has finished with its client once it has read the files, before it prints.
+- Ids that differ only in case count as one client when runs take turns, as they do in a plan.
