@@ -117,6 +117,10 @@ is unknown. Each refuses, with exit 2, a reason and no output, if:
 `--changes` also refuses if none of the plan's months is signed off, and `--by-account` is refused
 without it.
 
+**Both go on with an older ledger after another plan has seen one of its months emptied**, since an
+empty month isn't reread. Signing that ledger off puts the month's old entries in the sign-off, so
+look at the time that it gives, and pull this plan again first if it's too old.
+
 A sign-off can't be fetched again, so **back up `FOLDER/sign-offs/`**, which has a file for each
 client. If one can't be read or no longer adds up, both commands refuse, and a pull saves the ledger
 and then calls that client stuck. Restore the file, or delete it and sign off again.

@@ -1596,6 +1596,22 @@ test "an earlier build's ledger is signed off without the entries of a month tha
   })
 }
 
+test "both commands go on with an older ledger once another plan has seen a month emptied" {
+  scenarios.run(main, autostart: false, () => {
+    write_files(old_folder.emptied_files)
+    matched = "month-end: acme's ledger last matched the service's totals at"
+    stderr = "{matched} 2027-01-05T09:00:00Z\n"
+    expect run_with("--sign-off acme")
+      == CommandResult { stdout: "acme: signed off 2026-01 to 2026-02\n", stderr }
+    expect run_with("--changes acme") == CommandResult { stdout: changes_header, stderr }
+    expect run_command("later.json out --changes acme") == CommandResult {
+      exit_code: 4,
+      stdout: changes_header + "removed,e2,2026-02-10,Rent,February,50.00,0.00\n",
+      stderr: "{matched} 2027-01-06T09:00:00Z\n",
+    }
+  })
+}
+
 // ## Any history of edits, pulls and sign-offs
 
 table Span | first: Int | last: Int {

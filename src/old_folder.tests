@@ -95,3 +95,52 @@ pub const edited_files: List<(Text, Text)> = [
       + `"matched_at":"2027-01-07T14:30:00Z"}`,
   ),
 ]
+
+// A later build pulled January and February by plan.json. February was then emptied, and it pulled
+// February and March by later.json.
+pub const emptied_files: List<(Text, Text)> = [
+  (
+    "out/ledgers/2026-01_2026-02/acme.csv",
+    "id,date,account,memo,debit,credit\r\n"
+      + "e1,2026-01-05,Bank,Invoice 7,120.00,0.00\r\n"
+      + "e2,2026-02-10,Rent,February,50.00,0.00\r\n",
+  ),
+  ("out/ledgers/2026-02_2026-03/acme.csv", "id,date,account,memo,debit,credit\r\n"),
+  (
+    "out/months/acme/2026-01.json",
+    `{"totals":{"month":"2026-01","revision":"r0",`
+      + `"count":1,"debit_cents":12000,"credit_cents":0},"entries":[`
+      + `{"id":"e1","date":"2026-01-05","account":"Bank","memo":"Invoice 7",`
+      + `"debit_cents":12000,"credit_cents":0}]}`,
+  ),
+  (
+    "out/months/acme/2026-02.json",
+    `{"totals":{"month":"2026-02","revision":"r0",`
+      + `"count":1,"debit_cents":5000,"credit_cents":0},"entries":[`
+      + `{"id":"e2","date":"2026-02-10","account":"Rent","memo":"February",`
+      + `"debit_cents":5000,"credit_cents":0}]}`,
+  ),
+  (
+    "out/months/acme/totals-2026-01_2026-02.json",
+    `{"months":[{"month":"2026-01","revision":"r0",`
+      + `"count":1,"debit_cents":12000,"credit_cents":0},`
+      + `{"month":"2026-02","revision":"r0","count":1,"debit_cents":5000,"credit_cents":0}],`
+      + `"matched_at":"2027-01-05T09:00:00Z","leftovers":[]}`,
+  ),
+  (
+    "out/months/acme/totals-2026-02_2026-03.json",
+    `{"months":[{"month":"2026-02","revision":"r1","count":0,"debit_cents":0,"credit_cents":0},`
+      + `{"month":"2026-03","revision":"r0","count":0,"debit_cents":0,"credit_cents":0}],`
+      + `"matched_at":"2027-01-06T09:00:00Z","leftovers":[`
+      + `{"month":"2026-02","revision":"r0","count":1,"debit_cents":5000,"credit_cents":0}]}`,
+  ),
+  ("plan.json", acme_plan("2026-01", "2026-02")),
+  ("later.json", acme_plan("2026-02", "2026-03")),
+]
+
+fn acme_plan(first_month: Str, last_month: Str) -> Text {
+  "\{\"first_month\": \"{first_month}\", \"last_month\": \"{last_month}\", \"page_size\": 100, "
+    + `"firm_limit": {"requests": 100, "seconds": 60}, `
+    + `"client_limit": {"requests": 20, "seconds": 60}, `
+    + `"clients": [{"id": "acme", "deadline": "2027-01-11T09:00:00Z"}]}`
+}
