@@ -10,6 +10,7 @@ import settings
 import system
 import web
 import ./books { Books }
+import ./locks { Locks }
 import ./plan { Plan }
 import ./review { Review }
 import ./run { Run }
@@ -59,10 +60,9 @@ fn pull_ledgers(options: Options) -> Outcome {
     page_size: wanted.page_size,
   }
 
-  // Two runs at once would each think that they had the whole quota.
   folder = options.folder.path()
   io.make_folders(folder)
-  _lock = lock(folder)
+  _locks = Locks.for_pull(folder, wanted.clients.map(listed => listed.id))
 
   var month_end = Run(wanted, folder, options.time_limit else forever)
   with Http = client.new_pool(quiet: true) {
@@ -72,12 +72,6 @@ fn pull_ledgers(options: Options) -> Outcome {
   Console.print(month_end.report().trim_end())
   if month_end.trouble is some(reason) { Log.line("month-end: {system.unquoted_line(reason)}") }
   outcome_of(month_end)
-}
-
-fn lock(folder: Path) -> io.Lock {
-  io.lock("{folder}/lock", 0s) catch io.Error { reason: :busy, .. } {
-    fail error.other("another run is using {folder}")
-  }
 }
 
 fn server_address(name: Literal, take setting: Url?) -> Url {
@@ -118,7 +112,7 @@ fn sign_off_ledger(options: Options, id: Str) -> Outcome {
 
   wanted = settings.json_file<Plan>(options.plan.path())
   folder = options.folder.path()
-  _lock = lock(folder)
+  _locks = Locks.for_client(folder, id)
   var review = Review(wanted, folder, id)
   accepting = if review.comparison()?.tally() is some(tally) and not tally.is_empty() {
     ", accepting {tally}"
@@ -134,11 +128,11 @@ fn sign_off_ledger(options: Options, id: Str) -> Outcome {
 
 fn list_changes(options: Options, id: Str) -> Outcome {
   claim never uses network
-  claim never uses files except [files.read, io.lock]
+  claim never uses files except [files.read, Locks.for_client]
 
   wanted = settings.json_file<Plan>(options.plan.path())
   folder = options.folder.path()
-  held = lock(folder)
+  held = Locks.for_client(folder, id)
   review = Review(wanted, folder, id)
   _ = take held  // Someone who pages through the output shouldn't keep a pull from starting.
 

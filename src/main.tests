@@ -6,8 +6,8 @@ import json
 import tasks
 import time
 import server/scenarios {
-  CommandResult, FakeResponse, Peers, peer_address, read_file, remove_file, run_command, set_peer,
-  start_command, wait, write_file,
+  CommandResult, FakeResponse, HostProcess, Peers, peer_address, read_file, remove_file,
+  run_command, set_peer, start_command, wait, write_file,
 }
 import ./fake_service { Edit, Service }
 import ./ledger { Entry }
@@ -281,7 +281,7 @@ test "of two runs at once, one gives way" {
   with_servers(() => {
     results = tasks.map_index(2, _ => pull()).sorted_by(result => result.exit_code)
     expect results.map(result => result.exit_code) == [0, 2]
-    expect results[1].stderr.contains("another run is using")
+    expect results[1].stderr == "month-end: another run is working on cedar\n"
   })
 }
 
@@ -1372,21 +1372,14 @@ test "a client, a ledger or a month that isn't there is refused, as are other op
   })
 }
 
-test "a folder that a pull is using is refused" {
-  with_servers(() => {
-    process = start_command("plan.json out")
-    wait(70s)
-    expect is_current("acme") and are_both_refused("another run is using")
-    expect process.wait_for_exit(10m) == 0 and run_with("--sign-off acme").exit_code == 0
-  })
-}
-
 test "a sign-off that's killed or fails changes all of its months or none" {
   is_first = each(true, false)
   offline(() => {
     if not is_first { expect run_with("--sign-off acme").exit_code == 0 }
     write_files(old_folder.edited_files)
-    scenarios.check_all_or_nothing("plan.json out --sign-off acme", ignored_files: ["out/lock"])
+    scenarios.check_all_or_nothing("plan.json out --sign-off acme", ignored_files: [
+      "out/clients.lock",
+    ])
   })
 }
 
@@ -1609,6 +1602,106 @@ test "both commands go on with an older ledger once another plan has seen a mont
       stdout: changes_header + "removed,e2,2026-02-10,Rent,February,50.00,0.00\n",
       stderr: "{matched} 2027-01-06T09:00:00Z\n",
     }
+  })
+}
+
+// ## Runs at the same time
+
+fn is_busy(result: CommandResult, id: Str) -> Bool {
+  result == CommandResult { exit_code: 2, stderr: "month-end: another run is working on {id}\n" }
+}
+
+fn are_both_busy(id: Str) -> Bool {
+  ["--sign-off", "--changes"].all(command => is_busy(run_with("{command} {id}"), id))
+}
+
+test "a client that a pull is working on is refused, until the pull has ended" {
+  with_servers(() => {
+    process = start_command("plan.json out")
+    wait(70s)
+    expect are_both_busy("cedar") and read_file("out/sign-offs/cedar.json") is none
+    expect process.wait_for_exit(10m) == 0 and run_with("--sign-off cedar").exit_code == 0
+  })
+}
+
+// Starts a pull of birch alone, which is told to wait for an hour. plan.json then has acme alone.
+fn start_waiting_pull() -> HostProcess {
+  Peers.overrides["birch"] = FakeResponse { status: 429, headers: [("retry-after", "3600")] }
+  write_plan([due_in("birch", 2h)])
+  process = start_command("plan.json out")
+  wait(5s)
+  expect process.stderr().contains("birch waits")
+  write_plan([due_in("acme", 1h)])
+  process
+}
+
+test "a client that isn't in a running pull's plan can be signed off" {
+  after_sign_off(() => {
+    process = start_waiting_pull()
+    expect run_with("--sign-off acme").exit_code == 0 and lists("", 0, changes_header)
+    expect process.exit_code() is none
+  })
+}
+
+test "a pull is refused while another is using the quota, even with no client in common" {
+  after_sign_off(() => {
+    process = start_waiting_pull()
+    logged = read_file("out/requests.jsonl")
+    expect is_refused("", "another run is pulling") and Peers.requests_for("acme") == 0
+    expect read_file("out/requests.jsonl") == logged
+
+    process.signal(:kill)
+    expect process.wait_for_exit(1s) == 137 and pull().exit_code == 0
+  })
+}
+
+// acme and birch have ledgers by plan.json, for January and February, and by later.json, for March
+// and April.
+fn with_two_periods(scene: fn()) {
+  with_servers(() => {
+    write_files(old_folder.files.filter(((path, _)) => path == "plan.json"))
+    set_limits(firm: 100, client: 20)
+    set_period(3, 4)
+    expect pull().exit_code == 0
+    write_file("later.json", read_file("plan.json") else panic("that's the plan just pulled"))
+    set_period(1, 2)
+    wait(1m)
+    expect pull().exit_code == 0
+    scene()
+  })
+}
+
+fn run_together(commands: [Str]) -> List<CommandResult> {
+  simulate(only: [], () => tasks.map(commands, command => run_command(command)))
+}
+
+test "two clients can be signed off at once" {
+  with_two_periods(() => {
+    results = run_together(["plan.json out --sign-off acme", "plan.json out --sign-off birch"])
+    expect results.all(result => result.exit_code == 0)
+    expect ["acme", "birch"].all(id => run_with("--changes {id}").exit_code == 0)
+  })
+}
+
+test "of two sign-offs of a client at once, at most one gives way, and neither is lost" {
+  with_two_periods(() => {
+    results = run_together(["plan.json out --sign-off acme", "later.json out --sign-off acme"])
+    expect results.any(result => result.exit_code == 0)
+    for at, plan_file in ["plan.json", "later.json"] {
+      expect results[at].exit_code == 0 or is_busy(results[at], "acme")
+      expect run_command("{plan_file} out --changes acme").exit_code == results[at].exit_code
+    }
+  })
+}
+
+test "wherever a sign-off has got to, another of that client can't undo it" {
+  with_two_periods(() => {
+    scenarios.check_concurrent(
+      "plan.json out --sign-off acme",
+      "later.json out --sign-off acme",
+      reads: ["plan.json out --changes acme", "later.json out --changes acme"],
+      busy: ["another run"],
+    )
   })
 }
 

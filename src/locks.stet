@@ -1,0 +1,54 @@
+// Keeps the runs on a folder from working on the same client, and its pulls from sharing the quota.
+// The system drops a run's locks when it ends, even if it's killed.
+//
+//     clients.lock   has a byte for each client, which is locked by the run that's working on it
+//     lock           is locked by the pull that's using the quota
+import error
+import io
+import sha256
+import system { Disk }
+
+pub type Locks { clients_file: io.File, quota: io.Lock? = none }
+
+pub fn Locks.for_client(folder: Path, id: Str) -> Locks {
+  claim never uses files except [open_clients_file, Disk.lock]
+
+  clients_file = open_clients_file(folder)
+  lock_client(clients_file, id)
+  Locks { clients_file }
+}
+
+pub fn Locks.for_pull(folder: Path, ids: [Text]) -> Locks {
+  clients_file = open_clients_file(folder)
+  for id in ids { lock_client(clients_file, id) }
+
+  // Two pulls at once would each think that they had the whole quota, whatever their clients.
+  quota = io.lock("{folder}/lock", 0s) catch io.Error { reason: :busy, .. } {
+    fail error.other("another run is pulling, and two pulls can't share the firm's quota")
+  }
+
+  Locks { clients_file, quota }
+}
+
+// With a file for each client, a large plan would run out of open files.
+fn open_clients_file(folder: Path) -> io.File {
+  io.open_to_write("{folder}/clients.lock", durable: false)
+}
+
+fn lock_client(clients_file: io.File, id: Str) {
+  set_lock(clients_file, id, :exclusive) catch io.Error { reason: :busy, .. } {
+    fail error.other("another run is working on {id}")
+  }
+}
+
+fn set_lock(clients_file: io.File, id: Str, mode: system.Lock) {
+  if Disk.lock(clients_file.handle, byte_of(id), 1, mode) is :failed(reason) {
+    fail clients_file.error(reason)
+  }
+}
+
+// A byte can be locked even if it's far past the file's end. Case is ignored, as in a plan.
+fn byte_of(id: Str) -> Int {
+  hash = sha256.sha256(id.lower_ascii()).be64(0) else panic("a digest has 32 bytes")
+  Int(hash >> 2)
+}
