@@ -8,14 +8,18 @@ import io
 import sha256
 import system { Disk }
 
-pub type Locks { clients_file: io.File, quota: io.Lock? = none }
+pub type Locks {
+  clients_file: io.File,
+  held: Set<Text>,         // the clients that this run is still working on
+  quota: io.Lock? = none,  // a pull's, until it has released them all
+}
 
 pub fn Locks.for_client(folder: Path, id: Str) -> Locks {
   claim never uses files except [open_clients_file, Disk.lock]
 
   clients_file = open_clients_file(folder)
   lock_client(clients_file, id)
-  Locks { clients_file }
+  Locks { clients_file, held: Set.of([copy id]) }
 }
 
 pub fn Locks.for_pull(folder: Path, ids: [Text]) -> Locks {
@@ -27,7 +31,13 @@ pub fn Locks.for_pull(folder: Path, ids: [Text]) -> Locks {
     fail error.other("another run is pulling, and two pulls can't share the firm's quota")
   }
 
-  Locks { clients_file, quota }
+  Locks { clients_file, held: Set.of(ids), quota }
+}
+
+pub fn Locks.release(edit self, id: Str) {
+  _ = @held.swap_remove(id)
+  if @held.is_empty() { @quota = none }
+  set_lock(@clients_file, id, :unlock)
 }
 
 // With a file for each client, a large plan would run out of open files.

@@ -62,8 +62,6 @@ fn pull_ledgers(options: Options) -> Outcome {
 
   folder = options.folder.path()
   io.make_folders(folder)
-  _locks = Locks.for_pull(folder, wanted.clients.map(listed => listed.id))
-
   var month_end = Run(wanted, folder, options.time_limit else forever)
   with Http = client.new_pool(quiet: true) {
     month_end.pull_from(service, token_server) catch _ { panic("nothing cancels the pull") }

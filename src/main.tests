@@ -1624,13 +1624,121 @@ test "a client that a pull is working on is refused, until the pull has ended" {
   })
 }
 
+fn wait_until_said(process: HostProcess, words: Str) {
+  while not process.stderr().contains(words) {
+    expect process.exit_code() is none
+    wait(10ms)
+  }
+}
+
+fn result_of(process: HostProcess) -> CommandResult {
+  exit_code = process.wait_for_exit(10m) else panic("none of these pulls takes that long")
+  CommandResult { exit_code, stdout: process.stdout(), stderr: process.stderr() }
+}
+
+fn told_to_wait(time: Duration) -> FakeResponse {
+  FakeResponse { status: 429, headers: [("retry-after", "{time.seconds()}")] }
+}
+
+test "the most urgent client can be signed off while the pull goes on with the rest" {
+  with_servers(() => {
+    set_limits(firm: 10, client: 5)
+    ids = List.filled_by(10, rank => "c{rank}")
+    for id in ids { Peers.month_sizes[id] = 100 }
+    write_plan(List.filled_by(10, rank => due_in(ids[rank], 1h * (rank + 1))), page_size: 20)
+    start = Clock.now()
+    process = start_command("plan.json out")
+    wait_until_said(process, "c0 is complete")
+    expect 3s <= Clock.now() - start < 5s
+
+    expect gives("--sign-off c0", 0, "c0: signed off 2026-01 to 2026-03\n")
+    expect gives("--changes c0", 0, changes_header) and are_both_busy("c9")
+
+    result = result_of(process)
+    expect result.exit_code == 0 and status_of(result, "c0") == "complete"
+    expect Peers.calls.size == 170 and 16s <= Clock.now() - start < 18s
+    expect status_of(pull(), "c0") == unchanged_status
+  })
+}
+
+fn gives(options: Str, exit_code: Int, stdout: Str) -> Bool {
+  result = run_with(options)
+  result.exit_code == exit_code and result.stdout == stdout
+}
+
+// All three were pulled for two months at 09:00, and acme has been signed off and then edited.
+fn after_first_pull(scene: fn()) {
+  with_servers(() => {
+    set_limits(firm: 100, client: 20)
+    Peers.months = [1, 2]
+    write_plan(clients.map(id => due_in(id, 2h)))
+    expect pull().exit_code == 0 and run_with("--sign-off acme").exit_code == 0
+    var entries = Peers.entries("acme", 1)
+    entries[0].debit_cents += 1
+    Peers.set_entries("acme", 1, entries)
+    wait(1m)
+    scene()
+  })
+}
+
+const cent_rows = changes_header
+  + "was,m1e0,2026-01-01,Sales,acme,1.00,0.00\n"
+  + "now,m1e0,2026-01-01,Sales,acme,1.01,0.00\n"
+
+const accepting_cent =
+  "acme: signed off 2026-01 to 2026-02, " + "accepting 0 added, 0 removed, 1 edited\n"
+
+test "while a pull waits for one client, those that are complete or stuck are free" {
+  after_first_pull(() => {
+    Peers.overrides["birch"] = told_to_wait(1h)
+    Peers.overrides["cedar"] = response_for(:forbidden)
+    process = start_command("plan.json out")
+    for words in ["acme is complete", "cedar is stuck"] { wait_until_said(process, words) }
+
+    expect gives("--changes acme", 4, cent_rows) and gives("--sign-off acme", 0, accepting_cent)
+    expect gives("--changes acme", 0, changes_header)
+    stuck = run_with("--sign-off cedar")
+    expect stuck.exit_code == 0 and stuck.stderr.contains("at 2027-03-01T09:00:00Z")
+    expect are_both_busy("birch") and is_busy(pull(), "birch")
+    expect is_refused("--sign-off zed", `"zed" isn't in the plan`)
+
+    process.signal(:kill)
+    expect process.wait_for_exit(1s) == 137 and run_with("--sign-off birch").exit_code == 0
+  })
+}
+
+test "a sign-off during a pull only shows in the next one" {
+  after_first_pull(() => {
+    Peers.single_overrides[("birch", Peers.requests_for("birch") + 1)] = told_to_wait(5s)
+    process = start_command("plan.json out")
+    wait_until_said(process, "acme is complete")
+    expect gives("--sign-off acme", 0, accepting_cent) and process.exit_code() is none
+
+    result = result_of(process)
+    expect result.exit_code == 4
+    expect status_of(result, "acme")
+      == "complete, changed since sign-off: 0 added, 0 removed, 1 edited"
+    expect pull().exit_code == 0
+  })
+}
+
+test "a client that's stuck from the start is free from the start" {
+  after_first_pull(() => {
+    remove_file(month_file("acme", 1))
+    write_file("{month_file("acme", 1)}/in-the-way", "")
+    Peers.overrides["birch"] = told_to_wait(1h)
+    process = start_command("plan.json out")
+    wait_until_said(process, "birch waits")
+    expect is_refused("--sign-off acme", month_file("acme", 1)) and are_both_busy("birch")
+  })
+}
+
 // Starts a pull of birch alone, which is told to wait for an hour. plan.json then has acme alone.
 fn start_waiting_pull() -> HostProcess {
-  Peers.overrides["birch"] = FakeResponse { status: 429, headers: [("retry-after", "3600")] }
+  Peers.overrides["birch"] = told_to_wait(1h)
   write_plan([due_in("birch", 2h)])
   process = start_command("plan.json out")
-  wait(5s)
-  expect process.stderr().contains("birch waits")
+  wait_until_said(process, "birch waits")
   write_plan([due_in("acme", 1h)])
   process
 }

@@ -7,6 +7,7 @@ import web
 import ./archive { Archive }
 import ./books { Answer, Books }
 import ./job { Job }
+import ./locks { Locks }
 import ./page_size { PageSize }
 import ./plan { Plan }
 import ./pull { Query }
@@ -32,6 +33,7 @@ pub type Run {
   tokens: Tokens = Tokens(),
   page_size: PageSize,
   request_log: RequestLog,
+  locks: Locks,
   stop_at: MonotonicTime,  // no request is sent after this
   report_due: MonotonicTime = MonotonicTime.distant_past(),
   has_counts: Bool = false,  // of every client that wasn't blocked
@@ -103,6 +105,7 @@ pub fn Run.new(plan: Plan, folder: Path, time_limit: Duration) -> Run {
       }
   }
 
+  locks = Locks.for_pull(folder, plan.clients.map(client => client.id))
   jobs = jobs_by_deadline(plan, folder, Clock.now())
   page_size = PageSize(folder, plan.page_size)
   needs = jobs.map(job => job.need(page_size.expected()))
@@ -111,12 +114,22 @@ pub fn Run.new(plan: Plan, folder: Path, time_limit: Duration) -> Run {
   now = Clock.now()
   schedule = Schedule(plan.firm_limit, plan.client_limit, needs, Clock.monotonic())
   stop_at = schedule.now() + time_limit
-  var run = Run { jobs, schedule, page_size, request_log: RequestLog(folder), stop_at }
+  var run = Run { jobs, schedule, page_size, request_log: RequestLog(folder), locks, stop_at }
 
   longest_period = max(plan.firm_limit.period(), plan.client_limit.period())
   lifetime = books.timeout + max(longest_period, min_logged_period)
   run.recall_all(run.request_log.recover(now, lifetime), now)
+
+  // A client whose files can't be read is stuck from the start.
+  for job in run.jobs { release_if_finished(edit run.locks, job) }
   run
+}
+
+fn release_if_finished(edit locks: Locks, job: Job) {
+  if job.state is :pulling | :unconfirmed { return }
+  locks.release(job.client.id) catch e {
+    log("{job.client.id} stays in use until this run ends: {e}")
+  }
 }
 
 fn jobs_by_deadline(plan: Plan, folder: Path, start: Moment) -> List<Job> {
@@ -566,6 +579,8 @@ fn Run.note_progress(edit self, lane: Size) {
   is_newly_sized = @schedule.lanes[lane].need is :sizing and @need_of(lane) is not :sizing
   @schedule.set_need(lane, @need_of(lane))
 
+  // This comes first, so that whoever reads the line below finds the client free.
+  release_if_finished(edit @locks, job)
   match job.state {
     :complete(_) => log("{job.client.id} is complete")
     :stuck(reason) => log("{job.client.id} is stuck: {reason}")
