@@ -87,3 +87,5 @@
 - `--sign-off` and `--changes` exit 2 if a file can't be read or saved, or their output is lost.
 - `--changes` has finished with its client once it has read the files, before it prints.
 - Ids that differ only in case count as one client when runs take turns, as they do in a plan.
+- Runs take their locks one at a time. One that's suspended just then holds up the start of the
+  others for a second.

@@ -15,14 +15,16 @@ pub type Locks {
 }
 
 pub fn Locks.for_client(folder: Path, id: Str) -> Locks {
-  claim never uses files except [open_clients_file, Disk.lock]
+  claim never uses files except [io.lock, open_clients_file, Disk.lock]
 
+  _turn = take_turn(folder)
   clients_file = open_clients_file(folder)
   lock_client(clients_file, id)
   Locks { clients_file, held: Set.of([copy id]) }
 }
 
 pub fn Locks.for_pull(folder: Path, ids: [Text]) -> Locks {
+  _turn = take_turn(folder)
   clients_file = open_clients_file(folder)
   for id in ids { lock_client(clients_file, id) }
 
@@ -38,6 +40,13 @@ pub fn Locks.release(edit self, id: Str) {
   _ = @held.swap_remove(id)
   if @held.is_empty() { @quota = none }
   set_lock(@clients_file, id, :unlock)
+}
+
+// Runs take their locks one at a time, so that none is refused over a client that another only
+// holds on its way to being refused itself. No lock depends on this, so a run goes on without its
+// turn rather than wait for one that's been suspended.
+fn take_turn(folder: Path) -> io.Lock? {
+  io.lock("{folder}/", 1s) catch io.Error { reason: :busy, .. } { none }
 }
 
 // With a file for each client, a large plan would run out of open files.

@@ -30,3 +30,12 @@ test "a pull that's refused over one client keeps none of the others" {
   expect not can_pull(["acme", "birch"])
   expect can_pull(["acme", "cedar"]) and not is_free("birch")
 }
+
+test "a run that's suspended as it takes its locks holds up the others for just a second" {
+  io.make_folders("out")
+  _locks = Locks.for_client("out", "birch")
+  _turn = take_turn("out")
+  start = Clock.monotonic()
+  expect is_free("acme") and Clock.monotonic() - start < 1100ms
+  expect not is_free("birch")
+}

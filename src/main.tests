@@ -3,6 +3,7 @@
 // months, with the totals before and after.
 import csv
 import json
+import sim
 import tasks
 import time
 import server/scenarios {
@@ -1704,6 +1705,23 @@ test "while a pull waits for one client, those that are complete or stuck are fr
 
     process.signal(:kill)
     expect process.wait_for_exit(1s) == 137 and run_with("--sign-off birch").exit_code == 0
+  })
+}
+
+test "a pull that's about to be refused doesn't keep a finished client from being signed off" {
+  operation = each(1..=20)
+  after_first_pull(() => {
+    Peers.overrides["birch"] = told_to_wait(1h)
+    process = start_command("plan.json out")
+    for words in ["acme is complete", "cedar is complete"] { wait_until_said(process, words) }
+
+    (second_pull, signing) =
+      sim.pause_at_file_operation(operation, 100ms, () => pull(), _ => run_with("--sign-off acme"))
+
+    // If the sign-off's turn comes first, it's working on acme.
+    expect is_busy(second_pull, "birch") or is_busy(second_pull, "acme")
+    if signing is some(result) { expect result.stdout == accepting_cent }
+    if operation == 20 { expect signing is none }  // So no operation was left out.
   })
 }
 
