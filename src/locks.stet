@@ -1,7 +1,8 @@
 // Keeps the runs on a folder from working on the same client, and its pulls from sharing the quota.
 // The system drops a run's locks when it ends, even if it's killed.
 //
-//     clients.lock   has a byte for each client, which is locked by the run that's working on it
+//     clients.lock   has a byte for each client, which is locked by the run that's working on it,
+//                    and lists the latest pull's clients
 //     lock           is locked by the pull that's using the quota
 import error
 import io
@@ -30,9 +31,11 @@ pub fn Locks.for_pull(folder: Path, ids: [Text]) -> Locks {
 
   // Two pulls at once would each think that they had the whole quota, whatever their clients.
   quota = io.lock("{folder}/lock", 0s) catch io.Error { reason: :busy, .. } {
-    fail error.other("another run is pulling, and two pulls can't share the firm's quota")
+    in_use = listed_client_in_use(clients_file) else "this folder"
+    fail error.other("another run is working on {in_use}, and two pulls can't share the quota")
   }
 
+  list_clients(clients_file, ids) catch _ {}  // The list is only used to word that refusal.
   Locks { clients_file, held: Set.of(ids), quota }
 }
 
@@ -52,6 +55,20 @@ fn take_turn(folder: Path) -> io.Lock? {
 // With a file for each client, a large plan would run out of open files.
 fn open_clients_file(folder: Path) -> io.File {
   io.open_to_write("{folder}/clients.lock", durable: false)
+}
+
+fn list_clients(clients_file: io.File, ids: [Text]) {
+  clients_file.resize(0)
+  clients_file.write_at(0, ids.join("\n"))
+}
+
+// A lock can only be tested by taking it, so this is for a run that's about to drop them all.
+fn listed_client_in_use(clients_file: io.File) -> Text? {
+  for id in clients_file.read_all().utf8_lossy().lines() {
+    set_lock(clients_file, id, :exclusive) catch io.Error { reason: :busy, .. } { return id }
+  }
+
+  none
 }
 
 fn lock_client(clients_file: io.File, id: Str) {

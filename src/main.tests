@@ -1773,11 +1773,53 @@ test "a pull is refused while another is using the quota, even with no client in
   after_sign_off(() => {
     process = start_waiting_pull()
     logged = read_file("out/requests.jsonl")
-    expect is_refused("", "another run is pulling") and Peers.requests_for("acme") == 0
-    expect read_file("out/requests.jsonl") == logged
+    expect is_refused("", "another run is working on birch, and two pulls can't share the quota")
+    expect Peers.requests_for("acme") == 0 and read_file("out/requests.jsonl") == logged
 
     process.signal(:kill)
     expect process.wait_for_exit(1s) == 137 and pull().exit_code == 0
+  })
+}
+
+test "a pull of a finished client is refused over one that's still in use" {
+  after_first_pull(() => {
+    Peers.overrides["birch"] = told_to_wait(1h)
+    process = start_command("plan.json out")
+    for words in ["acme is complete", "cedar is complete"] { wait_until_said(process, words) }
+    write_plan([due_in("cedar", 1h)])
+    expect is_refused("", "another run is working on birch")
+    expect run_with("--sign-off cedar").exit_code == 0
+  })
+}
+
+// The two plans have no client in common, and each takes more than a minute of the firm's quota.
+// The service itself fails the test if a limit is exceeded.
+fn with_other_plan(scene: fn()) {
+  with_servers(() => {
+    write_plan([due_in("cedar", 1h), due_in("dale", 1h)], page_size: 2)
+    write_file("other.json", read_file("plan.json") else panic("that's the plan just written"))
+    write_plan([due_in("acme", 1h), due_in("birch", 1h)], page_size: 2)
+    scene()
+  })
+}
+
+test "of two pulls that overlap, just one uses the quota" {
+  delay = each(0s, 1ms, 5ms, 10s, 59s)
+  with_other_plan(() => {
+    results = simulate(only: [], () => tasks.map(["plan.json", "other.json"], plan_file => {
+      if plan_file == "other.json" { _ = tasks.sleep(delay) }
+      run_command("{plan_file} out")
+    }))
+
+    expect results.map(result => result.exit_code).sorted() == [0, 2] and Peers.calls.size == 16
+  })
+}
+
+test "a pull can start as soon as another has said that its last client is complete" {
+  with_other_plan(() => {
+    process = start_command("plan.json out")
+    for words in ["acme is complete", "birch is complete"] { wait_until_said(process, words) }
+    expect run_command("other.json out").exit_code == 0 and Peers.calls.size == 32
   })
 }
 
