@@ -1740,6 +1740,43 @@ test "a sign-off during a pull only shows in the next one" {
   })
 }
 
+// What a pull sent and saved, with the times counted from its first request.
+fn pull_from_scratch(folder: Str, meanwhile: fn()) -> (List<(Duration, Text, Int?)>, List<Text?>) {
+  earlier = Peers.calls.size
+  process = start_command("plan.json {folder}")
+  while process.exit_code() is none {
+    meanwhile()
+    wait(5s)
+  }
+
+  expect process.exit_code() == 0
+  calls = Peers.calls[earlier..]
+  sent = calls.map(call => ((call.at - calls[0].at).round_down(1s), call.client, call.month))
+  (
+    sent.sorted_by(((at, id, month)) => (at, id, month else 0)),
+    clients.map(id => read_file("{folder}/ledgers/2026-01_2026-03/{id}.csv")),
+  )
+}
+
+test "commands that keep coming don't delay a pull, or change what it sends or saves" {
+  with_servers(() => {
+    alone = pull_from_scratch("alone", () => {})
+    wait(10m)
+    var answers = Set<Int>()
+    beside_commands = pull_from_scratch("out", () => {
+      // They wait until this pull is under way, since one that came first could get it refused.
+      if Peers.requests_for("acme") > 8 {
+        for id in clients {
+          answers.add(run_with("--sign-off {id}").exit_code)
+          answers.add(run_with("--changes {id}").exit_code)
+        }
+      }
+    })
+
+    expect beside_commands == alone and answers == Set.of([0, 2])
+  })
+}
+
 test "a client that's stuck from the start is free from the start" {
   after_first_pull(() => {
     remove_file(month_file("acme", 1))
