@@ -17,6 +17,7 @@ pub type Locks {
 
 pub fn Locks.for_client(folder: Path, id: Str) -> Locks {
   claim never uses files except [io.lock, open_clients_file, Disk.lock]
+  claim if succeeds { set_lock(_, id, :exclusive) returned _ }
 
   _turn = take_turn(folder)
   clients_file = open_clients_file(folder)
@@ -25,6 +26,11 @@ pub fn Locks.for_client(folder: Path, id: Str) -> Locks {
 }
 
 pub fn Locks.for_pull(folder: Path, ids: [Text]) -> Locks {
+  claim if succeeds {
+    result.has_quota()
+      and every id in ids { result.has(id) and set_lock(_, id, :exclusive) returned _ }
+  }
+
   _turn = take_turn(folder)
   clients_file = open_clients_file(folder)
   for id in ids { lock_client(clients_file, id) }
@@ -39,7 +45,19 @@ pub fn Locks.for_pull(folder: Path, ids: [Text]) -> Locks {
   Locks { clients_file, held: Set.of(ids), quota }
 }
 
+pub spec fn Locks.has(self, id: Text) -> Bool { @held.has(id) }
+pub spec fn Locks.has_quota(self) -> Bool { @quota is not none }
+
 pub fn Locks.release(edit self, id: Str) {
+  claim before set_lock(_, unlocked, _) { unlocked == id }
+
+  // The quota is kept for as long as any other client is.
+  claim every other: Text {
+    if other != id and (old self).has(other) {
+      @has(other) and @has_quota() == (old self).has_quota()
+    }
+  }
+
   _ = @held.swap_remove(id)
   if @held.is_empty() { @quota = none }
   set_lock(@clients_file, id, :unlock)

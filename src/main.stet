@@ -107,6 +107,7 @@ fn sign_off_ledger(options: Options, id: Str) -> Outcome {
   claim never uses network
   claim SignOffFile.save.calls.size <= 1
   claim if succeeds { SignOffFile.save returned _ }
+  claim before Review.new(_, _, reviewed) { Locks.for_client(_, reviewed) returned _ }
 
   wanted = settings.json_file<Plan>(options.plan.path())
   folder = options.folder.path()
@@ -127,6 +128,7 @@ fn sign_off_ledger(options: Options, id: Str) -> Outcome {
 fn list_changes(options: Options, id: Str) -> Outcome {
   claim never uses network
   claim never uses files except [files.read, Locks.for_client]
+  claim before Review.new(_, _, reviewed) { Locks.for_client(_, reviewed) returned _ }
 
   wanted = settings.json_file<Plan>(options.plan.path())
   folder = options.folder.path()

@@ -105,6 +105,12 @@ pub fn Run.new(plan: Plan, folder: Path, time_limit: Duration) -> Run {
       }
   }
 
+  // It reads nothing in the folder until it has its clients and the quota.
+  claim before jobs_by_deadline(_, _, _) { Locks.for_pull returned _ }
+  claim before RequestLog.recover(_, _, _) {
+    Locks.for_pull returned _ and Locks.release never called
+  }
+
   locks = Locks.for_pull(folder, plan.clients.map(client => client.id))
   jobs = jobs_by_deadline(plan, folder, Clock.now())
   page_size = PageSize(folder, plan.page_size)
@@ -126,6 +132,9 @@ pub fn Run.new(plan: Plan, folder: Path, time_limit: Duration) -> Run {
 }
 
 fn release_if_finished(edit locks: Locks, job: Job) {
+  claim (Locks.release called) == (job.state is :complete(_) | :stuck(_))
+  claim before Locks.release(_, id) { id == job.client.id }
+
   if job.state is :pulling | :unconfirmed { return }
   locks.release(job.client.id) catch e {
     log("{job.client.id} stays in use until this run ends: {e}")
@@ -209,6 +218,7 @@ fn Run.lane_of(self, client: Str) -> Size? {
 pub fn Run.pull_from(edit self, service: Books, token_server: TokenServer) {
   proved require @is_in_step()
   claim never uses Books.send except [carry_out]
+  claim never uses Locks.release except [release_if_finished]
 
   // Each client has one request at a time, as does the token server, so neither queue can fill up.
   capacity = @jobs.size + 1
@@ -575,11 +585,13 @@ fn Run.note_progress(edit self, lane: Size) {
   claim identical(@jobs, old @jobs) and @schedule.differs_only_in_needs(old @schedule)
   claim @schedule.lanes[lane].need == @need_of(lane)
 
+  // A client is released before it's said to be complete or stuck.
+  claim before log(_) { Locks.release(_, (old @jobs)[lane].client.id) called }
+
   job = @jobs[lane]
   is_newly_sized = @schedule.lanes[lane].need is :sizing and @need_of(lane) is not :sizing
   @schedule.set_need(lane, @need_of(lane))
 
-  // This comes first, so that whoever reads the line below finds the client free.
   release_if_finished(edit @locks, job)
   match job.state {
     :complete(_) => log("{job.client.id} is complete")
