@@ -16,7 +16,12 @@ pub type Locks {
 }
 
 pub fn Locks.for_client(folder: Path, id: Str) -> Locks {
-  claim never uses files except [io.lock, open_clients_file, Disk.lock]
+  claim never uses files except [
+    io.Folder.open_to_edit,
+    io.Folder.lock,
+    open_clients_file,
+    Disk.lock,
+  ]
   claim if succeeds { set_lock(_, id, :exclusive) returned _ }
 
   _turn = take_turn(folder)
@@ -67,7 +72,7 @@ pub fn Locks.release(edit self, id: Str) {
 // holds on its way to being refused itself. No lock depends on this, so a run goes on without its
 // turn rather than wait for one that's been suspended.
 fn take_turn(folder: Path) -> io.Lock? {
-  io.lock("{folder}/", 1s) catch io.Error { reason: :busy, .. } { none }
+  io.Folder.open_to_edit(folder).lock(1s) catch io.Error { reason: :busy, .. } { none }
 }
 
 // With a file for each client, a large plan would run out of open files.

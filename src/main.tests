@@ -1788,6 +1788,16 @@ test "a client that's stuck from the start is free from the start" {
   })
 }
 
+test "a folder's locks are the same however its name is spelled" {
+  folder = each("out/", "./out", "out/.")
+  with_servers(() => {
+    process = start_command("plan.json out")
+    wait_until_said(process, "acme is complete")
+    expect run_command("plan.json {folder} --sign-off acme").exit_code == 0
+    expect is_busy(run_command("plan.json {folder} --sign-off cedar"), "cedar")
+  })
+}
+
 // Starts a pull of birch alone, which is told to wait for an hour. plan.json then has acme alone.
 fn start_waiting_pull() -> HostProcess {
   Peers.overrides["birch"] = told_to_wait(1h)
