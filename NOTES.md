@@ -3,8 +3,8 @@
 ## Open questions
 - Should two pulls with no client in common run at once? A run should only be refused over a client
   that it needs, but each pull counts the firm's quota by itself, so together they would exceed the
-  limit and ignore each other's deadlines (rules 1 and 4). So a pull is still refused until any other
-  has finished with all of its clients. To allow it, one scheduler would have to serve both.
+  limit and ignore each other's deadlines (rules 1 and 4). So a pull is still refused until any
+  other has finished with all of its clients. To allow it, one scheduler would have to serve both.
 
 ## Rules that must always hold
 1. We never knowingly send a request that would put a client, or the firm, over its limit, even

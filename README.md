@@ -56,8 +56,9 @@ totals less than ten minutes before the run started is rechecked last. If that t
 the future, the ledger goes by deadline.
 
 A complete ledger is saved as `FOLDER/ledgers/2026-01_2026-12/acme.csv`. The rest of the folder
-holds the verified months, the sign-offs, the page size and a log of recent requests. A ledger for
-another period is kept as a record, and is only brought up to date by a plan for that period.
+holds the verified months, the sign-offs, the page size, a log of recent requests and two lock files.
+A ledger for another period is kept as a record, and is only brought up to date by a plan for that
+period.
 
 Ledgers are plain UTF-8, for other programs. A cell that a spreadsheet would run as a formula gets a
 leading `'`, and so does such a part of a cell that follows a comma, a semicolon, a tab or a line
@@ -72,7 +73,7 @@ if a plan with shorter periods has dropped requests from the log.
 |-|-|
 | 0 | Every ledger is complete, and no signed-off month of the period has changed. |
 | 1 | Time ran out. Run it again for the rest. |
-| 2 | It couldn't start: a bad plan, setting or folder, or another run is using the folder. |
+| 2 | It couldn't start: a bad plan, setting or folder, or another run is in its way. |
 | 3 | A client is stuck, or it couldn't get a token or log its requests. |
 | 4 | Every ledger is complete, but one has changed since its sign-off. |
 
@@ -88,7 +89,9 @@ and other months keep theirs. A sign-off serves every plan on the folder.
 
 A pull then shows a complete client that has a signed-off month in the period as
 `complete, signed-off months unchanged`, or as
-`complete, changed since sign-off: 2 added, 1 removed, 2 edited`.
+`complete, changed since sign-off: 2 added, 1 removed, 2 edited`. Its tables and exit code go by each
+client's sign-off **as it was when that client became complete**, so signing off afterwards shows in
+the next pull.
 
 `--changes` compares the saved ledger with the sign-off, in those of the plan's months that have
 one. It exits 4 if there's a change, and else 0. Entries are matched by month and id, so one that
@@ -109,7 +112,7 @@ Neither command sends anything or needs the four variables, so **they're only as
 pull**. Each says on standard error when the ledger last matched the service's totals, or that this
 is unknown. Each refuses, with exit 2, a reason and no output, if:
 
-- the id isn't in the plan, or another run is using the folder;
+- the id isn't in the plan, or another run is working on that client;
 - the period has no saved ledger, or its months are no longer saved as they were, as when another
   plan has reread one. Pull this plan again;
 - it's given with the other, or with `--for`.
@@ -124,6 +127,23 @@ look at the time that it gives, and pull this plan again first if it's too old.
 A sign-off can't be fetched again, so **back up `FOLDER/sign-offs/`**, which has a file for each
 client. If one can't be read or no longer adds up, both commands refuse, and a pull saves the ledger
 and then calls that client stuck. Restore the file, or delete it and sign off again.
+
+## Runs at the same time
+
+You can sign off a client, or list its changes, as soon as a pull has said that it's complete or
+stuck, while that pull goes on with the rest. A run is refused as busy if another run on the folder
+is still working on a client that it needs.
+
+- `--sign-off` and `--changes` need and work on just their one client.
+- A pull needs its plan's clients. It works on each from its start until that client is complete or
+  stuck, even while the client waits or has an older ledger saved.
+- A run that has ended, or was killed, works on none.
+
+The refusal comes at once, with exit 2, no output and a reason such as
+`another run is working on birch`.
+
+**Only one pull works at a time**, even if two have no client in common, since together they could
+exceed the firm's limit. The second is refused until the first has finished with all of its clients.
 
 ## What it expects of the servers
 
@@ -205,7 +225,7 @@ takes up one place in the firm's limit**, which no other client can use.
   That those months outlast a kill, a power cut or a failing disk is only tested.
 - **Sign-offs.** It's proved that signing off replaces just the ledger's months, that it saves once,
   in one file, and that no other command calls the code that saves one. `--changes` writes no file
-  but the lock, and neither command uses the network. A sign-off only counts as missing if its file
+  but a lock's, and neither command uses the network. A sign-off only counts as missing if its file
   doesn't exist, and a client is only complete once its sign-off has been read or found missing.
   Each signed-off month's count and sums are checked whenever it's read.
 
@@ -221,6 +241,13 @@ takes up one place in the firm's limit**, which no other client can use.
   That the saved months still give the rows in the ledger's file is checked on each command. The
   rest of when to refuse, which account a difference goes to, the counts themselves and their way to
   the table, the order of the rows, the CSV and `--changes`'s exit code are only tested.
+- **Runs at the same time.** It's proved that both commands lock their client before they read its
+  ledger or sign-off, and that a pull locks all of its clients and the quota before it reads their
+  files or the log. A pull releases a client only if it's complete or stuck, and tries to before it
+  logs that it is. Releasing one client never gives up the quota while another is held.
+
+  That a lock keeps other runs out and lasts until then, that no other run is refused, that the
+  commands leave a running pull alone, and that no sign-off is lost to another are only tested.
 - **Renewing tokens, forecasts and the table,** including when it's printed, are only tested.
 
 Most of the proofs are about calls that return, so they don't rule out a panic.
