@@ -56,9 +56,9 @@ totals less than ten minutes before the run started is rechecked last. If that t
 the future, the ledger goes by deadline.
 
 A complete ledger is saved as `FOLDER/ledgers/2026-01_2026-12/acme.csv`. The rest of the folder
-holds the verified months, the sign-offs, the page size, a log of recent requests and two lock files.
-A ledger for another period is kept as a record, and is only brought up to date by a plan for that
-period.
+holds the verified months, the sign-offs, the page size, a log of recent requests and two lock
+files. A ledger for another period is kept as a record, and is only brought up to date by a plan for
+that period.
 
 Ledgers are plain UTF-8, for other programs. A cell that a spreadsheet would run as a formula gets a
 leading `'`, and so does such a part of a cell that follows a comma, a semicolon, a tab or a line
@@ -89,9 +89,9 @@ and other months keep theirs. A sign-off serves every plan on the folder.
 
 A pull then shows a complete client that has a signed-off month in the period as
 `complete, signed-off months unchanged`, or as
-`complete, changed since sign-off: 2 added, 1 removed, 2 edited`. Its tables and exit code go by each
-client's sign-off **as it was when that client became complete**, so signing off afterwards shows in
-the next pull.
+`complete, changed since sign-off: 2 added, 1 removed, 2 edited`. Its tables and exit code go by
+each client's sign-off **as it was when that client became complete**, so signing off afterwards
+shows in the next pull.
 
 `--changes` compares the saved ledger with the sign-off, in those of the plan's months that have
 one. It exits 4 if there's a change, and else 0. Entries are matched by month and id, so one that

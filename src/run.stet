@@ -106,10 +106,15 @@ pub fn Run.new(plan: Plan, folder: Path, time_limit: Duration) -> Run {
   }
 
   // It reads nothing in the folder until it has its clients and the quota.
-  claim before jobs_by_deadline(_, _, _) { Locks.for_pull returned _ }
+  claim before jobs_by_deadline(_, _, _) {
+    any Locks.for_pull(_, ids) returned _ { ids == plan.clients.map(client => client.id) }
+  }
+
   claim before RequestLog.recover(_, _, _) {
     Locks.for_pull returned _ and Locks.release never called
   }
+
+  claim never uses Locks.release except [release_if_finished]
 
   locks = Locks.for_pull(folder, plan.clients.map(client => client.id))
   jobs = jobs_by_deadline(plan, folder, Clock.now())
