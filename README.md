@@ -169,78 +169,94 @@ takes up one place in the firm's limit**, which no other client can use.
 
 ## What's proved, and what's tested
 
+Here a client's *turn* is its permission to send one request. *Room* is what's left of the firm's
+limit, and some is kept for an urgent client while it waits for an answer or for its own limit.
+
 - **Limits.** It's proved that a turn is only given if that request, and all that were counted in the
   last period, fit the plan's two limits, and that a request is only prepared once it has a turn and
-  has been logged. A worker passes it to the HTTP client at most once, marked never to be repeated
-  or redirected. A request that was answered, refused or cut off is counted until just one period
+  has been logged. It's passed to the HTTP client at most once, marked never to be repeated or
+  redirected. A request that was answered, refused or cut off is counted until just one period
   after that, whatever the answer, and one that timed out with no response until at least a period
   after its time limit.
 
-  It's also proved that a 429 always starts a wait, even if its body is cut off.
+  It's also proved that a 429 is always read as an order to wait, even if its body is cut off. The
+  wait only starts once that body has ended or timed out.
 
-  Noting those times, reading how long the wait is and whom it's for, and that a turn reaches the
+  Noting those times, reading how long the wait is and whom it's for, and that a request reaches the
   service just once are only tested, against a service that keeps its own count.
 - **Restarts.** It's proved that each request that's read from the log counts until a period and
-  30 s after it was logged: against the firm, even if its client has left the plan, and against a
-  client that hasn't. Whatever the plan, a run that starts drops no request of the last day and 30 s
-  from the log. Each wait that's read from a 408, a 429 or a 5xx is logged, or else the run stops
-  sending, and each logged wait that's read back is taken up again.
+  30 s after it was logged. It counts against the firm, and against its client if that's still in
+  the plan. Whatever the plan, a run that starts drops no request of the last day and 30 s from the
+  log. Each wait that's read from a 408, a 429 or a 5xx is logged, or else the run stops sending,
+  and each logged wait that's read back is taken up again.
 
   Writing and parsing the log, and that it outlasts a kill or a power cut, are only tested.
 - **Complete ledgers.** Each month's count, debits and credits are checked on every run, and it's
-  proved that this check is exact. It's also proved that a client is only complete on totals that
-  this run asked for after it took the client's last page, and once a ledger that matches them has
-  been written; that totals are only accepted if they cover every month; and that a pull's exit code
-  is 0 or 4 just when every client is complete.
+  proved that this check is exact. It's also proved that:
+  - a client is only complete on totals that this run asked for after the client's last page, and
+    once a ledger that matches them has been written;
+  - totals are only accepted if they cover every month;
+  - a pull chooses exit code 0 or 4 just when every client is complete.
 
   That an answer is of the kind that was last asked for is checked at run time. Getting each answer
   to the right client, parsing it, spotting a repeated or misdated entry, and the CSV's contents are
   only tested.
-- **Order.** It's proved that the line has all the plan's clients by deadline, with ties in the
-  plan's order, and that no client that could send is passed over for one behind it. A later
-  deadline only goes first to get counts that it lacks, or ahead of the recheck of a ledger that
-  matched in the ten minutes before the run.
+- **Order.** It's proved that all the plan's clients are lined up by deadline, with ties in the
+  plan's order, and that one that could send right now is never passed over. There are two
+  exceptions: a later deadline goes first to get counts that it lacks, and it goes ahead of the
+  recheck of a ledger that matched in the ten minutes before the run.
 
-  Saving the time of that match, and that enough room is kept for an urgent client while it can't
-  send, are only tested.
-- **Blocked clients.** It's proved that no room is kept for a blocked client, and no more for any
-  other than its requests left or its own limit let it use. If a client could send, and the firm has
-  more room than those ahead of it could use, a turn is given. A reply changes no other client's
-  progress or pause, never discards the token that they share, and pauses them all only if the
-  service says that the firm is over its limit. Once a client has been served, no reply to another
-  keeps it from using that token. A 403, a 404 or a certificate that can't be accepted makes a
-  client stuck at once. A 408, a 5xx, a timeout or a broken connection is worth retrying, and such
-  failures make a client stuck just when there are eight with no success between.
+  That the most urgent client finishes first isn't proved. It depends on keeping enough room for
+  that client, which is only tested, as is saving the time when a ledger matched.
+- **Blocked clients.** A client is blocked if its last request failed, it's told to wait, its answer
+  is overdue, or it has used up a limit of its own that lasts as long as the firm's or longer. It's
+  proved that:
+  - no room is kept for a blocked client. Any other keeps no more than its own limit lets it use,
+    and once it's reading entries, no more than its requests left;
+  - a turn is given whenever a client could send and the firm has more room than those ahead of it
+    could use;
+  - an answer to one client changes no other's progress or wait, and never discards the token that
+    they share. It only makes them all wait if it says that the firm is over its limit;
+  - once a client has been served, no answer to another keeps it from using that token;
+  - a 403, a 404 or a certificate that can't be accepted makes a client stuck at once;
+  - a 401, a 408, a 5xx, a 429 about that client, a timeout or a broken connection makes it stuck
+    just when there are eight of them, in any mix, with no success between.
 
-  Working out the requests left, telling whether any other failure is worth retrying, and that the
-  loop acts on each turn promptly, even while a token is being replaced, are only tested.
-- **Short pages.** It's proved that whenever a turn is given, every client's requests left are
-  reckoned by the one page size that's then expected.
+  Working out the requests left, telling whether any other failure is worth retrying, and that each
+  turn is used promptly, even while a token is being replaced, are only tested.
+- **Short pages.** It's proved that whenever a turn is given, every client's requests left have been
+  worked out with the page size that's then expected.
 
   Learning that size, and saving it for the next run, are only tested.
-- **Rereading.** It's proved that a round of reading never includes a month that's verified at its
-  current totals, that a run forgets no verified month, and that each is saved as soon as it's
+- **Rereading.** It's proved that a run never sets out to read a month that it holds as verified at
+  the current totals, that it forgets no verified month, and that each is saved as soon as it's
   verified, or else its client is stuck.
 
-  That those months outlast a kill, a power cut or a failing disk is only tested.
-- **Sign-offs.** It's proved that signing off replaces just the ledger's months, that it saves once,
-  in one file, and that no other command calls the code that saves one. `--changes` writes no file
-  but a lock's, and neither command uses the network. A sign-off only counts as missing if its file
-  doesn't exist, and a client is only complete once its sign-off has been read or found missing.
-  Each signed-off month's count and sums are checked whenever it's read.
+  That the next run finds those months, even after a kill, a power cut or a failing disk, is only
+  tested.
+- **Sign-offs.** It's proved that adding a ledger to a sign-off replaces just that ledger's months,
+  that `--sign-off` saves once, in one file, and that no other command calls the code that saves
+  one. `--changes` writes no file but a lock's, and neither command uses the network. A sign-off
+  only counts as missing if nothing is found at its path, and a client is only complete once its
+  sign-off has been read or found missing. Each signed-off month's count and sums are checked
+  whenever it's read.
 
-  That the file reads back as it was signed off, that nothing else touches it, and that a kill, a
-  power cut or a failing disk leaves all of the old months or all of the new are only tested.
-- **Changes.** It's proved that just the ledger's months that have a sign-off are compared; that a
-  month's signed-off entries, with its changes applied, are exactly its saved entries; that no
-  unchanged entry is among them; and that an entry is called edited just when its id is both taken
-  out and put in. The three counts are all zero just when no compared month differs, and a pull with
-  every client complete exits 4 just when some client has a count that isn't. A month's signed-off
-  sums, plus its differences by account, equal the totals that the ledger matched.
+  That the saved file has the ledger's months and keeps the others, that nothing else touches it,
+  and that a kill, a power cut or a failing disk leaves all of the old months or all of the new are
+  only tested.
+- **Changes.** It's proved that:
+  - just the ledger's months that have a sign-off are compared;
+  - the changes that are found for one month turn its signed-off entries into exactly its saved
+    entries. No unchanged entry is among them, and an entry is called edited just when its id is
+    both taken out and put in;
+  - the counts of added, removed and edited are all zero just when no compared month differs;
+  - a month's signed-off sums, plus its differences by account, equal the totals that the ledger
+    matched.
 
-  That the saved months still give the rows in the ledger's file is checked on each command. The
-  rest of when to refuse, which account a difference goes to, the counts themselves and their way to
-  the table, the order of the rows, the CSV and `--changes`'s exit code are only tested.
+  That the saved months still give the rows in the ledger's file is checked on each command. What
+  you then see is only tested: that every month's changes are listed, in order and with `was` and
+  `now` the right way round; which account a difference goes to; the counts in the table; that a
+  change makes a pull or `--changes` exit 4; and the rest of when to refuse.
 - **Runs at the same time.** It's proved that both commands lock their client before they read its
   ledger or sign-off, and that a pull locks all of its clients and the quota before it reads their
   files or the log. A pull releases a client only if it's complete or stuck, and tries to before it
