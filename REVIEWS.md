@@ -64,3 +64,55 @@ I saw each of these. They follow from README.md or NOTES.md, or are left open th
   open question in NOTES.md.
 - **`sign-offs` can't be a link to a place outside FOLDER,** such as a share that's backed up. Its
   clients are stuck, with the advice to restore or delete a sign-off that was never made.
+
+## 2027-01-08, at de5111c
+
+A second look at the same code, again with the built program and a stand-in for both servers. These
+all gave the right answers: 240 sign-offs and listings straight after `is complete`, beside 10,000
+refused pulls; locks after a kill over https; interrupts; a ledger, month, totals file, sign-off or
+log cut short; one FOLDER inside another; the largest and negative amounts; deadlines in the years 0
+and 9999; answers with no length; a 429 or a 503 whose body stalls; and a token server that hangs.
+
+### Bug
+
+**Under a limit per second, later deadlines take the most urgent client's quota in every window.**
+- Input: a new folder, one month, and pages of 100. The limits are those of the ticket's case 3: 10
+  a second for the firm, and 5 a second for a client. `u` has 3,000 entries and is due in 30 s. Nine
+  others have 5,000 each and are due in half an hour. Every answer takes 0.55 s, and nothing fails
+  or is edited.
+- Right answer: `u` is complete after about 18 s, on time, as it is when it's alone in the plan. It
+  needs under 2 requests a second and is never blocked, so they're its own (SPEC.md, and rule 4).
+- What it did: `u` got 32 of the first 320 requests, which is no more than each of the others. It
+  waited a second after every answer, and was complete after 49 s. The table did say `(late)`.
+- It doesn't take exact timing. With answers that vary by a tenth either way, it took 39 s, and by a
+  fifth, 26 s. With answers of 0.35 s it took 22 s, against 12 s alone.
+
+### For the owner to decide
+
+I saw each of these. They follow from README.md or NOTES.md, or are left open there, but could hurt.
+
+- **Regular short runs may never reach the last clients.** I ran sixty clients of three entries,
+  with a firm limit of 50 an hour and `--for 30m`, 24 times. Between runs I set the folder's times
+  back by 62 minutes. Once 49 had ledgers, rechecking those left one request for the rest, and the
+  other 11 never got a ledger. Each run exited 1, and expected the last within about an hour.
+- **"Run it again for the rest" may just repeat the same rechecks.** With twelve fresh ledgers and
+  quota for ten requests in a run, three runs in a row each rechecked the same ten, and exited 1.
+  None saw an edit to the twelfth. Exit 0 needs one run with quota for every client.
+- **An edit during the pull can cost the most urgent client a whole window.** It had 1,000 entries,
+  29 others had 300 each, and the limits were 100 and 30 a minute. With one cent changed at its
+  ninth page it finished after 61 s, against 1.5 s, since no room is kept for that rereading.
+- **So can getting smaller pages than the others.** With the same limits and 300 entries each, pages
+  of 20 for it and 100 for the rest made it take 61 s. It had been forecast to take 2 s.
+- **A revision that comes back can leave a wrong ledger marked complete.** README.md only asks that
+  it changes at each edit, which a hash of the month does. I served entries moved to another
+  account, with the same totals and revision before and after, as if that edit was undone. The
+  ledger had the wrong account, and the next pull kept it. Can the service's revisions repeat?
+- **An outage of just over two minutes ends the pull.** With 503s for 130 s, all ten clients were
+  stuck and it exited 3. A long pull that's left overnight would need something to restart it.
+- **The first forecast can be far out if totals and pages differ in speed.** With totals in 0.05 s
+  and pages in 1.5 s, it said 3 s, with no `(late)`. That took 45 s and was late. The next table
+  isn't due for ten minutes.
+- **A `Retry-After` that's a date goes by our clock, and not the answer's `Date`.** With the service
+  two minutes behind, a minute's wait for the firm became a second, and 58 requests went in 58 s.
+- **A pull whose standard output is on a full disk exits 101,** which README.md doesn't list. It
+  does save the ledgers, and says what went wrong.
