@@ -677,6 +677,40 @@ test "a page that was cut off is asked for again after a pause" {
   })
 }
 
+// Writes a plan of one month for `u`, which is due in 30 s, and others that are due in half an
+// hour.
+fn plan_urgent(entries: Size, others: Size, entries_each: Size) {
+  Peers.months = [1]
+  rest = List.filled_by(others, rank => due_in("other-{rank}", 30m))
+  Peers.month_sizes = Map.of(rest, other => (other.id, entries_each))
+  Peers.month_sizes["u"] = entries
+  write_plan([due_in("u", 30s)] + rest, page_size: 100)
+}
+
+// Pulls until this client is complete, and returns how long that took and how many requests it
+// sent.
+fn pull_until_complete(id: Str) -> (Duration, Int) {
+  start = Clock.now()
+  earlier = Peers.requests_for(id)
+  process = start_command("plan.json out")
+  wait_until_said(process, "{id} is complete")
+  process.signal(:kill)
+  expect is_current(id)
+  (Clock.now() - start, Peers.requests_for(id) - earlier)
+}
+
+test "under a limit per second, the most urgent client keeps its pace, and the others use the rest" {
+  (delay_ms, within) = each((550, 21s), (350, 14s))
+  with_servers(() => {
+    set_limits(firm: 10, client: 5)
+    Peers.delay_ms = delay_ms
+    plan_urgent(3000, others: 9, entries_each: 5000)
+    (taken, requests) = pull_until_complete("u")
+    expect taken < within
+    expect requests == 32 and Peers.calls.size - requests >= 50
+  })
+}
+
 // ## Short pages
 
 fn send_pages_of(size: Size) {
