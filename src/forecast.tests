@@ -1,4 +1,4 @@
-import ./quota { Limit }
+import ./quota { Limit, Positive }
 
 // The firm may make 5 requests a minute, and each client 3.
 fn schedule_of(needs: [schedule.Need]) -> Schedule {
@@ -44,12 +44,12 @@ test "a client of unknown or absurd size only gets a lower bound" {
     == [:more_than(0s), :more_than(1m)]
 }
 
-// Each client needs 100 requests, and each answer takes a second.
-fn most_urgent_of(clients: Size, firm: Limit, own: Limit) -> Duration {
+// Each client needs 100 requests, and each answer takes `latency`.
+fn most_urgent_of(clients: Size, firm: Limit, own: Limit, latency: Duration = 1s) -> Duration {
   var busy =
     Schedule(firm, own, List.filled(clients, schedule.Need.requests(100)), Clock.monotonic())
   expect busy.start_next() == 0
-  busy.advance(busy.now() + 1s)
+  busy.advance(busy.now() + latency)
   busy.end_in_success(0, busy.now())
   :done_in(time) = estimates(busy)[0] else panic("its size is known")
   time
@@ -66,4 +66,25 @@ test "over many windows, the most urgent client finishes as soon as it would alo
     // that back can take one of the firm's periods, and an answer.
     expect delay <= (firm.period() + 1s) * (100 / own.requests)
   }
+}
+
+type Requests = Positive where it <= 30
+type Seconds = Positive where it <= 12
+type Hundredths = Int where 1 <= it <= 400
+
+test "whatever the periods and the service's speed, the most urgent client is as fast as alone" (
+  requests: [Requests; 2],
+  seconds: [Seconds; 2],
+  hundredths: Hundredths,
+) {
+  firm = Limit { requests: requests[0], seconds: seconds[0] }
+
+  // A client that used up a longer limit of its own would be blocked, as above.
+  own = Limit {
+    requests: requests[1] + if seconds[1] > seconds[0] { 101 } else { 0 },
+    seconds: seconds[1],
+  }
+
+  latency = 10ms * hundredths
+  expect most_urgent_of(12, firm, own, latency) == most_urgent_of(1, firm, own, latency)
 }
