@@ -13,9 +13,10 @@
 2. A ledger is marked complete only when its entries match the service's totals to the cent.
 3. One blocked client never holds up the others. A client whose requests fail costs them no more of
    the firm's quota than the same requests would if they succeeded, unless they get no response.
-4. When there isn't quota for everyone, the client with the earliest deadline gets it, whether or
-   not an older ledger is saved for that client. Once a short page has been seen, that holds, and
-   the forecast is as good, as if the plan had given the service's page size.
+4. When there isn't quota for everyone, the client with the earliest deadline gets it, whatever the
+   limits' periods, and whether or not an older ledger is saved for that client. Once a short page
+   has been seen, that holds, and the forecast is as good, as if the plan had given the service's
+   page size.
 5. A restart keeps all verified months, and a verified month is read again only if it changed.
 6. Every client that isn't finished is reported, with when to expect it or why it's stuck.
 7. No wait that the bookkeeping service asked for is cut short by a restart.
@@ -35,6 +36,8 @@
 ## Other rules
 - Each new client gets one request for its record counts before any pull or recheck goes on. Equal
   deadlines go in the plan's order.
+- A client keeps all the room that it needs to send each request as soon as the last is answered.
+  That's a whole number of places, so with slow answers under a short period, some quota goes unused.
 - Until a recheck that goes by deadline is answered, room is kept for the rereading that may follow,
   as much as it could use at the speed of the run's quickest first answer. So under a client limit
   that's close to the firm's, rechecks may go one at a time. None is kept for a ledger that's

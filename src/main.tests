@@ -1270,10 +1270,10 @@ test "a slow service doesn't get its rechecks one at a time" {
     expect pull().exit_code == 0
     wait(11m)
 
-    // After the first answer, ten go together, and count for two seconds.
+    // After the first answer, up to five go together, since each keeps room for a page to follow.
     Peers.delay_ms = 1000
     start = Clock.now()
-    expect pull().exit_code == 0 and Clock.now() - start < 6s
+    expect pull().exit_code == 0 and Clock.now() - start < 7s
   })
 }
 

@@ -63,8 +63,14 @@ fn Lane.reserve(self, now: MonotonicTime, quickest_first_answer: Duration?) -> I
   // A recheck has no speed of its own yet. If it were taken to be instant, each could keep all the
   // room, and a slow service would get them one at a time.
   latency = if @need is :recheck { quickest_first_answer else 0s } else { @latency }
-  by_speed = @share.limit.period() / max(latency, 1ms) - @share.used()
+  by_speed = most_counted(@share.limit.period(), latency) - @share.used()
   min(by_need, min(by_speed, @allowance())).clamp(0, @share.limit.requests)
+}
+
+// How many of a client's requests count at once if it never has to wait: those that were answered
+// in the last period, and the one that it's sending.
+fn most_counted(period: Duration, latency: Duration) -> Int {
+  period.micros().ceil_div(max(latency, 1ms).micros()) + 1
 }
 
 // How many more requests the client's own limit allows within the firm's window.

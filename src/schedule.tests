@@ -121,7 +121,9 @@ test "a slow client keeps only the room that it has time to use" {
   schedule.advance(schedule.now() + 20s)
   schedule.end_in_success(0, schedule.now())
   expect schedule.start_next() == 0
-  expect schedule.serve_all() == [1, 1]
+
+  // Its first request counts until 80 s, and by then it has sent four.
+  expect schedule.serve_all() == [1]
 }
 
 // Two new clients' first answers took these times, and then come three rechecks.
