@@ -20,7 +20,8 @@ pub shared type Service {
   pub last_months: Map<Text, Int> = Map(),   // by client, where the later ones are empty
   pub max_page: Size = 1000,
   pub delay_ms: Int = 0,
-  pub extra_delays_ms: Map<Text, Int> = Map(),  // by client
+  pub extra_delays_ms: Map<Text, Int> = Map(),   // by client
+  pub totals_delays_ms: Map<Text, Int> = Map(),  // by client, in place of both of those
   pub calls: List<Call> = [],
   pub edits: List<Edit> = [],
   pub versions: Map<(Text, Int), List<List<Entry>>> = Map(),  // of each month that a test has set
@@ -49,9 +50,10 @@ pub Service is Peers {
 
     if @overrides.get(client) is some(response) { return response }
     if @single_overrides.get((client, @requests_for(client))) is some(response) { return response }
+    totals_delay_ms = if month is none { @totals_delays_ms.get(client) } else { none }
     FakeResponse {
       body: if month is some(number) { @page(client, number, request) } else { @totals(client) },
-      delay_ms: @delay_ms + (@extra_delays_ms.get(client) else 0),
+      delay_ms: totals_delay_ms else (@delay_ms + (@extra_delays_ms.get(client) else 0)),
     }
   }
 }

@@ -1235,6 +1235,42 @@ test "whatever earlier runs left, each minute's quota goes to the earliest deadl
   })
 }
 
+test "an urgent client that has grown since a run got its counts doesn't wait for the next window" {
+  with_servers(() => {
+    set_limits(firm: 6, client: 6, seconds: 5)
+    Peers.delay_ms = 100
+    plan_urgent(100, others: 5, entries_each: 500)
+    expect run_command("plan.json out --for 2s").exit_code == 1
+    expect Peers.calls.map(call => call.month) == [none; 6]
+
+    wait(95s)
+    set_limits(firm: 30, client: 20, seconds: 60)
+    Peers.totals_delays_ms["u"] = 1000
+    plan_urgent(1500, others: 5, entries_each: 500)
+    (taken, requests) = pull_until_complete("u")
+    expect taken < 5s and requests == 17
+  })
+}
+
+test "nor does one that has grown since its ledger was moved out of the folder" {
+  // The simulated disk takes about half a second to log sixty requests, so it's only with the
+  // slower answers that they could all be sent before the first is back.
+  (delay_ms, within) = each((100, 3s), (1000, 9s))
+  with_servers(() => {
+    set_limits(firm: 60, client: 20, seconds: 60)
+    Peers.delay_ms = delay_ms
+    Peers.months = [1]
+    ids = plan_alike(60, month_size: 100, page_size: 100)
+    expect pull().exit_code == 0
+    for id in ids { remove_file("out/ledgers/2026-01_2026-01/{id}.csv") }
+
+    wait(24h)
+    _ = plan_alike(60, month_size: 500, page_size: 100)
+    (taken, requests) = pull_until_complete(ids[0])
+    expect taken < within and requests == 7
+  })
+}
+
 test "a forecast for the next run allows for the rechecks that will go first" {
   with_servers(() => {
     set_limits(firm: 1, client: 1, seconds: 60)
