@@ -67,6 +67,9 @@ pub fn Job.need(self, page_size: Positive) -> Need {
   claim (result is :deferred_recheck)
     == (@state is :unconfirmed and @matched_at is some(at) and 0s <= @run_start - at < 10m)
 
+  // Room is only limited to the requests left if those go by totals that this run got.
+  claim if result is :requests(_) { @steps.has(:got_totals) }
+
   match @state {
     :pulling => if @pull.requests_left(page_size) is some(left) { :requests(left) } else { :sizing }
     :unconfirmed => recheck_of(@matched_at, @run_start)

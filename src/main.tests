@@ -1158,12 +1158,16 @@ test "an older ledger that was found unchanged two minutes ago is rechecked last
 
 // What earlier runs have left of a client with one month of two pages, and how many requests it
 // takes to bring that up to date.
-table Past         | requests: Size {
-  never_seen       | 4
-  unfinished       | 4
-  saved            | 1
-  saved_and_edited | 4
-  just_saved       | 1
+table Past                | requests: Size {
+  never_seen              | 4
+  unfinished              | 4
+  unfinished_and_grown    | 7
+  unfinished_and_shrunk   | 3
+  ledger_moved            | 1
+  ledger_moved_and_edited | 4
+  saved                   | 1
+  saved_and_edited        | 4
+  just_saved              | 1
 }
 
 type Few = Int where 1 <= it <= 4
@@ -1177,11 +1181,14 @@ fn prepare(ids: [Text], drawn: [Drawn]) {
     if drawn[at].past is :never_seen { continue }
     write_plan([due_in(id, 1h)])
     expect pull().exit_code == 0
-    if drawn[at].past is :saved_and_edited { edit_by_a_cent(id) }
-    if drawn[at].past is :unfinished {
-      remove_file("out/ledgers/2026-01_2026-01/{id}.csv")
-      remove_file(month_file(id, 1))
-    }
+    past = drawn[at].past
+    if past is :saved_and_edited | :ledger_moved_and_edited { edit_by_a_cent(id) }
+    if past is :saved | :saved_and_edited | :just_saved { continue }
+    remove_file("out/ledgers/2026-01_2026-01/{id}.csv")
+    if past is :ledger_moved | :ledger_moved_and_edited { continue }
+    remove_file(month_file(id, 1))
+    if past is :unfinished_and_grown { Peers.month_sizes[id] = 25 }
+    if past is :unfinished_and_shrunk { Peers.month_sizes[id] = 5 }
   }
 
   wait(9m)
