@@ -14,9 +14,9 @@
 3. One blocked client never holds up the others. A client whose requests fail costs them no more of
    the firm's quota than the same requests would if they succeeded, unless they get no response.
 4. When there isn't quota for everyone, the client with the earliest deadline gets it, whatever the
-   limits' periods, and whether or not an older ledger is saved for that client. Once a short page
-   has been seen, that holds, and the forecast is as good, as if the plan had given the service's
-   page size.
+   limits' periods, whatever an earlier run counted, and whether or not an older ledger is saved for
+   that client. Once a short page has been seen, that holds, and the forecast is as good, as if the
+   plan had given the service's page size.
 5. A restart keeps all verified months, and a verified month is read again only if it changed.
 6. Every client that isn't finished is reported, with when to expect it or why it's stuck.
 7. No wait that the bookkeeping service asked for is cut short by a restart.
@@ -42,6 +42,8 @@
   as much as it could use at the speed of the run's quickest first answer. So under a client limit
   that's close to the firm's, rechecks may go one at a time. None is kept for a ledger that's
   rechecked last, but its rereading goes by deadline.
+- A client that an earlier run counted, and that has no saved ledger, is treated as such a recheck
+  until this run has its totals. Meanwhile its requests left and its forecast go by the old counts.
 - A page with more entries than were asked for counts as one of `page_size`.
 - The page size that was learned stays in the folder until a short page or a larger one changes it,
   whatever plans are run. If it can't be saved, the run says so and carries on.

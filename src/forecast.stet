@@ -51,7 +51,7 @@ fn first_answer(ahead: Schedule, latencies: [Duration]) -> (MonotonicTime, Size)
 fn answer(edit ahead: Schedule, client: Size, elapsed: Duration) -> Estimate? {
   ahead.end_in_success(client, ahead.now())
   need = ahead.lanes[client].need
-  if need is :requests(left) and left > 1 {
+  if need is :requests(left) | :recount(left) and left > 1 {
     ahead.set_need(client, :requests(left - 1))
     return none
   }

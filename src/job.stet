@@ -28,10 +28,12 @@ pub type Job {
   sign_off_file: SignOffFile,
   run_start: Moment,
   matched_at: Moment? = none,  // when its ledger was last found to match the service's totals
+  has_totals: Bool = false,  // that this run got, since an earlier run's may be out of date
   awaited: Query? = none,  // the last thing that was asked for, until its answer is taken
   steps: ProofOnly<List<Step>> = proof_only([]),  // of this run
 }
   claim if @awaited is some(:totals) { @steps.last() is some(:asked_for_totals) }
+  claim if @has_totals { @steps.has(:got_totals) }
 
   // A client is only complete on totals that this run asked for after it took its last page.
   claim if @state is :complete(_) {
@@ -71,7 +73,10 @@ pub fn Job.need(self, page_size: Positive) -> Need {
   claim if result is :requests(_) { @steps.has(:got_totals) }
 
   match @state {
-    :pulling => if @pull.requests_left(page_size) is some(left) { :requests(left) } else { :sizing }
+    :pulling => match @pull.requests_left(page_size) {
+      none => :sizing
+      some(left) => if @has_totals { :requests(left) } else { :recount(left) }
+    }
     :unconfirmed => recheck_of(@matched_at, @run_start)
     :complete(_) | :stuck(_) => :nothing
   }
@@ -107,7 +112,10 @@ pub fn Job.has_changes(self) -> Bool { @state is :complete(some(tally)) and not 
 
 pub fn Job.is_mid_month(self) -> Bool { @pull.is_mid_month() }
 
-pub fn Job.interrupt(edit self) { @pull.interrupt() }
+pub fn Job.interrupt(edit self) {
+  @pull.interrupt()
+  @has_totals = false
+}
 
 pub fn Job.give_up(edit self, reason: Str) { @state = :stuck(reason) }
 
@@ -115,6 +123,7 @@ pub fn Job.take_totals(edit self, latest: [Totals]) {
   require @awaited is some(:totals)
 
   @awaited = none
+  @has_totals = true
   @steps = proof_only(@steps + [Step.got_totals])
   @state = @settle(latest) catch e { :stuck("{e}") }
 }

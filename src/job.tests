@@ -42,8 +42,9 @@ test "each start takes up from the months that are verified" {
   job.fetch_month(1)
 
   job = start()
-  expect job.need(page_size: 100) == :requests(3)
+  expect job.need(page_size: 100) == :recount(3)
   job.fetch_totals()
+  expect job.need(page_size: 100) == :requests(2)
   job.fetch_month(2)
   expect job.state == :pulling
   job.fetch_totals()

@@ -26,7 +26,7 @@ pub fn render(jobs: [Job], schedule: Schedule, page_size: Positive, now: Moment)
 fn requests_left(job: Job, page_size: Positive) -> Text {
   match job.need(page_size) {
     :sizing => "?"
-    :requests(left) => "{left}"
+    :requests(left) | :recount(left) => "{left}"
     :recheck | :deferred_recheck => "1"
     :nothing => "-"
   }

@@ -4,9 +4,10 @@ import backoff
 import ./quota { Limit, Window }
 
 pub type Need =
-  | sizing            // one request, for the record counts
-  | requests(Int)     // including any that's in flight
-  | recheck           // one request, to see whether a saved ledger is still current
+  | sizing  // one request, for the record counts
+  | requests(Int)  // including any that's in flight
+  | recount(Int)  // as many by an earlier run's counts, which the first answer brings up to date
+  | recheck  // one request, to see whether a saved ledger is still current
   | deferred_recheck  // the same, for a ledger that was current a short while ago
   | nothing
 
@@ -14,6 +15,7 @@ pub type Need =
 table stage(need: Need) -> Int {
   :sizing           => 0
   :requests(_)      => 1
+  :recount(_)       => 1
   :recheck          => 1
   :deferred_recheck => 2
   :nothing          => 3
@@ -55,14 +57,15 @@ fn Lane.reserve(self, now: MonotonicTime, quickest_first_answer: Duration?) -> I
 
   if @is_in_trouble(now) { return 0 }
   by_need = match @need {
-    :sizing | :recheck => Int.max_value()  // Only its answer will show how much there is to read.
+    // Only its answer will show how much there is to read.
+    :sizing | :recount(_) | :recheck => Int.max_value()
     :requests(left) => left - @own.in_flight
     :deferred_recheck | :nothing => return 0
   }
 
-  // A recheck has no speed of its own yet. If it were taken to be instant, each could keep all the
-  // room, and a slow service would get them one at a time.
-  latency = if @need is :recheck { quickest_first_answer else 0s } else { @latency }
+  // A recount or a recheck has no speed of its own yet. If it were taken to be instant, each could
+  // keep all the room, and a slow service would get them one at a time.
+  latency = if @need is :recount(_) | :recheck { quickest_first_answer else 0s } else { @latency }
   by_speed = most_counted(@share.limit.period(), latency) - @share.used()
   min(by_need, min(by_speed, @allowance())).clamp(0, @share.limit.requests)
 }
@@ -103,7 +106,7 @@ spec fn Lane.could_use(self, now: MonotonicTime) -> Int {
   if allowed <= 0 or @is_blocked(now) { return 0 }
   match @need {
     :requests(left) => min(max(left - @own.in_flight, 0), allowed)
-    :sizing | :recheck => allowed
+    :sizing | :recount(_) | :recheck => allowed
     :deferred_recheck | :nothing => 0
   }
 }
@@ -210,7 +213,7 @@ pub fn Schedule.next(self) -> Size? {
   client = try @first_ready()
   ahead = match @lanes[client].need {
     :sizing => 0
-    :requests(_) | :recheck => client
+    :requests(_) | :recount(_) | :recheck => client
     :deferred_recheck | :nothing => @lanes.size
   }
 

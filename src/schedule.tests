@@ -66,9 +66,10 @@ test "room is kept for an urgent client while it waits for an answer, but only w
   expect ample.start_all() == [0, 1]
 }
 
-test "room is kept for the rereading that an urgent recheck may lead to" {
-  behind = each(Need.requests(5), :recheck, :deferred_recheck)
-  var schedule = schedule_of(per_minute(5), per_minute(9), [:recheck, behind])
+test "room is kept for the rereading that an urgent recheck or recount may lead to" {
+  urgent = each(Need.recheck, :recount(1))
+  behind = each(Need.requests(5), :recount(5), :recheck, :deferred_recheck)
+  var schedule = schedule_of(per_minute(5), per_minute(9), [urgent, behind])
   expect schedule.start_all() == [0]
   schedule.end_in_success(0, schedule.now())
   schedule.set_need(0, :nothing)
