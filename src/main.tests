@@ -1243,6 +1243,7 @@ test "whatever earlier runs left, each minute's quota goes to the earliest deadl
 }
 
 test "an urgent client that has grown since a run got its counts doesn't wait for the next window" {
+  seconds = each(60, 10)
   with_servers(() => {
     set_limits(firm: 6, client: 6, seconds: 5)
     Peers.delay_ms = 100
@@ -1251,7 +1252,7 @@ test "an urgent client that has grown since a run got its counts doesn't wait fo
     expect Peers.calls.map(call => call.month) == [none; 6]
 
     wait(95s)
-    set_limits(firm: 30, client: 20, seconds: 60)
+    set_limits(firm: 30, client: 20, seconds: seconds)
     Peers.totals_delays_ms["u"] = 1000
     plan_urgent(1500, others: 5, entries_each: 500)
     (taken, requests) = pull_until_complete("u")
