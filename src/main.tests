@@ -1279,6 +1279,35 @@ test "nor does one that has grown since its ledger was moved out of the folder" 
   })
 }
 
+type WindowSeconds = Positive where 5 <= it <= 20
+type Tenths = Int where 1 <= it <= 19  // A first answer that took longer would be overdue.
+
+test "however long the totals take, an urgent client that fits in one window doesn't wait for quota" (
+  seconds: WindowSeconds,
+  own_totals: Tenths,
+  others_totals: Tenths,
+  was_counted: Bool,
+) {
+  with_servers(() => {
+    Peers.delay_ms = 100
+    if was_counted {
+      set_limits(firm: 6, client: 6, seconds: 5)
+      plan_urgent(100, others: 5, entries_each: 500)
+      expect run_command("plan.json out --for 2s").exit_code == 1
+      wait(95s)
+    }
+
+    set_limits(firm: 30, client: 20, seconds: seconds)
+    plan_urgent(1500, others: 5, entries_each: 500)
+    for id, _ in Peers.month_sizes {
+      Peers.totals_delays_ms[id] = 100 * if id == "u" { own_totals } else { others_totals }
+    }
+
+    // It takes the totals twice and 15 pages, and the disk takes a little time too.
+    expect pull_until_complete("u").0 < 100ms * (2 * own_totals + 15) + 1s
+  })
+}
+
 test "a forecast for the next run allows for the rechecks that will go first" {
   with_servers(() => {
     set_limits(firm: 1, client: 1, seconds: 60)
