@@ -38,8 +38,10 @@
   deadlines go in the plan's order.
 - A client keeps all the room that it needs to send each request as soon as the last is answered.
   That's a whole number of places, so with slow answers under a short period, some quota goes unused.
+- That room goes by the time of its last answer, or by its average if that's less. Until its first
+  page comes, it goes by the run's quickest answer, unless its totals were so slow as to block it.
 - Until a recheck that goes by deadline is answered, room is kept for the rereading that may follow,
-  as much as it could use at the speed of the run's quickest first answer. So under a client limit
+  as much as it could use at the speed of the run's quickest answer. So under a client limit
   that's close to the firm's, rechecks may go one at a time. None is kept for a ledger that's
   rechecked last, but its rereading goes by deadline.
 - A client that an earlier run counted, and that has no saved ledger, is treated as such a recheck

@@ -26,6 +26,7 @@ pub type Lane {
   pub readonly own: Window,
   share: Window,                        // this client's part of the firm's window
   pub readonly latency: Duration = 0s,  // a moving average, or 0s before the first answer
+  pace: Duration? = none,               // the lesser of that and its last page's time
   pub readonly paused_until: MonotonicTime,
   pub readonly answers: Size = 0,
   pub readonly sent_at: MonotonicTime? = none,
@@ -50,7 +51,7 @@ fn Lane.is_in_trouble(self, now: MonotonicTime) -> Bool {
 // How much of the firm's room is kept for this client. Without that, the others would use it all up
 // while this one waited for an answer. It's only what the client can really use in one of the
 // firm's periods, so that nothing is wasted.
-fn Lane.reserve(self, now: MonotonicTime, quickest_first_answer: Duration?) -> Int {
+fn Lane.reserve(self, now: MonotonicTime, quickest_answer: Duration?) -> Int {
   claim 0 <= result <= @share.limit.requests
   claim if @is_blocked(now) or @need is :nothing | :deferred_recheck { result == 0 }
   claim result <= @could_use(now)
@@ -63,17 +64,17 @@ fn Lane.reserve(self, now: MonotonicTime, quickest_first_answer: Duration?) -> I
     :deferred_recheck | :nothing => return 0
   }
 
-  // A recount or a recheck has no speed of its own yet. If it were taken to be instant, each could
-  // keep all the room, and a slow service would get them one at a time.
-  latency = if @need is :recount(_) | :recheck { quickest_first_answer else 0s } else { @latency }
-  by_speed = most_counted(@share.limit.period(), latency) - @share.used()
+  // If every client with no pace of its own were taken to be instant, each could keep all the room,
+  // and a slow service would get its rechecks one at a time.
+  pace = if @need is :sizing { 0s } else { @pace else quickest_answer else 0s }
+  by_speed = most_counted(@share.limit.period(), pace) - @share.used()
   min(by_need, min(by_speed, @allowance())).clamp(0, @share.limit.requests)
 }
 
 // How many of a client's requests count at once if it never has to wait: those that were answered
 // in the last period, and the one that it's sending.
-fn most_counted(period: Duration, latency: Duration) -> Int {
-  period.micros().ceil_div(max(latency, 1ms).micros()) + 1
+fn most_counted(period: Duration, pace: Duration) -> Int {
+  period.micros().ceil_div(max(pace, 1ms).micros()) + 1
 }
 
 // How many more requests the client's own limit allows within the firm's window.
@@ -115,8 +116,8 @@ pub type Schedule {
   pub readonly firm: Window,
   pub readonly paused_until: MonotonicTime,
   pub readonly lanes: List<Lane>,
-  pub readonly latency: Duration = 0s,      // as in a lane, but over all of them
-  quickest_first_answer: Duration? = none,  // of any lane
+  pub readonly latency: Duration = 0s,  // as in a lane, but over all of them
+  quickest_answer: Duration? = none,    // of any lane
 }
   claim every lane in @lanes {
     lane.own.now == @firm.now and lane.share.limit == @firm.limit
@@ -217,7 +218,7 @@ pub fn Schedule.next(self) -> Size? {
     :deferred_recheck | :nothing => @lanes.size
   }
 
-  reserved = @lanes[..ahead].sum(lane => lane.reserve(@now(), @quickest_first_answer))
+  reserved = @lanes[..ahead].sum(lane => lane.reserve(@now(), @quickest_answer))
   prove reserved <= @lanes[..ahead].sum(lane => lane.could_use(@now()))
   if @firm.room() > reserved { client } else { none }
 }
@@ -300,13 +301,15 @@ pub fn Schedule.end_in_success(edit self, client: Size, answered_at: MonotonicTi
 
   edit lane = @lanes[client]
   taken = answered_at - (lane.sent_at else panic("only a turn that was started can end"))
+  was_overdue = lane.overdue_at() is some(at) and at <= answered_at
   lane.latency = moving_average(lane.latency, taken)
-  if lane.answers == 0 {
-    @quickest_first_answer = min(@quickest_first_answer else taken, taken)
-  }
 
+  // The first answer is the totals, which may take much longer than a page. It only sets the pace
+  // if it was overdue, so that a slow client doesn't hold up the others for a second answer.
+  if lane.answers > 0 or was_overdue { lane.pace = min(taken, lane.latency) }
   lane.answers += 1
   lane.failures = 0
+  @quickest_answer = min(@quickest_answer else taken, taken)
   @latency = moving_average(@latency, taken)
   @end_turn(client, answered_at)
 }
