@@ -1713,6 +1713,65 @@ test "both commands go on with an older ledger once another plan has seen a mont
   })
 }
 
+// ## Damaged files
+
+const bank_ledger_file = "out/ledgers/2026-01_2026-02/a.csv"
+
+// `a` has been pulled, with three entries in January and three in February, all in one account.
+fn with_bank_entries(scene: fn()) {
+  with_servers(() => {
+    set_limits(firm: 100, client: 20)
+    Peers.months = [1, 2]
+    for month in Peers.months {
+      entries = Peers.entries("a", month).map(listed => Entry { ..listed, account: "Bank" })
+      Peers.set_entries("a", month, entries)
+    }
+
+    write_plan([due_in("a", 1h)], page_size: 100)
+    expect pull().exit_code == 0
+    scene()
+  })
+}
+
+fn edit_once(path: Str, was: Str, now: Str) {
+  (before, after) = (read_file(path) else panic("a pull wrote this file")).cut_text(was)
+  write_file(path, before + now + (after else panic("the file has that text")))
+}
+
+// Returns the month of each request, which is none for the totals.
+fn pull_to_mend() -> List<Int?> {
+  earlier = Peers.calls.size
+  expect pull().exit_code == 0 and is_current("a")
+  Peers.calls[earlier..].map(call => call.month)
+}
+
+const damages: List<List<(Text, Text)>> = [
+  [("Bank", "Rank")],
+  [(`"memo":"a"`, `"memo":"b"`)],
+  [("2026-01-01", "2026-01-02")],
+  [("m1e0", "m1e7")],
+  [(`"debit_cents":100,`, `"debit_cents":99,`), (`"debit_cents":101,`, `"debit_cents":102,`)],
+]
+
+test "a damaged month is read again though it adds up, and no other is" {
+  damage = damages[each(0..damages.size)]
+  has_ledger = each(true, false)
+  with_bank_entries(() => {
+    for (was, now) in damage { edit_once(month_file("a", 1), was, now) }
+    if not has_ledger { remove_file(bank_ledger_file) }
+    expect is_refused("--sign-off a", "pull")
+    expect pull_to_mend() == [none, 1, none]
+    expect run_with("--sign-off a").exit_code == 0
+  })
+}
+
+test "a damaged ledger is mended from its saved months" {
+  with_bank_entries(() => {
+    edit_once(bank_ledger_file, "Bank", "Rank")
+    expect pull_to_mend() == [none]
+  })
+}
+
 // ## Runs at the same time
 
 fn is_busy(result: CommandResult, id: Str) -> Bool {
