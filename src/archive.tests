@@ -39,6 +39,38 @@ test "a month that was damaged or altered on the disk is no longer verified" {
   expect archive.save_ledger(latest_totals()) is none
 }
 
+const january_file: Path = "out/months/acme/2026-01.json"
+
+fn is_intact_or_gone(archive: Archive, verified: VerifiedMonth) -> Bool {
+  archive.load_month(samples.month(1)) is none or archive.load_month(samples.month(1)) == verified
+}
+
+// The first flip comes alone, and then with a second, in case it has only turned the check off.
+test "whichever bits of a month's file flip, it gives just what was verified, or nothing" {
+  first_bit = each(0..8)
+  archive = archive_with_january()
+  verified = samples.verified(1, samples.entries(1, 3))
+  saved = io.read(january_file)
+  account_at = saved.find_bytes("Sales") else panic("that's the entries' account")
+  for at in 0..saved.size {
+    var damaged = copy saved
+    for (place, bit) in [(at, first_bit), (account_at, 0)] {
+      damaged[place] ^= u8(1 << bit)
+      io.save(january_file, damaged, durable: false)
+      expect is_intact_or_gone(archive, verified)
+    }
+  }
+}
+
+test "a month's file doesn't pass for another client's that has the same totals" {
+  archive = archive_with_january()
+  others = samples.entries(1, 3).map(entry => Entry { ..entry, account: "Rent" })
+  Archive("out", "birch", samples.month(1), samples.month(2))
+    .save_month(samples.verified(1, others))
+  io.copy_file("out/months/birch/2026-01.json", january_file)
+  expect archive.load_month(samples.month(1)) is none
+}
+
 test "a month's file doesn't pass for another month's" {
   archive = archive_with_january()
   io.copy_file("out/months/acme/2026-01.json", "out/months/acme/2026-02.json")
