@@ -17,7 +17,9 @@
    limits' periods, whatever an earlier run counted, and whether or not an older ledger is saved for
    that client. Once a short page has been seen, that holds, and the forecast is as good, as if the
    plan had given the service's page size.
-5. A restart keeps all verified months, and a verified month is read again only if it changed.
+5. A restart keeps all verified months, and a verified month is read again only if it changed or its
+   file is damaged. One that was saved with a checksum only goes into a ledger or a sign-off with
+   exactly the entries that were verified.
 6. Every client that isn't finished is reported, with when to expect it or why it's stuck.
 7. No wait that the bookkeeping service asked for is cut short by a restart.
 8. Only `--sign-off` alters a sign-off. If it's killed or fails, that client's months are all as
@@ -76,7 +78,8 @@
   and the last token is too old to use.
 - The saved ledger for the plan's period is removed as soon as the service's totals are seen to have
   changed. If its client is stuck before that can be checked, it stays.
-- A saved month that's damaged or no longer adds up is read again.
+- A month that's damaged during a pull makes its client stuck, and the next pull reads it again.
+- A month's file that's copied from another client's folder counts as damaged.
 - A forecast supposes that the command keeps running, or is started again at once, and that nothing
   more fails or is edited. So the one at the end of a run allows for the next run's rechecks, by the
   ages that the ledgers have then. Times are in UTC.

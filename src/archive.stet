@@ -1,18 +1,29 @@
 // One client's files. Each is saved whole, so a crash leaves the old one or the new.
 //
 //     ledgers/PERIOD/CLIENT.csv          the complete ledger
-//     months/CLIENT/2026-01.json         a verified month
+//     months/CLIENT/2026-01.json         a verified month, with a checksum
 //     months/CLIENT/totals-PERIOD.json   the latest totals, which a ledger always matches, and when
 //                                        it was last found to match the service's
 import csv
 import io
 import json { Json }
 import time { YearMonth }
+import xxh
 import ./ledger { Entry, Ledger, Totals, VerifiedMonth }
 
-pub type Archive { months_folder: Path, totals_file: Path, ledgers_folder: Path, ledger_file: Path }
+pub type Archive {
+  client: Text,
+  months_folder: Path,
+  totals_file: Path,
+  ledgers_folder: Path,
+  ledger_file: Path,
+}
 
-pub data SavedMonth { totals: Totals, entries: List<Entry> }
+data SavedMonth {
+  totals: Totals,
+  entries: List<Entry>,
+  checksum: Text? = none,  // earlier builds saved none
+}
 
 data SavedTotals {
   months: List<Totals>,
@@ -26,6 +37,7 @@ SavedTotals is Json { is_saved = true }
 pub fn Archive.new(folder: Path, client: Str, first: YearMonth, last: YearMonth) -> Archive {
   period = "{first}_{last}"
   Archive {
+    client,
     months_folder: "{folder}/months/{client}",
     totals_file: "{folder}/months/{client}/totals-{period}.json",
     ledgers_folder: "{folder}/ledgers/{period}",
@@ -35,18 +47,39 @@ pub fn Archive.new(folder: Path, client: Str, first: YearMonth, last: YearMonth)
 
 // A damaged file counts as missing, since the service can send all of it again.
 pub fn load<T: Json + Owned>(file: Path) -> T? {
-  contents = io.read(file) catch io.Error { reason: :missing, .. } { return none }
+  contents = try read_if_saved(file)
   json.try_decode<T>(try contents.utf8())
+}
+
+fn read_if_saved(file: Path) -> List<u8>? {
+  io.read(file) catch io.Error { reason: :missing, .. } { return none }
 }
 
 // The month is verified again, in case the file has been altered.
 pub fn Archive.load_month(self, month: YearMonth) -> VerifiedMonth? {
-  SavedMonth { totals, entries } = try load<SavedMonth>("{@months_folder}/{month.text()}.json")
-  if totals.month == month { ledger.verify(totals, entries) } else { none }
+  contents = try read_if_saved("{@months_folder}/{month.text()}.json")
+
+  // If unknown names were skipped, damage to the checksum's would pass for an earlier build's file.
+  SavedMonth { totals, entries, checksum } = json.decode_strict<SavedMonth>(contents) catch _ {
+    return none
+  }
+
+  if totals.month != month { return none }
+  verified = try ledger.verify(totals, entries)
+  if checksum is none or checksum == @checksum_of(verified) { verified } else { none }
+}
+
+// It covers the client too, since two may have the same totals. Ids ignore case, as in a plan.
+fn Archive.checksum_of(self, month: VerifiedMonth) -> Text {
+  var hash = xxh.Xxh64.new()
+  hash.add(@client.lower_ascii())
+  hash.add(json.encode(month.totals))
+  hash.add(json.encode(month.entries))
+  hash.digest().hex(16)
 }
 
 pub fn Archive.save_month(self, month: VerifiedMonth) {
-  saved = SavedMonth { totals: month.totals, entries: month.entries }
+  saved = SavedMonth { totals: month.totals, entries: month.entries, checksum: @checksum_of(month) }
   io.make_folders(@months_folder)
   io.save("{@months_folder}/{month.totals.month.text()}.json", json.encode(saved))
 }
@@ -95,7 +128,7 @@ pub fn Archive.load_ledger(self) -> Ledger? {
   }
 
   saved = try @assemble(months)
-  contents = io.read(@ledger_file) catch io.Error { reason: :missing, .. } { return none }
+  contents = try read_if_saved(@ledger_file)
   rows = csv.rows(try contents.utf8(), ',') catch _ { return none }
   expected = csv.rows(saved.to_csv(), ',') catch _ { panic("a ledger is written as valid CSV") }
   if rows == expected { saved } else { none }

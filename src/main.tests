@@ -1765,6 +1765,15 @@ test "a damaged month is read again though it adds up, and no other is" {
   })
 }
 
+test "months that an earlier build saved are used as they are, without being read again" {
+  after_sign_off(() => {
+    saved = read_file(month_file("acme", 1))
+    remove_file("out/ledgers/2026-01_2026-02/acme.csv")
+    expect pull().exit_code == 0 and is_current("acme") and Peers.requests_for("acme") == 1
+    expect read_file(month_file("acme", 1)) == saved
+  })
+}
+
 test "a damaged ledger is mended from its saved months" {
   with_bank_entries(() => {
     edit_once(bank_ledger_file, "Bank", "Rank")

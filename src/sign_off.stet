@@ -3,9 +3,8 @@
 import io
 import json { Json }
 import time { YearMonth }
-import ./archive { SavedMonth }
 import ./changes { Comparison, MonthPair }
-import ./ledger { Ledger, VerifiedMonth }
+import ./ledger { Entry, Ledger, Totals, VerifiedMonth }
 
 pub type SignOff { months: Map<YearMonth, VerifiedMonth> }
 
@@ -47,7 +46,8 @@ pub fn SignOff.compare(self, saved: Ledger) -> Comparison? {
 
 pub type SignOffFile { folder: Path, file: Path }
 
-data SavedSignOff { months: List<SavedMonth> }
+data SavedSignOff { months: List<SignedMonth> }
+data SignedMonth { totals: Totals, entries: List<Entry> }
 
 SavedSignOff is Json { is_saved = true }
 
@@ -86,7 +86,7 @@ fn parse(contents: [u8]) -> SignOff? {
   saved = try json.try_decode<SavedSignOff>(try contents.utf8())
   var months = Map<YearMonth, VerifiedMonth>()
   for month in take saved.months {
-    SavedMonth { totals, entries } = take month
+    SignedMonth { totals, entries } = take month
     if months.has(totals.month) { return none }
     months[totals.month] = try ledger.verify(totals, entries)
   }
@@ -99,7 +99,7 @@ pub fn SignOffFile.save(self, signed: SignOff) {
   claim never uses files except [io.make_folders, io.save]
 
   months =
-    signed.months.map((_, month) => SavedMonth { totals: month.totals, entries: month.entries })
+    signed.months.map((_, month) => SignedMonth { totals: month.totals, entries: month.entries })
   io.make_folders(@folder)
   io.save(@file, json.encode(SavedSignOff { months }))
 }
