@@ -2,6 +2,7 @@
 // begin on 2027-03-01 at 09:00 UTC. A client takes eight requests: two pages for each of three
 // months, with the totals before and after.
 import csv
+import file_details
 import json
 import sim
 import tasks
@@ -1657,6 +1658,44 @@ test "a damaged sign-off makes its client stuck, once the ledger is saved" {
 
     write_file(sign_off_file, whole)
     expect lists("", 4, edited_rows)
+  })
+}
+
+fn on_the_machine(work: fn() fails io.Error) {
+  scenarios.main_host().run_function(() => work() catch e { panic("{e}") })
+}
+
+test "while sign-offs is a broken link, each client has a sign-off that can't be read" {
+  with_servers(() => {
+    set_limits(firm: 100, client: 20)
+    Peers.months = [1]
+    write_plan([due_in("a", 1h), due_in("never-signed", 2h)])
+    on_the_machine(() => {
+      io.make_folders("out/backed-up/so")
+      file_details.make_symlink("backed-up/so", "out/sign-offs")
+    })
+
+    expect pull().exit_code == 0 and run_with("--sign-off a").exit_code == 0
+    Peers.month_sizes["a"] = 4
+    expect pull().exit_code == 4
+
+    on_the_machine(() => io.rename("out/backed-up", "out/moved"))
+    Peers.month_sizes["a"] = 5
+    result = pull()
+    expect result.exit_code == 3
+    for id in ["a", "never-signed"] {
+      status = status_of(result, id)
+      expect is_current(id) and status.starts_with("stuck: ") and status.contains("sign-offs")
+      expect is_refused("--changes {id}", "sign-offs")
+        and is_refused("--sign-off {id}", "sign-offs")
+    }
+
+    // This only brings the sign-off back if the link was left as it was.
+    on_the_machine(() => io.rename("out/moved", "out/backed-up"))
+    mended = pull()
+    expect mended.exit_code == 4 and status_of(mended, "never-signed") == "complete"
+    expect status_of(mended, "a")
+      == "complete, changed since sign-off: 2 added, 0 removed, 0 edited"
   })
 }
 
