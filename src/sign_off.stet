@@ -72,6 +72,11 @@ pub fn SignOffFile.load(self) -> SignOff {
   claim never uses files except [files.read]
   claim if succeeds and result.months.is_empty() { io.exists(@file) returned false }
 
+  // That only shows that it's missing if its folder could be reached, or has never been made.
+  claim if succeeds and result.months.is_empty() {
+    io.exists(@folder) returned false or io.stat(@folder) returned some(_)
+  }
+
   contents = io.read(@file) catch e {
     // A link to nothing reads as missing too.
     is_missing = e.reason is :missing and not (io.exists(@file) catch _ { true })

@@ -1,3 +1,4 @@
+import file_details
 import system { FakeDisk }
 import ./ledger { Entry }
 import ./samples
@@ -55,6 +56,36 @@ test "nor is one that can't be read" {
     io.save("out/sign-offs", "")
   }
 
+  expect acme().load() fails :unreadable(_)
+}
+
+// What the name sign-offs leads to, directly or through links.
+type Target = folder | file | nothing | itself
+
+test "whatever sign-offs leads to, a sign-off is only missing from a folder, or if there's no such name" {
+  target = each(Target.all)
+  links = each(0..=2)
+  names: List<Path> = ["out/sign-offs", "out/first", "out/second"]
+  targets: List<Path> = ["first", "second"]
+  io.make_folders("out")
+  for at in 0..links { file_details.make_symlink(targets[at], names[at]) }
+  match target {
+    :folder => io.make_folders(names[links])
+    :file => io.save(names[links], "")
+    :nothing => {}
+    :itself => file_details.make_symlink("sign-offs", names[links])
+  }
+
+  if target is :folder or (target is :nothing and links == 0) {
+    expect acme().load().months.is_empty()
+  } else {
+    expect acme().load() fails Unusable(reason) and "{reason}".contains("sign-offs")
+  }
+}
+
+test "nor is a sign-off missing if its own file is a broken link" {
+  io.make_folders("out/sign-offs")
+  file_details.make_symlink("elsewhere.json", acme_path)
   expect acme().load() fails :unreadable(_)
 }
 
