@@ -28,7 +28,8 @@
    for those months, whatever ran in between. No unchanged entry is listed.
 10. For each compared month, the signed-off sums plus the differences by account equal the totals
     that the ledger matched, to the cent.
-11. A sign-off that can't be read or no longer adds up never counts as missing or unchanged.
+11. A sign-off that can't be reached or read, or no longer adds up, never counts as missing or
+    unchanged.
 12. For a client that a running pull has finished with, `--sign-off` and `--changes` give what they
     would if that pull had ended.
 13. Neither command delays a running pull, or changes what it sends or saves.

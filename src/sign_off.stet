@@ -51,7 +51,7 @@ data SignedMonth { totals: Totals, entries: List<Entry> }
 
 SavedSignOff is Json { is_saved = true }
 
-pub type Unusable = unreadable(io.Error) | damaged(file: Text)
+pub type Unusable = unreadable(io.Error) | damaged(file: Text) | broken_link(folder: Text)
 
 pub Unusable is Shown {
   fn text(self) -> LogLine {
@@ -59,6 +59,7 @@ pub Unusable is Shown {
     match self {
       :unreadable(e) => "can't read the sign-off {e}: {remedy}"
       :damaged(file) => "the sign-off {file} is damaged: {remedy}"
+      :broken_link(folder) => "{folder} is a broken link: restore the folder that it led to"
     }
   }
 }
@@ -78,14 +79,20 @@ pub fn SignOffFile.load(self) -> SignOff {
   }
 
   contents = io.read(@file) catch e {
-    // A link to nothing reads as missing too.
-    is_missing = e.reason is :missing and not (io.exists(@file) catch _ { true })
-    if is_missing { return SignOff { months: Map() } }
-    fail Unusable.unreadable(e)
+    if e.reason is not :missing { fail Unusable.unreadable(e) }
+
+    // A link to nothing reads as missing too, whether it's the folder or the file.
+    is_unreachable = is_broken_link(@folder) catch _ { fail Unusable.unreadable(e) }
+    if is_unreachable { fail Unusable.broken_link(@folder.display()) }
+    if (io.exists(@file) catch _ { true }) { fail Unusable.unreadable(e) }
+    return SignOff { months: Map() }
   }
 
   parse(contents) else fail Unusable.damaged(@file.display())
 }
+
+// In the other order, a folder that another run made between the two would look like one.
+fn is_broken_link(path: Path) -> Bool { io.exists(path) and io.stat(path) is none }
 
 fn parse(contents: [u8]) -> SignOff? {
   saved = try json.try_decode<SavedSignOff>(try contents.utf8())
