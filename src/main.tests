@@ -1481,6 +1481,34 @@ test "a client, a ledger or a month that isn't there is refused, as are other op
   })
 }
 
+test "naming two clients is refused, and neither is signed off" {
+  scenarios.run(main, autostart: false, () => {
+    write_files(old_folder.signed_files)
+    expect is_refused("--changes acme --changes cedar", "--changes")
+    expect is_refused("--sign-off birch --sign-off acme", "--sign-off")
+    expect read_file("out/sign-offs/birch.json") is none
+    expect run_with("--changes acme") == CommandResult {
+      exit_code: 4,
+      stdout: changes_header
+        + "was,e1,2026-01-05,Bank,Invoice 7,120.00,0.00\n"
+        + "now,e1,2026-01-05,Bank,Invoice 7,120.01,0.00\n",
+      stderr: "month-end: acme's ledger last matched the service's totals at 2027-01-06T09:00:00Z\n",
+    }
+
+    // A flag has no value to lose.
+    expect lists("--by-account --by-account", 4, by_account_header + "2026-01,Bank,0.01,0.00\n")
+  })
+}
+
+test "an option with a value can't be repeated, even with the same value" {
+  (option, value) = each(("--sign-off", "acme"), ("--changes", "acme"), ("--for", "1m"))
+  again = each("{option} {value}", "{option}={value}")
+  with_servers(() => {
+    expect is_refused("{option} {value} {again}", "{option} was given twice")
+    expect Peers.first_request is none and read_file("out/clients.lock") is none
+  })
+}
+
 test "a sign-off that's killed or fails changes all of its months or none" {
   is_first = each(true, false)
   offline(() => {

@@ -144,3 +144,56 @@ fn acme_plan(first_month: Str, last_month: Str) -> Text {
     + `"client_limit": {"requests": 20, "seconds": 60}, `
     + `"clients": [{"id": "acme", "deadline": "2027-01-11T09:00:00Z"}]}`
 }
+
+// The last build without checksums pulled January for three clients. acme and cedar were signed
+// off, and acme has changed by a cent since.
+pub const signed_files: List<(Text, Text)> = pulled_files("acme", "r1", 12_001)
+  + pulled_files("birch", "r0", 5000)
+  + pulled_files("cedar", "r0", 700)
+  + [
+    ("out/sign-offs/acme.json", `{"months":[` + invoice_month("r0", 12_000) + "]\}"),
+    ("out/sign-offs/cedar.json", `{"months":[` + invoice_month("r0", 700) + "]\}"),
+    (
+      "plan.json",
+      `{"first_month": "2026-01", "last_month": "2026-01", "page_size": 100, `
+        + `"firm_limit": {"requests": 100, "seconds": 60}, `
+        + `"client_limit": {"requests": 20, "seconds": 60}, "clients": [`
+        + `{"id": "acme", "deadline": "2027-01-11T09:00:00Z"}, `
+        + `{"id": "birch", "deadline": "2027-01-12T09:00:00Z"}, `
+        + `{"id": "cedar", "deadline": "2027-01-13T09:00:00Z"}]}`,
+    ),
+  ]
+
+fn pulled_files(client: Str, revision: Str, cents: Int) -> List<(Text, Text)> {
+  [
+    (
+      "out/ledgers/2026-01_2026-01/{client}.csv",
+      "id,date,account,memo,debit,credit\r\n"
+        + "e1,2026-01-05,Bank,Invoice 7,{cents / 100}.{(cents % 100).zero_pad(2)},0.00\r\n",
+    ),
+    ("out/months/{client}/2026-01.json", invoice_month(revision, cents)),
+    (
+      "out/months/{client}/totals-2026-01_2026-01.json",
+      `{"months":[`
+        + invoice_totals(revision, cents)
+        + `],"matched_at":"2027-01-06T09:00:00Z","leftovers":[]}`,
+    ),
+  ]
+}
+
+fn invoice_totals(revision: Str, cents: Int) -> Text {
+  `{"month":"2026-01","revision":"`
+    + revision
+    + `","count":1,"debit_cents":`
+    + "{cents}"
+    + `,"credit_cents":0}`
+}
+
+fn invoice_month(revision: Str, cents: Int) -> Text {
+  `{"totals":`
+    + invoice_totals(revision, cents)
+    + `,"entries":[{"id":"e1","date":"2026-01-05","account":"Bank","memo":"Invoice 7",`
+    + `"debit_cents":`
+    + "{cents}"
+    + `,"credit_cents":0}]}`
+}
