@@ -158,7 +158,7 @@ fn carry_out(options: Options) -> Outcome {
 }
 
 fn main() -> u8 {
-  options = cli.read<Options>("month-end") catch e { return cli.report(e) }
+  options = cli.read<Options>("month-end", reject_repeats: true) catch e { return cli.report(e) }
   outcome = carry_out(options) catch e {
     return io.report(Outcome.cannot_start.exit_code, "month-end: {e}")
   }
