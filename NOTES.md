@@ -1,10 +1,7 @@
 # Notes
 
 ## Open questions
-- Should two pulls with no client in common run at once? A run should only be refused over a client
-  that it needs, but each pull counts the firm's quota by itself, so together they would exceed the
-  limit and ignore each other's deadlines (rules 1 and 4). So a pull is still refused until any
-  other has finished with all of its clients. To allow it, one scheduler would have to serve both.
+None.
 
 ## Rules that must always hold
 1. We never knowingly send a request that would put a client, or the firm, over its limit, even
@@ -40,15 +37,16 @@
 - Each new client gets one request for its record counts before any pull or recheck goes on. Equal
   deadlines go in the plan's order.
 - A client keeps all the room that it needs to send each request as soon as the last is answered.
-  That's a whole number of places, so with slow answers under a short period, some quota goes unused.
+  That's a whole number of places, so slow answers under a short period leave some quota unused.
 - That room goes by the time of its last answer, or by its average if that's less. Until its first
   page comes, it goes by the run's quickest answer, unless its totals were so slow as to block it.
 - Until a recheck that goes by deadline is answered, room is kept for the rereading that may follow,
-  as much as it could use at the speed of the run's quickest answer. So under a client limit
-  that's close to the firm's, rechecks may go one at a time. None is kept for a ledger that's
-  rechecked last, but its rereading goes by deadline.
+  as much as it could use at the speed of the run's quickest answer. So under a client limit that's
+  close to the firm's, rechecks may go one at a time. None is kept for a ledger that's rechecked
+  last, but its rereading goes by deadline.
 - A client that an earlier run counted, and that has no saved ledger, is treated as such a recheck
   until this run has its totals. Meanwhile its requests left and its forecast go by the old counts.
+- No room is kept for rereading a month that's edited during the pull, so that may cost a window.
 - A page with more entries than were asked for counts as one of `page_size`.
 - The page size that was learned stays in the folder until a short page or a larger one changes it,
   whatever plans are run. If it can't be saved, the run says so and carries on.
@@ -88,6 +86,7 @@
   it's printed once the others' are in, and again when the last of them is.
 - Tables that are due together are printed as one. So a short page that comes before the first
   table, or just as the run ends, doesn't add another.
+- A sign-off has no checksum, so damage to one that still adds up shows as a change.
 - A client's signed-off months are kept together, so damage to one counts against every plan, even
   one that doesn't have that month.
 - `--sign-off` and `--changes` also refuse if the ledger's file no longer has the rows that its

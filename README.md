@@ -53,7 +53,13 @@ Otherwise each run starts that month again, and none finishes it.
 A saved ledger is rechecked in its turn by deadline, and its edited months are then reread. But so
 that short runs in quick succession get on with the rest, one that was found to match the service's
 totals less than ten minutes before the run started is rechecked last. If that time is unknown or in
-the future, the ledger goes by deadline.
+the future, the ledger goes by deadline. So does a client that has an earlier run's counts but no
+ledger, and its quota is kept until this run has its totals, in case its books have grown.
+
+Each month is saved with a checksum. If its file is damaged, even so that it still adds up, the next
+pull reads that month again. This guards against accidents, and not forgery. **Months that an
+earlier version saved without a checksum are used as they are**, so damage to one that still adds up
+can get into a ledger or a sign-off. To have them read again, delete `FOLDER/months/`.
 
 A complete ledger is saved as `FOLDER/ledgers/2026-01_2026-12/acme.csv`. The rest of the folder
 holds the verified months, the sign-offs, the page size, a log of recent requests and two lock
@@ -73,7 +79,7 @@ if a plan with shorter periods has dropped requests from the log.
 |-|-|
 | 0 | Every ledger is complete, and no signed-off month of the period has changed. |
 | 1 | Time ran out. Run it again for the rest. |
-| 2 | It couldn't start: a bad plan, setting or folder, or another run is in its way. |
+| 2 | It couldn't start: a bad option, plan, setting or folder, or another run is in its way. |
 | 3 | A client is stuck, or it couldn't get a token or log its requests. |
 | 4 | Every ledger is complete, but one has changed since its sign-off. |
 
@@ -118,7 +124,7 @@ is unknown. Each refuses, with exit 2, a reason and no output, if:
 - it's given with the other, or with `--for`.
 
 `--changes` also refuses if none of the plan's months is signed off, and `--by-account` is refused
-without it.
+without it. So is any run that gives `--sign-off`, `--changes` or `--for` more than once.
 
 **Both go on with an older ledger after another plan has seen one of its months emptied**, since an
 empty month isn't reread. Signing that ledger off puts the month's old entries in the sign-off, so
@@ -126,7 +132,8 @@ look at the time that it gives, and pull this plan again first if it's too old.
 
 A sign-off can't be fetched again, so **back up `FOLDER/sign-offs/`**, which has a file for each
 client. If one can't be read or no longer adds up, both commands refuse, and a pull saves the ledger
-and then calls that client stuck. Restore the file, or delete it and sign off again.
+and then calls that client stuck. Restore the file, or delete it and sign off again. If `sign-offs`
+is a broken link, that goes for every client until the folder that it led to is back.
 
 ## Runs at the same time
 
@@ -206,8 +213,11 @@ limit, and some is kept for an urgent client while it waits for an answer or for
   exceptions: a later deadline goes first to get counts that it lacks, and it goes ahead of the
   recheck of a ledger that matched in the ten minutes before the run.
 
-  That the most urgent client finishes first isn't proved. It depends on keeping enough room for
-  that client, which is only tested, as is saving the time when a ledger matched.
+  It's also proved that a client's requests left only count as known once this run has its totals.
+
+  That the most urgent client finishes first, or about as fast as it would alone, isn't proved. It
+  depends on keeping enough room for that client, which is only tested, as is saving the time when a
+  ledger matched.
 - **Blocked clients.** A client is blocked if its last request failed, it's told to wait, its answer
   is overdue, or it has used up a limit of its own that lasts as long as the firm's or longer. It's
   proved that:
@@ -232,14 +242,14 @@ limit, and some is kept for an urgent client while it waits for an answer or for
   the current totals, that it forgets no verified month, and that each is saved as soon as it's
   verified, or else its client is stuck.
 
-  That the next run finds those months, even after a kill, a power cut or a failing disk, is only
-  tested.
+  That the next run finds those months, even after a kill, a power cut or a failing disk, and that
+  it notices one that's damaged but still adds up, are only tested.
 - **Sign-offs.** It's proved that adding a ledger to a sign-off replaces just that ledger's months,
   that `--sign-off` saves once, in one file, and that no other command calls the code that saves
   one. `--changes` writes no file but a lock's, and neither command uses the network. A sign-off
-  only counts as missing if nothing is found at its path, and a client is only complete once its
-  sign-off has been read or found missing. Each signed-off month's count and sums are checked
-  whenever it's read.
+  only counts as missing if nothing is found at its path and `sign-offs` isn't a broken link, and a
+  client is only complete once its sign-off has been read or found missing. Each signed-off month's
+  count and sums are checked whenever it's read.
 
   That the saved file has the ledger's months and keeps the others, that nothing else touches it,
   and that a kill, a power cut or a failing disk leaves all of the old months or all of the new are

@@ -700,7 +700,7 @@ fn pull_until_complete(id: Str) -> (Duration, Int) {
   (Clock.now() - start, Peers.requests_for(id) - earlier)
 }
 
-test "under a limit per second, the most urgent client keeps its pace, and the others use the rest" {
+test "under a limit per second, the most urgent client keeps its pace, and others use the rest" {
   (delay_ms, within) = each((550, 21s), (350, 14s))
   with_servers(() => {
     set_limits(firm: 10, client: 5)
@@ -1283,7 +1283,7 @@ test "nor does one that has grown since its ledger was moved out of the folder" 
 type WindowSeconds = Positive where 5 <= it <= 20
 type Tenths = Int where 1 <= it <= 19  // A first answer that took longer would be overdue.
 
-test "however long the totals take, an urgent client that fits in one window doesn't wait for quota" (
+test "however long the totals take, an urgent client that fits in one window never waits" (
   seconds: WindowSeconds,
   own_totals: Tenths,
   others_totals: Tenths,
@@ -1492,7 +1492,8 @@ test "naming two clients is refused, and neither is signed off" {
       stdout: changes_header
         + "was,e1,2026-01-05,Bank,Invoice 7,120.00,0.00\n"
         + "now,e1,2026-01-05,Bank,Invoice 7,120.01,0.00\n",
-      stderr: "month-end: acme's ledger last matched the service's totals at 2027-01-06T09:00:00Z\n",
+      stderr: "month-end: acme's ledger last matched the service's totals at "
+        + "2027-01-06T09:00:00Z\n",
     }
 
     // A flag has no value to lose.

@@ -50,7 +50,7 @@ fn Lane.is_in_trouble(self, now: MonotonicTime) -> Bool {
 
 // How much of the firm's room is kept for this client. Without that, the others would use it all up
 // while this one waited for an answer. It's only what the client can really use in one of the
-// firm's periods, so that nothing is wasted.
+// firm's periods, so that the others can have the rest.
 fn Lane.reserve(self, now: MonotonicTime, quickest_answer: Duration?) -> Int {
   claim 0 <= result <= @share.limit.requests
   claim if @is_blocked(now) or @need is :nothing | :deferred_recheck { result == 0 }

@@ -62,7 +62,7 @@ test "nor is one that can't be read" {
 // What the name sign-offs leads to, directly or through links.
 type Target = folder | file | nothing | itself
 
-test "whatever sign-offs leads to, a sign-off is only missing from a folder, or if there's no such name" {
+test "a sign-off is only missing if sign-offs leads to a folder, or there's no such name" {
   target = each(Target.all)
   links = each(0..=2)
   names: List<Path> = ["out/sign-offs", "out/first", "out/second"]
