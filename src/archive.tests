@@ -1,4 +1,5 @@
 import system { FakeDisk }
+import ./past_folders
 import ./samples
 
 with Fs, Disk, FileInfo, FileControl = FakeDisk.new()
@@ -60,6 +61,25 @@ test "whichever bits of a month's file flip, it gives just what was verified, or
       expect is_intact_or_gone(archive, verified)
     }
   }
+}
+
+// If the checksum were worked out or written another way, every saved month would be read again.
+test "a month that was saved with a checksum is still verified, and is saved byte for byte alike" {
+  (client, number) = each(("acme", 1), ("acme", 2), ("birch", 1), ("cedar", 2))
+  name = "out/months/{client}/2026-0{number}.json"
+  (_, contents) =
+    past_folders.with_checksums.first_where(file => file.0 == name) else panic("it has that month")
+
+  // An id's case makes no difference to the checksum.
+  id = each(client.lower_ascii(), client.upper_ascii())
+  file: Path = "out/months/{id}/2026-0{number}.json"
+  io.make_folders("out/months/{id}")
+  io.save(file, contents)
+  archive = Archive("out", id, samples.month(1), samples.month(2))
+  month = archive.load_month(samples.month(number)) else panic("it would be read again")
+  io.remove(file)
+  archive.save_month(month)
+  expect io.read_text(file) == contents
 }
 
 test "a month's file doesn't pass for another client's that has the same totals" {

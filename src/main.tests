@@ -13,7 +13,7 @@ import server/scenarios {
 }
 import ./fake_service { Edit, Service }
 import ./ledger { Entry }
-import ./old_folder
+import ./past_folders
 import ./plan { Client }
 import ./quota { Limit, Positive }
 import ./samples
@@ -1363,7 +1363,7 @@ fn write_files(files: [(Text, Text)]) {
 // There are no servers, and none of the four variables is set.
 fn offline(scene: fn()) {
   scenarios.run(main, autostart: false, () => {
-    write_files(old_folder.files)
+    write_files(past_folders.before_sign_offs)
     scene()
   })
 }
@@ -1435,7 +1435,7 @@ fn lists(options: Str, exit_code: Int, rows: Str) -> Bool {
 test "changes are listed until they're accepted" {
   offline(() => {
     expect run_with("--sign-off acme").exit_code == 0
-    write_files(old_folder.edited_files)
+    write_files(past_folders.acme_edits)
     stderr = "month-end: acme's ledger last matched the service's totals at 2027-01-07T14:30:00Z\n"
     expect run_with("--changes acme") == CommandResult { exit_code: 4, stdout: edited_rows, stderr }
     expect lists("--by-account", 4, edited_accounts)
@@ -1483,7 +1483,7 @@ test "a client, a ledger or a month that isn't there is refused, as are other op
 
 test "naming two clients is refused, and neither is signed off" {
   scenarios.run(main, autostart: false, () => {
-    write_files(old_folder.signed_files)
+    write_files(past_folders.before_checksums)
     expect is_refused("--changes acme --changes cedar", "--changes")
     expect is_refused("--sign-off birch --sign-off acme", "--sign-off")
     expect read_file("out/sign-offs/birch.json") is none
@@ -1514,7 +1514,7 @@ test "a sign-off that's killed or fails changes all of its months or none" {
   is_first = each(true, false)
   offline(() => {
     if not is_first { expect run_with("--sign-off acme").exit_code == 0 }
-    write_files(old_folder.edited_files)
+    write_files(past_folders.acme_edits)
     scenarios.check_all_or_nothing("plan.json out --sign-off acme", ignored_files: [
       "out/clients.lock",
     ])
@@ -1531,6 +1531,66 @@ test "a damaged sign-off is refused by name, and left as it is" {
     )
     remove_file(sign_off_file)
     expect run_with("--sign-off acme").exit_code == 0
+  })
+}
+
+// ## A folder whose months have checksums
+
+fn offline_with_checksums(scene: fn()) {
+  scenarios.run(main, autostart: false, () => {
+    write_files(past_folders.with_checksums)
+    scene()
+  })
+}
+
+test "an emptied month's accounts are listed, and a row with a negative amount is quoted" {
+  offline_with_checksums(() => {
+    expect run_with("--changes acme --by-account") == CommandResult {
+      exit_code: 4,
+      stdout: by_account_header
+        + "2026-01,Bank,0.00,0.01\n"
+        + "2026-01,Office,50.00,0.00\n"
+        + `"2026-01","Rent","-50.00","0.00"`
+        + "\n"
+        + `"2026-02","Bank","-7.00","0.00"`
+        + "\n",
+      stderr: "month-end: acme's ledger last matched the service's totals at "
+        + "2027-01-07T09:00:00Z\n",
+    }
+  })
+}
+
+test "an edited memo has no row by account, but is a change that signing off accepts" {
+  offline_with_checksums(() => {
+    expect gives("--changes birch --by-account", 4, by_account_header)
+    accepted = "birch: signed off 2026-01 to 2026-02, accepting 0 added, 0 removed, 1 edited\n"
+    expect gives("--sign-off birch", 0, accepted)
+  })
+}
+
+test "a month and a ledger that have the same damage can't be signed off" {
+  offline_with_checksums(() => {
+    expect is_refused("--changes cedar", "none of the plan's months is signed off")
+    for file in [month_file("cedar", 2), "out/ledgers/2026-01_2026-02/cedar.csv"] {
+      edit_once(file, "Bank", "Rank")
+    }
+
+    expect is_refused("--sign-off cedar", "no longer saved as they were")
+    expect read_file("out/sign-offs/cedar.json") is none
+  })
+}
+
+test "a sign-off that's out by a cent is refused as damaged, and left as it is" {
+  offline_with_checksums(() => {
+    edit_once(sign_off_file, `"debit_cents":12000`, `"debit_cents":12001`)
+    expect is_refused("--sign-off acme", "damaged")
+  })
+}
+
+test "a plan with two ids that differ only in case is refused" {
+  offline_with_checksums(() => {
+    edit_once("plan.json", "cedar", "ACME")
+    expect is_refused("--changes birch", "same id")
   })
 }
 
@@ -1566,7 +1626,7 @@ fn set_period(first: Int, last: Int) {
 // The service has the old folder's books at the same revisions, and acme's are signed off.
 fn after_sign_off(scene: fn()) {
   with_servers(() => {
-    write_files(old_folder.files)
+    write_files(past_folders.before_sign_offs)
     set_limits(firm: 100, client: 20)
     set_period(1, 2)
     Peers.set_entries("acme", 1, january)
@@ -1758,16 +1818,16 @@ test "a month that was empty is refused once another plan has read entries for i
 
 test "an earlier build's ledger is signed off without the entries of a month that was emptied" {
   offline(() => {
-    write_files(old_folder.edited_files.filter(((path, _)) => path == month_file("acme", 2)))
+    write_files(past_folders.acme_edits.filter(((path, _)) => path == month_file("acme", 2)))
     expect run_with("--sign-off acme").exit_code == 0
-    write_files(old_folder.edited_files)
+    write_files(past_folders.acme_edits)
     expect lists("", 4, edited_rows)
   })
 }
 
 test "both commands go on with an older ledger once another plan has seen a month emptied" {
   scenarios.run(main, autostart: false, () => {
-    write_files(old_folder.emptied_files)
+    write_files(past_folders.emptied_february)
     matched = "month-end: acme's ledger last matched the service's totals at"
     stderr = "{matched} 2027-01-05T09:00:00Z\n"
     expect run_with("--sign-off acme")
@@ -2117,7 +2177,7 @@ test "a pull can start as soon as another has said that its last client is compl
 // and April.
 fn with_two_periods(scene: fn()) {
   with_servers(() => {
-    write_files(old_folder.files.filter(((path, _)) => path == "plan.json"))
+    write_files(past_folders.before_sign_offs.filter(((path, _)) => path == "plan.json"))
     set_limits(firm: 100, client: 20)
     set_period(3, 4)
     expect pull().exit_code == 0
@@ -2239,7 +2299,7 @@ test "whatever ran in between, the changes lead from the sign-off to the ledger'
   turns: [Turn; 5],
 ) {
   with_servers(() => {
-    write_files(old_folder.files.filter(((path, _)) => path == "plan.json"))
+    write_files(past_folders.before_sign_offs.filter(((path, _)) => path == "plan.json"))
     set_limits(firm: 100, client: 20)
     Peers.month_sizes = Map.of_pairs([("acme", 0), ("birch", 0)])
     Peers.delay_ms = 100

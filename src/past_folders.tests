@@ -1,6 +1,8 @@
-// A plan and a folder, byte for byte as the program wrote them before it had sign-offs.
+// Folders as several builds of the program wrote them, byte for byte, each with its plan. Users
+// still have folders like these, so don't bring one up to date when a format changes: add another.
 
-pub const files: List<(Text, Text)> = [
+// The last build without sign-offs pulled January and February for acme and birch.
+pub const before_sign_offs: List<(Text, Text)> = [
   (
     "out/ledgers/2026-01_2026-02/acme.csv",
     "id,date,account,memo,debit,credit\r\n"
@@ -56,8 +58,8 @@ pub const files: List<(Text, Text)> = [
   ),
 ]
 
-// What a later pull replaced, once acme had edited both months.
-pub const edited_files: List<(Text, Text)> = [
+// What its next pull replaced in that folder, once acme had edited both months.
+pub const acme_edits: List<(Text, Text)> = [
   (
     "out/ledgers/2026-01_2026-02/acme.csv",
     "id,date,account,memo,debit,credit\r\n"
@@ -98,7 +100,7 @@ pub const edited_files: List<(Text, Text)> = [
 
 // A later build pulled January and February by plan.json. February was then emptied, and it pulled
 // February and March by later.json.
-pub const emptied_files: List<(Text, Text)> = [
+pub const emptied_february: List<(Text, Text)> = [
   (
     "out/ledgers/2026-01_2026-02/acme.csv",
     "id,date,account,memo,debit,credit\r\n"
@@ -147,7 +149,7 @@ fn acme_plan(first_month: Str, last_month: Str) -> Text {
 
 // The last build without checksums pulled January for three clients. acme and cedar were signed
 // off, and acme has changed by a cent since.
-pub const signed_files: List<(Text, Text)> = pulled_files("acme", "r1", 12_001)
+pub const before_checksums: List<(Text, Text)> = pulled_files("acme", "r1", 12_001)
   + pulled_files("birch", "r0", 5000)
   + pulled_files("cedar", "r0", 700)
   + [
@@ -197,3 +199,114 @@ fn invoice_month(revision: Str, cents: Int) -> Text {
     + "{cents}"
     + `,"credit_cents":0}]}`
 }
+
+// The first build with checksums pulled January and February for three clients. Since they were
+// signed off, acme has edited January and emptied February, and birch has edited a memo. cedar has
+// no sign-off.
+pub const with_checksums: List<(Text, Text)> = [
+  (
+    "out/ledgers/2026-01_2026-02/acme.csv",
+    "id,date,account,memo,debit,credit\r\n"
+      + "e1,2026-01-05,Bank,Invoice 7,120.00,0.00\r\n"
+      + "e2,2026-01-05,Sales,Invoice 7,0.00,120.00\r\n"
+      + "e3,2026-01-20,Office,January,50.00,0.00\r\n"
+      + "e4,2026-01-20,Bank,January,0.00,50.01\r\n",
+  ),
+  (
+    "out/ledgers/2026-01_2026-02/birch.csv",
+    "id,date,account,memo,debit,credit\r\n" + "b1,2026-01-09,Bank,Möller,9.00,0.00\r\n",
+  ),
+  (
+    "out/ledgers/2026-01_2026-02/cedar.csv",
+    "id,date,account,memo,debit,credit\r\n" + "c1,2026-02-03,Bank,Deposit,25.00,0.00\r\n",
+  ),
+  (
+    "out/months/acme/2026-01.json",
+    `{"totals":{"month":"2026-01","revision":"r1",`
+      + `"count":4,"debit_cents":17000,"credit_cents":17001},"entries":[`
+      + `{"id":"e1","date":"2026-01-05","account":"Bank","memo":"Invoice 7",`
+      + `"debit_cents":12000,"credit_cents":0},`
+      + `{"id":"e2","date":"2026-01-05","account":"Sales","memo":"Invoice 7",`
+      + `"debit_cents":0,"credit_cents":12000},`
+      + `{"id":"e3","date":"2026-01-20","account":"Office","memo":"January",`
+      + `"debit_cents":5000,"credit_cents":0},`
+      + `{"id":"e4","date":"2026-01-20","account":"Bank","memo":"January",`
+      + `"debit_cents":0,"credit_cents":5001}],"checksum":"1623d37d8004973c"}`,
+  ),
+  (
+    "out/months/acme/2026-02.json",
+    `{"totals":{"month":"2026-02","revision":"r0",`
+      + `"count":1,"debit_cents":700,"credit_cents":0},"entries":[`
+      + `{"id":"e5","date":"2026-02-10","account":"Bank","memo":"Interest",`
+      + `"debit_cents":700,"credit_cents":0}],"checksum":"06d698274f393b22"}`,
+  ),
+  (
+    "out/months/acme/totals-2026-01_2026-02.json",
+    `{"months":[{"month":"2026-01","revision":"r1",`
+      + `"count":4,"debit_cents":17000,"credit_cents":17001},{"month":"2026-02","revision":"r1",`
+      + `"count":0,"debit_cents":0,"credit_cents":0}],"matched_at":"2027-01-07T09:00:00Z",`
+      + `"leftovers":[{"month":"2026-02","revision":"r0",`
+      + `"count":1,"debit_cents":700,"credit_cents":0}]}`,
+  ),
+  (
+    "out/months/birch/2026-01.json",
+    `{"totals":{"month":"2026-01","revision":"r1",`
+      + `"count":1,"debit_cents":900,"credit_cents":0},"entries":[`
+      + `{"id":"b1","date":"2026-01-09","account":"Bank","memo":"Möller",`
+      + `"debit_cents":900,"credit_cents":0}],"checksum":"924b171b3223bb08"}`,
+  ),
+  (
+    "out/months/birch/totals-2026-01_2026-02.json",
+    `{"months":[{"month":"2026-01","revision":"r1",`
+      + `"count":1,"debit_cents":900,"credit_cents":0},{"month":"2026-02","revision":"r0",`
+      + `"count":0,"debit_cents":0,"credit_cents":0}],`
+      + `"matched_at":"2027-01-07T09:00:00Z","leftovers":[]}`,
+  ),
+  (
+    "out/months/cedar/2026-02.json",
+    `{"totals":{"month":"2026-02","revision":"r0",`
+      + `"count":1,"debit_cents":2500,"credit_cents":0},"entries":[`
+      + `{"id":"c1","date":"2026-02-03","account":"Bank","memo":"Deposit",`
+      + `"debit_cents":2500,"credit_cents":0}],"checksum":"94c230e382b7fa6a"}`,
+  ),
+  (
+    "out/months/cedar/totals-2026-01_2026-02.json",
+    `{"months":[{"month":"2026-01","revision":"r0",`
+      + `"count":0,"debit_cents":0,"credit_cents":0},{"month":"2026-02","revision":"r0",`
+      + `"count":1,"debit_cents":2500,"credit_cents":0}],`
+      + `"matched_at":"2027-01-07T09:00:00Z","leftovers":[]}`,
+  ),
+  (
+    "out/sign-offs/acme.json",
+    `{"months":[{"totals":{"month":"2026-01","revision":"r0",`
+      + `"count":4,"debit_cents":17000,"credit_cents":17000},"entries":[`
+      + `{"id":"e1","date":"2026-01-05","account":"Bank","memo":"Invoice 7",`
+      + `"debit_cents":12000,"credit_cents":0},`
+      + `{"id":"e2","date":"2026-01-05","account":"Sales","memo":"Invoice 7",`
+      + `"debit_cents":0,"credit_cents":12000},`
+      + `{"id":"e3","date":"2026-01-20","account":"Rent","memo":"January",`
+      + `"debit_cents":5000,"credit_cents":0},`
+      + `{"id":"e4","date":"2026-01-20","account":"Bank","memo":"January",`
+      + `"debit_cents":0,"credit_cents":5000}]},{"totals":{"month":"2026-02","revision":"r0",`
+      + `"count":1,"debit_cents":700,"credit_cents":0},"entries":[`
+      + `{"id":"e5","date":"2026-02-10","account":"Bank","memo":"Interest",`
+      + `"debit_cents":700,"credit_cents":0}]}]}`,
+  ),
+  (
+    "out/sign-offs/birch.json",
+    `{"months":[{"totals":{"month":"2026-01","revision":"r0",`
+      + `"count":1,"debit_cents":900,"credit_cents":0},"entries":[`
+      + `{"id":"b1","date":"2026-01-09","account":"Bank","memo":"Müller",`
+      + `"debit_cents":900,"credit_cents":0}]},{"totals":{"month":"2026-02","revision":"r0",`
+      + `"count":0,"debit_cents":0,"credit_cents":0},"entries":[]}]}`,
+  ),
+  (
+    "plan.json",
+    `{"first_month": "2026-01", "last_month": "2026-02", "page_size": 100, `
+      + `"firm_limit": {"requests": 100, "seconds": 60}, `
+      + `"client_limit": {"requests": 20, "seconds": 60}, "clients": [`
+      + `{"id": "acme", "deadline": "2027-01-11T09:00:00Z"}, `
+      + `{"id": "birch", "deadline": "2027-01-12T09:00:00Z"}, `
+      + `{"id": "cedar", "deadline": "2027-01-13T09:00:00Z"}]}`,
+  ),
+]
