@@ -9,23 +9,27 @@ import ./samples
 // `month` is none in a request for the totals.
 pub data Call { at: Moment, client: Text, month: Int? }
 
-// Just before the client's request with this number, an entry of `month` changes.
+// Just before the client's request with this number, `edit_entry` is called.
 pub data Edit { client: Text, before_request: Int, month: Int, cents: Int }
+
+// What the service has now for one month of one client's books.
+data Month { entries: List<Entry>, revision: Int = 0 }
+
+// No test's period goes beyond April.
+const last_month = 4
 
 pub shared type Service {
   pub firm_limit: Limit = Limit { requests: 10, seconds: 60 },
   pub client_limit: Limit = Limit { requests: 6, seconds: 60 },
   pub months: List<Int> = [1, 2, 3],
-  pub month_sizes: Map<Text, Size> = Map(),  // by client, where it isn't three entries
-  pub last_months: Map<Text, Int> = Map(),   // by client, where the later ones are empty
+  books: Map<(Text, Int), Month> = Map(),  // by client and month, once a test has changed it
+  pub coming_edits: List<Edit> = [],
   pub max_page: Size = 1000,
   pub delay_ms: Int = 0,
   pub extra_delays_ms: Map<Text, Int> = Map(),   // by client
   pub totals_delays_ms: Map<Text, Int> = Map(),  // by client, in place of both of those
   pub calls: List<Call> = [],
-  pub edits: List<Edit> = [],
-  pub versions: Map<(Text, Int), List<List<Entry>>> = Map(),  // of each month that a test has set
-  pub overrides: Map<Text, FakeResponse> = Map(),  // by client
+  pub overrides: Map<Text, FakeResponse> = Map(),                // by client
   pub single_overrides: Map<(Text, Int), FakeResponse> = Map(),  // by client and request number
   pub token_life: Duration = 90s,
   pub token_delay_ms: Int = 0,
@@ -36,6 +40,8 @@ pub shared type Service {
   pub first_request: (Moment, MonotonicTime)? = none,
 }
 
+pub fn Service.new() -> Service { Service {} }
+
 pub Service is Peers {
   fn respond(edit self, request: PeerRequest) -> FakeResponse {
     if @first_request is none { @first_request = (request.at, Clock.monotonic()) }
@@ -43,6 +49,7 @@ pub Service is Peers {
     ["GET", "clients", client, _] = request.route else return FakeResponse { status: 404 }
     month = YearMonth.parse(request.query.get("month") else "")?.month
     @count(Call { at: @now(), client, month })
+    @make_edits_due(client)
     if not @has_live_token(request) {
       @refused_tokens += 1
       return FakeResponse { status: 401 }
@@ -110,40 +117,61 @@ pub fn Service.pages_read(self, client: Str) -> List<Int> {
   @months.map(month => @calls.count(call => call.client == client and call.month == month))
 }
 
-fn Service.edits_made(self, client: Str, month: Int) -> List<Edit> {
-  @edits.filter(
-    change => change.client == client
-      and change.month == month
-      and change.before_request <= @requests_for(client)
-  )
+// ## The books
+// Every way of changing a month replaces what `books` has for it, so the latest change always
+// shows.
+
+// A month starts with three entries.
+fn Service.month_of(self, client: Str, month: Int) -> Month {
+  @books.get((client, month)) else Month { entries: sample_entries(client, month, 3) }
+}
+
+fn sample_entries(client: Str, month: Int, size: Size) -> List<Entry> {
+  samples.entries(month, size).map(entry => Entry { ..entry, memo: client })
+}
+
+pub fn Service.entries(self, client: Str, month: Int) -> List<Entry> {
+  @month_of(client, month).entries
+}
+
+// Gives each of the client's months this many entries. Their revisions stay as they are, so only
+// their counts and sums show a change.
+pub fn Service.set_month_size(edit self, client: Str, size: Size) {
+  for month in 1..=last_month {
+    revision = @month_of(client, month).revision
+    @books[(client, month)] = Month { entries: sample_entries(client, month, size), revision }
+  }
 }
 
 // Gives the month these entries, and a new revision.
 pub fn Service.set_entries(edit self, client: Str, month: Int, entries: List<Entry>) {
-  @versions.get_or_insert((client, month), []).push(entries)
+  revision = @month_of(client, month).revision + 1
+  @books[(client, month)] = Month { entries, revision }
 }
 
-fn Service.revision(self, client: Str, month: Int) -> Int {
-  @edits_made(client, month).size + (@versions.get((client, month))?.size else 0)
+// Adds `cents` to the month's first entry, and moves it to another account.
+pub fn Service.edit_entry(edit self, client: Str, month: Int, cents: Int) {
+  var entries = @entries(client, month)
+  entries[0].debit_cents += cents
+  entries[0].account = "Moved {@requests_for(client)}"
+  @set_entries(client, month, entries)
 }
 
-// Every edit also moves an entry to another account.
-pub fn Service.entries(self, client: Str, month: Int) -> List<Entry> {
-  if @versions.get((client, month))?.last() is some(latest) { return latest }
-  if @last_months.get(client) is some(last_month) and month > last_month { return [] }
-  size = @month_sizes.get(client) else 3
-  var entries = samples.entries(month, size).map(entry => Entry { ..entry, memo: client })
-  for change in @edits_made(client, month) {
-    entries[0].debit_cents += change.cents
-    entries[0].account = "Moved {change.before_request}"
+fn Service.make_edits_due(edit self, client: Str) {
+  request = @requests_for(client)
+  for due in @coming_edits.filter(
+    next => next.client == client and next.before_request == request
+  ) {
+    @edit_entry(client, due.month, due.cents)
   }
-
-  entries
 }
 
 fn Service.totals(self, client: Str) -> Text {
-  months =
-    @months.map(month => samples.totals(month, @entries(client, month), @revision(client, month)))
+  months = @months.map(month => {
+    Month { entries, revision } = @month_of(client, month)
+    samples.totals(month, entries, revision)
+  })
+
   json.object().put("months", months).finish()
 }
 

@@ -18,7 +18,7 @@ import ./plan { Client }
 import ./quota { Limit, Positive }
 import ./samples
 
-with scenarios, Peers = Service {}
+with scenarios, Peers = Service()
 
 // The most urgent first. Their deadlines are at 09:02, 09:04 and 09:06.
 const clients: List<Text> = ["acme", "birch", "cedar"]
@@ -272,7 +272,7 @@ test "whichever request is told to wait, and however the run ends, the wait is t
 
 test "a later run asks once for each client, and rereads only an edited month" {
   with_servers(() => {
-    Peers.edits.push(Edit { client: "birch", before_request: 9, month: 2, cents: 1 })
+    Peers.coming_edits.push(Edit { client: "birch", before_request: 9, month: 2, cents: 1 })
     for _ in 0..2 { expect pull().exit_code == 0 }
     expect Peers.requests_for("acme") == 9 and Peers.pages_read("birch") == [2, 4, 2]
     expect clients.all(id => is_current(id))
@@ -302,7 +302,7 @@ test "no request is sent once it can't be logged" {
 test "whenever a month is edited, the ledger has the edit and no other month is reread" {
   change = Edit { client: "acme", before_request: each(2..=8), month: 2, cents: each(0, 1) }
   with_servers(() => {
-    Peers.edits.push(change)
+    Peers.coming_edits.push(change)
     expect pull().exit_code == 0 and is_current("acme")
     expect Peers.pages_read("acme") == [2, 4, 2]
   })
@@ -361,7 +361,7 @@ test "a month that never adds up, or never stops changing, stops its client alon
   with_servers(() => {
     if keeps_changing {
       for number in 2..30 {
-        Peers.edits.push(Edit { client: "acme", before_request: number, month: 1, cents: 1 })
+        Peers.coming_edits.push(Edit { client: "acme", before_request: number, month: 1, cents: 1 })
       }
     } else {
       no_entries = FakeResponse { body: `{"entries": []}` }
@@ -491,7 +491,7 @@ fn write_plan(wanted: [Client], page_size: Positive = 5) {
 // Writes a plan for clients of one size, and returns their ids, the most urgent first.
 fn plan_alike(count: Size, month_size: Size, page_size: Positive = 5) -> List<Text> {
   ids = List.filled_by(count, rank => "client-{rank}")
-  for id in ids { Peers.month_sizes[id] = month_size }
+  for id in ids { Peers.set_month_size(id, month_size) }
   write_plan(List.filled_by(count, rank => due_in(ids[rank], 1h * (rank + 1))), page_size)
   ids
 }
@@ -683,8 +683,8 @@ test "a page that was cut off is asked for again after a pause" {
 fn plan_urgent(entries: Size, others: Size, entries_each: Size) {
   Peers.months = [1]
   rest = List.filled_by(others, rank => due_in("other-{rank}", 30m))
-  Peers.month_sizes = Map.of(rest, other => (other.id, entries_each))
-  Peers.month_sizes["u"] = entries
+  for other in rest { Peers.set_month_size(other.id, entries_each) }
+  Peers.set_month_size("u", entries)
   write_plan([due_in("u", 30s)] + rest, page_size: 100)
 }
 
@@ -734,7 +734,7 @@ test "short pages don't hand the most urgent client's quota to the others" {
     send_pages_of(10)
     Peers.months = [1, 2, 3, 4]
     ids = plan_alike(6, month_size: 100, page_size: 100)
-    Peers.last_months[ids[0]] = 2
+    for month in [3, 4] { Peers.set_entries(ids[0], month, []) }
     expect pull().exit_code == 0 and ids.all(id => is_current(id))
     expect Peers.requests_for(ids[0]) == 22 and is_done_within(ids[0], 5s)
   })
@@ -744,7 +744,8 @@ test "the forecast allows for short pages, and so does that of a restart that se
   with_servers(() => {
     set_limits(firm: 10, client: 10, seconds: 60)
     send_pages_of(10)
-    Peers.month_sizes = Map.of_pairs([("acme", 100), ("birch", 1000)])
+    Peers.set_month_size("acme", 100)
+    Peers.set_month_size("birch", 1000)
     write_plan([due_in("acme", 10m), due_in("birch", 20m)], page_size: 100)
     for _ in 0..2 {
       result = run_command("plan.json out --for 5s")
@@ -762,7 +763,8 @@ test "a page that's short because entries were deleted doesn't spoil the others'
   with_servers(() => {
     set_limits(firm: 5, client: 5, seconds: 60)
     Peers.months = [1]
-    Peers.month_sizes = Map.of_pairs([("acme", 150), ("birch", 1000)])
+    Peers.set_month_size("acme", 150)
+    Peers.set_month_size("birch", 1000)
     for (number, size) in [(3, 5), (4, 0)] {
       body = json.object().put("entries", copy samples.entries(1, 100 + size)[100..]).finish()
       Peers.single_overrides[("acme", number)] = FakeResponse { body }
@@ -812,7 +814,7 @@ fn plan_short_pages(drawn: Paging) {
   send_pages_of(drawn.sent)
   Peers.months = [1, 2]
   for at, id in clients {
-    Peers.month_sizes[id] = drawn.sent + 2 * drawn.entries_beyond[at]
+    Peers.set_month_size(id, drawn.sent + 2 * drawn.entries_beyond[at])
   }
 
   write_plan(clients.map(id => due_in(id, 1h)), page_size: drawn.sent + 3 * drawn.asked_beyond)
@@ -885,7 +887,7 @@ test "a restart counts earlier requests for the longer of the two periods" {
 test "a plan with shorter periods doesn't make the folder forget another plan's requests" {
   with_servers(() => {
     Peers.months = [1]
-    Peers.month_sizes["acme"] = 30
+    Peers.set_month_size("acme", 30)
     for (id, seconds, exit_code) in [("acme", 3600, 1), ("birch", 1, 0), ("acme", 3600, 1)] {
       Peers.firm_limit = Limit { requests: 100, seconds: 1 }
       Peers.client_limit = Limit { requests: 3, seconds }
@@ -990,7 +992,7 @@ test "whatever plans are run in between, a limit of up to a day isn't exceeded" 
   ample = Limit { requests: 99, seconds: 1 }
   (firm, own) = if is_firms { (tight, ample) } else { (ample, tight) }
   with_servers(() => {
-    for id in clients { Peers.month_sizes[id] = 100 }
+    for id in clients { Peers.set_month_size(id, 100) }
     run_briefly(clients, firm, own)
     for other in others {
       wait(other.after.time)
@@ -1014,7 +1016,8 @@ test "the table has a row for a client in each state" {
     expect pull().exit_code == 0
     wait(2m)
 
-    Peers.month_sizes = Map.of_pairs([("empty", 0), ("large", 20)])
+    Peers.set_month_size("empty", 0)
+    Peers.set_month_size("large", 20)
     Peers.overrides["locked"] = response_for(:forbidden)
     Peers.overrides["paused"] = response_for(:throttled)
     write_plan(["saved", "empty", "locked", "paused", "large"].map(id => due_in(id, 90s)))
@@ -1077,13 +1080,10 @@ test "a run that never has to wait still prints its table" {
 fn save_urgent() {
   set_limits(firm: 10, client: 10)
   Peers.months = [1]
-  Peers.month_sizes = Map.of_pairs([("urgent", 5), ("big", 1500)])
+  Peers.set_month_size("urgent", 5)
+  Peers.set_month_size("big", 1500)
   write_plan([due_in("urgent", 1h)])
   expect pull().exit_code == 0
-}
-
-fn edit_by_a_cent(id: Str) {
-  Peers.edits.push(Edit { client: id, before_request: Peers.requests_for(id), month: 1, cents: 1 })
 }
 
 // Returns the time from the start until `urgent` is first asked for, and until `big` is complete.
@@ -1099,7 +1099,7 @@ fn pull_both(urgent_due: Duration, big_due: Duration) -> (Duration, Duration) {
 test "the most urgent client's saved ledger is brought up to date first" {
   with_servers(() => {
     save_urgent()
-    edit_by_a_cent("urgent")
+    Peers.edit_entry("urgent", month: 1, cents: 1)
     wait(11m)
     write_plan([due_in("urgent", 15s), due_in("big", 24h)])
     process = start_command("plan.json out")
@@ -1115,7 +1115,7 @@ test "whatever fails during a refresh, an outdated ledger is never called comple
   with_servers(() => {
     save_urgent()
     outdated = saved_ledger("urgent")
-    edit_by_a_cent("urgent")
+    Peers.edit_entry("urgent", month: 1, cents: 1)
     result = simulate(() => pull())
     if result.exit_code == 0 or result.stderr.contains("is complete") {
       expect is_current("urgent")
@@ -1130,7 +1130,7 @@ test "whatever fails during a refresh, an outdated ledger is never called comple
 test "a saved ledger waits for a client with an earlier deadline" {
   with_servers(() => {
     save_urgent()
-    edit_by_a_cent("urgent")
+    Peers.edit_entry("urgent", month: 1, cents: 1)
     wait(11m)
     (recheck, big_done) = pull_both(urgent_due: 24h, big_due: 15s)
     expect recheck > 25s and big_done < 32s
@@ -1140,7 +1140,7 @@ test "a saved ledger waits for a client with an earlier deadline" {
 test "a ledger that was saved two minutes ago is rechecked last" {
   with_servers(() => {
     save_urgent()
-    edit_by_a_cent("urgent")
+    Peers.edit_entry("urgent", month: 1, cents: 1)
     wait(2m)
     expect pull_both(urgent_due: 15s, big_due: 24h).0 > 25s
   })
@@ -1151,7 +1151,7 @@ test "an older ledger that was found unchanged two minutes ago is rechecked last
     save_urgent()
     wait(9m)
     expect pull().exit_code == 0
-    edit_by_a_cent("urgent")
+    Peers.edit_entry("urgent", month: 1, cents: 1)
     wait(2m)
     expect pull_both(urgent_due: 15s, big_due: 24h).0 > 25s
   })
@@ -1178,18 +1178,21 @@ fn prepare(ids: [Text], drawn: [Drawn]) {
   set_limits(firm: 99, client: 99)
   Peers.months = [1]
   for at, id in ids {
-    Peers.month_sizes[id] = 10
+    Peers.set_month_size(id, 10)
     if drawn[at].past is :never_seen { continue }
     write_plan([due_in(id, 1h)])
     expect pull().exit_code == 0
     past = drawn[at].past
-    if past is :saved_and_edited | :ledger_moved_and_edited { edit_by_a_cent(id) }
+    if past is :saved_and_edited | :ledger_moved_and_edited {
+      Peers.edit_entry(id, month: 1, cents: 1)
+    }
+
     if past is :saved | :saved_and_edited | :just_saved { continue }
     remove_file("out/ledgers/2026-01_2026-01/{id}.csv")
     if past is :ledger_moved | :ledger_moved_and_edited { continue }
     remove_file(month_file(id, 1))
-    if past is :unfinished_and_grown { Peers.month_sizes[id] = 25 }
-    if past is :unfinished_and_shrunk { Peers.month_sizes[id] = 5 }
+    if past is :unfinished_and_grown { Peers.set_month_size(id, 25) }
+    if past is :unfinished_and_shrunk { Peers.set_month_size(id, 5) }
   }
 
   wait(9m)
@@ -1300,9 +1303,8 @@ test "however long the totals take, an urgent client that fits in one window nev
 
     set_limits(firm: 30, client: 20, seconds: seconds)
     plan_urgent(1500, others: 5, entries_each: 500)
-    for id, _ in Peers.month_sizes {
-      Peers.totals_delays_ms[id] = 100 * if id == "u" { own_totals } else { others_totals }
-    }
+    Peers.totals_delays_ms["u"] = 100 * own_totals
+    for rank in 0..5 { Peers.totals_delays_ms["other-{rank}"] = 100 * others_totals }
 
     // It takes the totals twice and 15 pages, and the disk takes a little time too.
     expect pull_until_complete("u").0 < 100ms * (2 * own_totals + 15) + 1s
@@ -1314,7 +1316,7 @@ test "a forecast for the next run allows for the rechecks that will go first" {
     set_limits(firm: 1, client: 1, seconds: 60)
     Peers.months = [1]
     ids = plan_alike(3, month_size: 5)
-    Peers.month_sizes[ids[2]] = 100
+    Peers.set_month_size(ids[2], 100)
 
     // The first two are complete after four and six minutes, so none, one or both go first.
     result = run_command("plan.json out --for {each(10, 16, 20)}m")
@@ -1629,9 +1631,9 @@ fn after_sign_off(scene: fn()) {
     write_files(past_folders.before_sign_offs)
     set_limits(firm: 100, client: 20)
     set_period(1, 2)
+    for id in ["acme", "birch"] { Peers.set_month_size(id, 0) }
     Peers.set_entries("acme", 1, january)
     Peers.set_entries("acme", 2, [])
-    Peers.month_sizes = Map.of_pairs([("acme", 0), ("birch", 0)])
     Peers.set_entries("birch", 2, [entry("b1", "2026-02-10", "Bank", "", 700, 0)])
     expect run_with("--sign-off acme").exit_code == 0
     scene()
@@ -1765,11 +1767,11 @@ test "while sign-offs is a broken link, each client has a sign-off that can't be
     })
 
     expect pull().exit_code == 0 and run_with("--sign-off a").exit_code == 0
-    Peers.month_sizes["a"] = 4
+    Peers.set_month_size("a", 4)
     expect pull().exit_code == 4
 
     on_the_machine(() => io.rename("out/backed-up", "out/moved"))
-    Peers.month_sizes["a"] = 5
+    Peers.set_month_size("a", 5)
     result = pull()
     expect result.exit_code == 3
     for id in ["a", "never-signed"] {
@@ -1948,7 +1950,7 @@ test "the most urgent client can be signed off while the pull goes on with the r
   with_servers(() => {
     set_limits(firm: 10, client: 5)
     ids = List.filled_by(10, rank => "c{rank}")
-    for id in ids { Peers.month_sizes[id] = 100 }
+    for id in ids { Peers.set_month_size(id, 100) }
     write_plan(List.filled_by(10, rank => due_in(ids[rank], 1h * (rank + 1))), page_size: 20)
     start = Clock.now()
     process = start_command("plan.json out")
@@ -2301,7 +2303,7 @@ test "whatever ran in between, the changes lead from the sign-off to the ledger'
   with_servers(() => {
     write_files(past_folders.before_sign_offs.filter(((path, _)) => path == "plan.json"))
     set_limits(firm: 100, client: 20)
-    Peers.month_sizes = Map.of_pairs([("acme", 0), ("birch", 0)])
+    for id in ["acme", "birch"] { Peers.set_month_size(id, 0) }
     Peers.delay_ms = 100
     var signed = Map<Int, List<List<Text>>>()
     for Turn { edited, span, action } in turns {
