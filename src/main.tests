@@ -119,9 +119,27 @@ test "an address that can't be used is named before either server is called" {
   })
 }
 
-// The clients' lines of the first table that was printed, or of the last.
-fn first_rows(result: CommandResult) -> List<Str> { copy result.stdout.lines()[2..5] }
-fn last_rows(result: CommandResult) -> List<Str> { copy result.stdout.lines().last_items(3) }
+// `rows` has a line for each client.
+data Table { printed_at: Moment, rows: List<Text> = [] }
+
+fn tables_in(result: CommandResult) -> List<Table> {
+  var tables = List<Table>()
+  for line in result.stdout.lines() {
+    if line.cut_text(" complete at ").1 is some(at) {
+      tables.push(Table { printed_at: time.parse(at) else panic("a table begins with its time") })
+    } else if not line.is_empty() and not line.starts_with("CLIENT ") {
+      tables[tables.size - 1].rows.push(line)
+    }
+  }
+
+  tables
+}
+
+// The client's line of the last table.
+fn last_row(result: CommandResult, id: Str) -> Text {
+  row = tables_in(result).last()?.rows.first_where(line => line.starts_with("{id} "))
+  row else panic("every client has a row")
+}
 
 fn expected_at(row: Str) -> Moment? { time.parse(try row.cut_text("expected ").1?.words().first()) }
 
@@ -129,7 +147,7 @@ fn finished_at(id: Str) -> Moment {
   Peers.calls.last_where(call => call.client == id)?.at else panic("every client is asked for")
 }
 
-fn came_true(rows: [Str], within: Duration) -> Bool {
+fn came_true(rows: [Text], within: Duration) -> Bool {
   rows.all(
     row => expected_at(row) is some(at) and (at - finished_at(row.cut(' ').0)).abs() < within
   )
@@ -139,9 +157,11 @@ test "the forecast is printed at the start, and comes true" {
   with_servers(() => {
     write_file("plan.json", plan_text().replace("09:02", "09:01"))
     result = pull()
-    expect came_true(first_rows(result), within: 2s)
-    expect first_rows(result).map(row => row.ends_with("(late)")) == [true, false, false]
-    expect last_rows(result)[0] == "acme    2027-03-01T09:01:00Z         -  complete"
+    tables = tables_in(result)
+    expect came_true(tables[0].rows, within: 2s)
+    expect tables[0].rows.map(row => row.ends_with("(late)")) == [true, false, false]
+    expect tables.all(printed => printed.rows.map(row => copy row.cut(' ').0) == clients)
+    expect last_row(result, "acme") == "acme    2027-03-01T09:01:00Z         -  complete"
     expect result.stdout.count("CLIENT") == 2
   })
 }
@@ -152,11 +172,11 @@ test "out of time, it saves the finished ledgers and says when to expect the res
     result = run_command("plan.json out --for 110s")
     expect result.exit_code == 1 and Clock.monotonic() - start < 70s
     expect is_current("acme") and is_current("birch") and saved_ledger("cedar") is none
-    expect last_rows(result)[0].ends_with("complete")
+    expect last_row(result, "acme").ends_with("complete")
 
     // A restart counts the last run's requests for up to 30 s longer.
     expect pull().exit_code == 0
-    expect came_true(last_rows(result)[2..], within: 32s)
+    expect came_true([last_row(result, "cedar")], within: 32s)
   })
 }
 
@@ -165,7 +185,7 @@ test "a run that finds the quota used up sends nothing, and still gives a foreca
     _ = run_command("plan.json out --for 10s")
     result = run_command("plan.json out --for 10s")
     expect result.exit_code == 1 and Peers.calls.size == 10
-    expect last_rows(result).all(row => expected_at(row) is not none)
+    expect clients.all(id => expected_at(last_row(result, id)) is not none)
   })
 }
 
@@ -347,7 +367,7 @@ test "the most urgent client is blocked, and the others don't wait for it" {
   with_servers(() => {
     Peers.overrides["acme"] = response_for(blockage)
     result = pull()
-    expect result.exit_code == 3 and last_rows(result)[0].contains("stuck: ")
+    expect result.exit_code == 3 and last_row(result, "acme").contains("stuck: ")
     expect saved_ledger("acme") is none and is_current("birch") and is_current("cedar")
     expect Peers.requests_for("acme") == if blockage is :forbidden { 1 } else { 8 }
 
@@ -381,7 +401,7 @@ test "a month that never adds up, or never stops changing, stops its client alon
 
 fn is_only_acme_stuck(result: CommandResult, reason: Str) -> Bool {
   result.exit_code == 3
-    and last_rows(result)[0].cut_text("stuck: ").1 is some(said)
+    and last_row(result, "acme").cut_text("stuck: ").1 is some(said)
     and said.contains(reason)
     and saved_ledger("acme") is none
     and clients[1..].all(id => is_current(id))
@@ -719,11 +739,6 @@ fn send_pages_of(size: Size) {
   Peers.delay_ms = 100
 }
 
-fn last_row(result: CommandResult, id: Str) -> Text {
-  row = result.stdout.lines().last_where(line => line.starts_with("{id} "))
-  row else panic("every client has a row")
-}
-
 fn requests_shown(result: CommandResult, id: Str) -> Int? {
   last_row(result, id).words().get(2)?.to_int()
 }
@@ -843,8 +858,8 @@ test "whatever size the pages are, the table is printed again once one is seen, 
     plan_short_pages(drawn)
     result = pull()
     expect table_times(result).size == 3 and table_times(result)[1] < 2s
-    second_table = result.stdout.split_text("STATUS\n").list()[2]
-    expect came_true(second_table.lines()[..3], within: 2s)
+    rows = tables_in(result)[1].rows
+    expect rows.size == 3 and came_true(rows, within: 2s)
   })
 }
 
@@ -1038,8 +1053,7 @@ test "the table has a row for a client in each state" {
 
 // How long after the first request each table came.
 fn table_times(result: CommandResult) -> List<Duration> {
-  times = result.stdout.lines().filter_map(line => time.parse(try line.cut_text("complete at ").1))
-  times.map(at => at - Peers.calls[0].at.round_down(1s))
+  tables_in(result).map(printed => printed.printed_at - Peers.calls[0].at.round_down(1s))
 }
 
 test "a table is printed every ten minutes, even during a long wait for quota" {
@@ -1320,9 +1334,9 @@ test "a forecast for the next run allows for the rechecks that will go first" {
 
     // The first two are complete after four and six minutes, so none, one or both go first.
     result = run_command("plan.json out --for {each(10, 16, 20)}m")
-    expect result.exit_code == 1 and last_rows(result)[1].ends_with("-  complete")
+    expect result.exit_code == 1 and last_row(result, ids[1]).ends_with("-  complete")
     expect pull().exit_code == 0
-    expect came_true(last_rows(result)[2..], within: 32s)
+    expect came_true([last_row(result, ids[2])], within: 32s)
   })
 }
 
@@ -1385,8 +1399,10 @@ fn are_both_refused(reason: Str) -> Bool {
   is_refused("--sign-off acme", reason) and is_refused("--changes acme", reason)
 }
 
+// Replaces the first `was` in the file.
 fn edit_file(path: Str, was: Str, now: Str) {
-  write_file(path, read_file(path)?.replace(was, now) else panic("the test wrote this file"))
+  (before, after) = (read_file(path) else panic("there's such a file")).cut_text(was)
+  write_file(path, before + now + (after else panic("the file has that text")))
 }
 
 test "a ledger that an earlier build saved is signed off, with no servers or variables" {
@@ -1423,16 +1439,10 @@ const edited_rows = changes_header
 const by_account_header = "month,account,debit,credit\n"
 
 const edited_accounts = by_account_header
-  + "2026-01,Bank,0.00,-49.99\n"
+  + "\"2026-01\",\"Bank\",\"0.00\",\"-49.99\"\n"
   + "2026-01,Office,50.00,0.00\n"
-  + "2026-01,Rent,-50.00,0.00\n"
+  + "\"2026-01\",\"Rent\",\"-50.00\",\"0.00\"\n"
   + "2026-02,Bank,0.00,50.00\n"
-
-// None of these tests' cells has a quote or a comma of its own.
-fn lists(options: Str, exit_code: Int, rows: Str) -> Bool {
-  result = run_with("--changes acme {options}")
-  result.exit_code == exit_code and result.stdout.replace(`"`, "") == rows
-}
 
 test "changes are listed until they're accepted" {
   offline(() => {
@@ -1440,14 +1450,14 @@ test "changes are listed until they're accepted" {
     write_files(past_folders.acme_edits)
     stderr = "month-end: acme's ledger last matched the service's totals at 2027-01-07T14:30:00Z\n"
     expect run_with("--changes acme") == CommandResult { exit_code: 4, stdout: edited_rows, stderr }
-    expect lists("--by-account", 4, edited_accounts)
+    expect gives("--changes acme --by-account", 4, edited_accounts)
     expect run_with("--sign-off acme") == CommandResult {
       stdout: "acme: signed off 2026-01 to 2026-02, accepting 2 added, 1 removed, 2 edited\n",
       stderr,
     }
 
     expect run_with("--changes acme") == CommandResult { stdout: changes_header, stderr }
-    expect lists("--by-account", 0, by_account_header)
+    expect gives("--changes acme --by-account", 0, by_account_header)
   })
 }
 
@@ -1499,7 +1509,11 @@ test "naming two clients is refused, and neither is signed off" {
     }
 
     // A flag has no value to lose.
-    expect lists("--by-account --by-account", 4, by_account_header + "2026-01,Bank,0.01,0.00\n")
+    expect gives(
+      "--changes acme --by-account --by-account",
+      4,
+      by_account_header + "2026-01,Bank,0.01,0.00\n",
+    )
   })
 }
 
@@ -1552,10 +1566,8 @@ test "an emptied month's accounts are listed, and a row with a negative amount i
       stdout: by_account_header
         + "2026-01,Bank,0.00,0.01\n"
         + "2026-01,Office,50.00,0.00\n"
-        + `"2026-01","Rent","-50.00","0.00"`
-        + "\n"
-        + `"2026-02","Bank","-7.00","0.00"`
-        + "\n",
+        + "\"2026-01\",\"Rent\",\"-50.00\",\"0.00\"\n"
+        + "\"2026-02\",\"Bank\",\"-7.00\",\"0.00\"\n",
       stderr: "month-end: acme's ledger last matched the service's totals at "
         + "2027-01-07T09:00:00Z\n",
     }
@@ -1574,7 +1586,7 @@ test "a month and a ledger that have the same damage can't be signed off" {
   offline_with_checksums(() => {
     expect is_refused("--changes cedar", "none of the plan's months is signed off")
     for file in [month_file("cedar", 2), "out/ledgers/2026-01_2026-02/cedar.csv"] {
-      edit_once(file, "Bank", "Rank")
+      edit_file(file, "Bank", "Rank")
     }
 
     expect is_refused("--sign-off cedar", "no longer saved as they were")
@@ -1584,14 +1596,14 @@ test "a month and a ledger that have the same damage can't be signed off" {
 
 test "a sign-off that's out by a cent is refused as damaged, and left as it is" {
   offline_with_checksums(() => {
-    edit_once(sign_off_file, `"debit_cents":12000`, `"debit_cents":12001`)
+    edit_file(sign_off_file, `"debit_cents":12000`, `"debit_cents":12001`)
     expect is_refused("--sign-off acme", "damaged")
   })
 }
 
 test "a plan with two ids that differ only in case is refused" {
   offline_with_checksums(() => {
-    edit_once("plan.json", "cedar", "ACME")
+    edit_file("plan.json", "cedar", "ACME")
     expect is_refused("--changes birch", "same id")
   })
 }
@@ -1673,7 +1685,8 @@ test "each pull says what has changed since the sign-off, until the edits are un
     blocked = pull()
     expect blocked.exit_code == 3 and status_of(blocked, "acme") == edited_status
     calls = Peers.calls.size
-    expect lists("", 4, edited_rows) and lists("--by-account", 4, edited_accounts)
+    expect gives("--changes acme", 4, edited_rows)
+      and gives("--changes acme --by-account", 4, edited_accounts)
     expect Peers.calls.size == calls
 
     Peers.overrides.clear()
@@ -1681,7 +1694,7 @@ test "each pull says what has changed since the sign-off, until the edits are un
     Peers.set_entries("acme", 2, [])
     undone = pull()
     expect undone.exit_code == 0 and status_of(undone, "acme") == unchanged_status
-    expect lists("", 0, changes_header) and read_file(sign_off_file) == signed
+    expect gives("--changes acme", 0, changes_header) and read_file(sign_off_file) == signed
   })
 }
 
@@ -1700,17 +1713,18 @@ test "a sign-off serves every plan, and each replaces just its own months" {
     Peers.set_entries("acme", 3, samples.entries(3, 2))
     rows = changes_header
       + "was,e1,2026-01-05,Bank,Invoice 7,120.00,0.00\n"
-      + "now,e1,2026-01-05,Bank,'=x,120.00,0.00\n"
+      + "\"now\",\"e1\",\"2026-01-05\",\"Bank\",\"'=x\",\"120.00\",\"0.00\"\n"
 
     set_period(1, 3)
     result = pull()
     expect result.exit_code == 4
     expect status_of(result, "acme").ends_with(": 0 added, 0 removed, 1 edited")
-    expect lists("", 4, rows) and lists("--by-account", 4, by_account_header)
+    expect gives("--changes acme", 4, rows)
+      and gives("--changes acme --by-account", 4, by_account_header)
 
     set_period(1, 2)
     expect are_both_refused("no longer saved as they were")
-    expect pull().exit_code == 4 and lists("", 4, rows)
+    expect pull().exit_code == 4 and gives("--changes acme", 4, rows)
 
     set_period(3, 3)
     expect status_of(pull(), "acme") == "complete" and is_refused("--changes acme", "signed off")
@@ -1719,7 +1733,7 @@ test "a sign-off serves every plan, and each replaces just its own months" {
     expect pull().exit_code == 0
     expect run_with("--sign-off acme").stdout == "acme: signed off 2026-02 to 2026-03\n"
     set_period(1, 3)
-    expect lists("", 4, rows)
+    expect gives("--changes acme", 4, rows)
   })
 }
 
@@ -1730,7 +1744,7 @@ test "a sign-off outlasts a pull that's killed with no ledger saved" {
     pull_until_killed(1500ms)
     expect saved_ledger("acme") is none and read_file(month_file("acme", 2)) is none
     expect are_both_refused("no saved ledger")
-    expect pull().exit_code == 4 and lists("", 4, edited_rows)
+    expect pull().exit_code == 4 and gives("--changes acme", 4, edited_rows)
   })
 }
 
@@ -1748,7 +1762,7 @@ test "a damaged sign-off makes its client stuck, once the ledger is saved" {
     expect status_of(result, "birch") == "complete" and read_file(sign_off_file) == half
 
     write_file(sign_off_file, whole)
-    expect lists("", 4, edited_rows)
+    expect gives("--changes acme", 4, edited_rows)
   })
 }
 
@@ -1797,7 +1811,7 @@ test "whatever fails during a pull, the sign-off stays, and no change is missed"
     result = simulate(() => pull())
     expect result.exit_code != 0 and not result.stdout.contains("unchanged")
     expect read_file(sign_off_file) == signed
-    expect pull().exit_code == 4 and lists("", 4, edited_rows)
+    expect pull().exit_code == 4 and gives("--changes acme", 4, edited_rows)
   })
 }
 
@@ -1813,7 +1827,7 @@ test "a month that was empty is refused once another plan has read entries for i
 
       // Its file stays when it's emptied again, and that's no reason to refuse.
       Peers.set_entries("acme", 2, [])
-      expect pull().exit_code == 0 and lists("", 0, changes_header)
+      expect pull().exit_code == 0 and gives("--changes acme", 0, changes_header)
     }
   })
 }
@@ -1823,7 +1837,7 @@ test "an earlier build's ledger is signed off without the entries of a month tha
     write_files(past_folders.acme_edits.filter(((path, _)) => path == month_file("acme", 2)))
     expect run_with("--sign-off acme").exit_code == 0
     write_files(past_folders.acme_edits)
-    expect lists("", 4, edited_rows)
+    expect gives("--changes acme", 4, edited_rows)
   })
 }
 
@@ -1863,11 +1877,6 @@ fn with_bank_entries(scene: fn()) {
   })
 }
 
-fn edit_once(path: Str, was: Str, now: Str) {
-  (before, after) = (read_file(path) else panic("a pull wrote this file")).cut_text(was)
-  write_file(path, before + now + (after else panic("the file has that text")))
-}
-
 // Returns the month of each request, which is none for the totals.
 fn pull_to_mend() -> List<Int?> {
   earlier = Peers.calls.size
@@ -1887,7 +1896,7 @@ test "a damaged month is read again though it adds up, and no other is" {
   damage = damages[each(0..damages.size)]
   has_ledger = each(true, false)
   with_bank_entries(() => {
-    for (was, now) in damage { edit_once(month_file("a", 1), was, now) }
+    for (was, now) in damage { edit_file(month_file("a", 1), was, now) }
     if not has_ledger { remove_file(bank_ledger_file) }
     expect is_refused("--sign-off a", "pull")
     expect pull_to_mend() == [none, 1, none]
@@ -1906,7 +1915,7 @@ test "months that an earlier build saved are used as they are, without being rea
 
 test "a damaged ledger is mended from its saved months" {
   with_bank_entries(() => {
-    edit_once(bank_ledger_file, "Bank", "Rank")
+    edit_file(bank_ledger_file, "Bank", "Rank")
     expect pull_to_mend() == [none]
   })
 }
@@ -2116,7 +2125,7 @@ fn start_waiting_pull() -> HostProcess {
 test "a client that isn't in a running pull's plan can be signed off" {
   after_sign_off(() => {
     process = start_waiting_pull()
-    expect run_with("--sign-off acme").exit_code == 0 and lists("", 0, changes_header)
+    expect run_with("--sign-off acme").exit_code == 0 and gives("--changes acme", 0, changes_header)
     expect process.exit_code() is none
   })
 }
