@@ -20,23 +20,8 @@ import ./samples
 
 with scenarios, Peers = Service()
 
-// The most urgent first. Their deadlines are at 09:02, 09:04 and 09:06.
+// The clients of the plan that `with_servers` starts with, the most urgent first.
 const clients: List<Text> = ["acme", "birch", "cedar"]
-
-fn plan_text() -> Text {
-  """
-    \{
-      "first_month": "2026-01", "last_month": "2026-03", "page_size": 2,
-      "firm_limit": \{"requests": {Peers.firm_limit.requests}, "seconds": 60\},
-      "client_limit": \{"requests": {Peers.client_limit.requests}, "seconds": 60\},
-      "clients": [
-        \{"id": "cedar", "deadline": "2027-03-01T09:06:00Z"\},
-        \{"id": "acme", "deadline": "2027-03-01T09:02:00Z"\},
-        \{"id": "birch", "deadline": "2027-03-01T09:04:00Z"\}
-      ]
-    \}
-    """
-}
 
 fn with_servers(scene: fn()) {
   variables: [Str] = [
@@ -45,13 +30,15 @@ fn with_servers(scene: fn()) {
     "TOKEN_CLIENT_ID=firm",
     "TOKEN_CLIENT_SECRET=placeholder",
   ]
-  scenarios.run(
-    main,
-    autostart: false,
-    settings: variables,
-    files: [("plan.json", plan_text())],
-    scene,
-  )
+  scenarios.run(main, autostart: false, settings: variables, () => {
+    out_of_order = [
+      due_at("cedar", "2027-03-01T09:06:00Z"),
+      due_at("acme", "2027-03-01T09:02:00Z"),
+      due_at("birch", "2027-03-01T09:04:00Z"),
+    ]
+    write_plan(out_of_order, page_size: 2)
+    scene()
+  })
 }
 
 fn pull() -> CommandResult { run_command("plan.json out") }
@@ -87,7 +74,7 @@ test "a bad plan or setting stops the command before any request" {
   with_servers(() => {
     expect run_command("BOOKS_URL= plan.json out")
       == CommandResult { exit_code: 2, stderr: "month-end: BOOKS_URL isn't set\n" }
-    write_file("plan.json", plan_text().replace("page_size", "pagesize"))
+    edit_file("plan.json", "page_size", "pagesize")
     result = pull()
     expect result.exit_code == 2 and result.stderr.contains("pagesize")
     expect Peers.calls.is_empty()
@@ -155,7 +142,7 @@ fn came_true(rows: [Text], within: Duration) -> Bool {
 
 test "the forecast is printed at the start, and comes true" {
   with_servers(() => {
-    write_file("plan.json", plan_text().replace("09:02", "09:01"))
+    edit_file("plan.json", "09:02", "09:01")
     result = pull()
     tables = tables_in(result)
     expect came_true(tables[0].rows, within: 2s)
@@ -495,17 +482,22 @@ fn due_in(id: Str, time_left: Duration) -> Client {
   Client { id, deadline: Clock.now() + time_left }
 }
 
-fn write_plan(wanted: [Client], page_size: Positive = 5) {
+fn due_at(id: Str, deadline: Str) -> Client {
+  Client { id, deadline: time.parse(deadline) else panic("that's a time") }
+}
+
+// The plan has the service's months and limits, so set those first.
+fn write_plan(wanted: [Client], page_size: Positive = 5, file: Str = "plan.json") {
   written = Plan {
-    first_month: samples.month(1),
-    last_month: samples.month(Peers.months.size),
+    first_month: samples.month(Peers.months[0]),
+    last_month: samples.month(Peers.months[Peers.months.size - 1]),
     firm_limit: Peers.firm_limit,
     client_limit: Peers.client_limit,
     page_size,
     clients: copy wanted,
   }
 
-  write_file("plan.json", json.encode(written))
+  write_file(file, json.encode(written))
 }
 
 // Writes a plan for clients of one size, and returns their ids, the most urgent first.
@@ -1629,20 +1621,20 @@ const january: List<Entry> = [
   entry("e10", "2026-01-20", "Bank", "January", 0, 5000),
 ]
 
-// Moves the plan to these months, which are the ones that the service then gives totals for.
-fn set_period(first: Int, last: Int) {
+// Has the service give totals for these months, and writes a plan to match. Its clients and limits
+// are those of the folder from before sign-offs.
+fn plan_period(first: Int, last: Int, file: Str = "plan.json") {
+  set_limits(firm: 100, client: 20)
   Peers.months = List.filled_by(last - first + 1, at => first + at)
-  old_plan = json.decode<Plan>(read_file("plan.json") else panic("the old folder has a plan"))
-  moved = Plan { ..old_plan, first_month: samples.month(first), last_month: samples.month(last) }
-  write_file("plan.json", json.encode(moved))
+  both = [due_at("acme", "2027-01-11T09:00:00Z"), due_at("birch", "2027-01-12T17:00:00Z")]
+  write_plan(both, page_size: 100, file)
 }
 
 // The service has the old folder's books at the same revisions, and acme's are signed off.
 fn after_sign_off(scene: fn()) {
   with_servers(() => {
     write_files(past_folders.before_sign_offs)
-    set_limits(firm: 100, client: 20)
-    set_period(1, 2)
+    plan_period(1, 2)
     for id in ["acme", "birch"] { Peers.set_month_size(id, 0) }
     Peers.set_entries("acme", 1, january)
     Peers.set_entries("acme", 2, [])
@@ -1715,24 +1707,24 @@ test "a sign-off serves every plan, and each replaces just its own months" {
       + "was,e1,2026-01-05,Bank,Invoice 7,120.00,0.00\n"
       + "\"now\",\"e1\",\"2026-01-05\",\"Bank\",\"'=x\",\"120.00\",\"0.00\"\n"
 
-    set_period(1, 3)
+    plan_period(1, 3)
     result = pull()
     expect result.exit_code == 4
     expect status_of(result, "acme").ends_with(": 0 added, 0 removed, 1 edited")
     expect gives("--changes acme", 4, rows)
       and gives("--changes acme --by-account", 4, by_account_header)
 
-    set_period(1, 2)
+    plan_period(1, 2)
     expect are_both_refused("no longer saved as they were")
     expect pull().exit_code == 4 and gives("--changes acme", 4, rows)
 
-    set_period(3, 3)
+    plan_period(3, 3)
     expect status_of(pull(), "acme") == "complete" and is_refused("--changes acme", "signed off")
 
-    set_period(2, 3)
+    plan_period(2, 3)
     expect pull().exit_code == 0
     expect run_with("--sign-off acme").stdout == "acme: signed off 2026-02 to 2026-03\n"
-    set_period(1, 3)
+    plan_period(1, 3)
     expect gives("--changes acme", 4, rows)
   })
 }
@@ -1820,9 +1812,9 @@ test "a month that was empty is refused once another plan has read entries for i
     expect pull().exit_code == 0
     for count in 1..=2 {
       Peers.set_entries("acme", 2, samples.entries(2, count))
-      set_period(2, 3)
+      plan_period(2, 3)
       expect pull().exit_code == 4
-      set_period(1, 2)
+      plan_period(1, 2)
       expect are_both_refused("no longer saved as they were")
 
       // Its file stays when it's emptied again, and that's no reason to refuse.
@@ -2157,8 +2149,7 @@ test "a pull of a finished client is refused over one that's still in use" {
 // The service itself fails the test if a limit is exceeded.
 fn with_other_plan(scene: fn()) {
   with_servers(() => {
-    write_plan([due_in("cedar", 1h), due_in("dale", 1h)], page_size: 2)
-    write_file("other.json", read_file("plan.json") else panic("that's the plan just written"))
+    write_plan([due_in("cedar", 1h), due_in("dale", 1h)], page_size: 2, file: "other.json")
     write_plan([due_in("acme", 1h), due_in("birch", 1h)], page_size: 2)
     scene()
   })
@@ -2188,12 +2179,9 @@ test "a pull can start as soon as another has said that its last client is compl
 // and April.
 fn with_two_periods(scene: fn()) {
   with_servers(() => {
-    write_files(past_folders.before_sign_offs.filter(((path, _)) => path == "plan.json"))
-    set_limits(firm: 100, client: 20)
-    set_period(3, 4)
-    expect pull().exit_code == 0
-    write_file("later.json", read_file("plan.json") else panic("that's the plan just pulled"))
-    set_period(1, 2)
+    plan_period(3, 4, file: "later.json")
+    expect run_command("later.json out").exit_code == 0
+    plan_period(1, 2)
     wait(1m)
     expect pull().exit_code == 0
     scene()
@@ -2310,8 +2298,6 @@ test "whatever ran in between, the changes lead from the sign-off to the ledger'
   turns: [Turn; 5],
 ) {
   with_servers(() => {
-    write_files(past_folders.before_sign_offs.filter(((path, _)) => path == "plan.json"))
-    set_limits(firm: 100, client: 20)
     for id in ["acme", "birch"] { Peers.set_month_size(id, 0) }
     Peers.delay_ms = 100
     var signed = Map<Int, List<List<Text>>>()
@@ -2322,7 +2308,7 @@ test "whatever ran in between, the changes lead from the sign-off to the ledger'
         }
       }
 
-      set_period(span.first, span.last)
+      plan_period(span.first, span.last)
       is_pulled = action is :pull | :pull_and_sign_off
       pulled = if is_pulled { pull() } else { none }
       if action is :killed_pull(tenths) {
