@@ -1178,17 +1178,20 @@ table Past                | requests: Size {
 }
 
 type Few = Int where 1 <= it <= 4
-data Drawn { past: Past, days_left: Few }
 
-fn prepare(ids: [Text], drawn: [Drawn]) {
+// What the folder has of a client as a pull starts, and how soon that client is due.
+data Situation { past: Past, days_left: Few }
+
+// Runs the pulls, and makes the edits, that give each client its past.
+fn run_earlier_pulls(ids: [Text], situations: [Situation]) {
   set_limits(firm: 99, client: 99)
   Peers.months = [1]
   for at, id in ids {
     Peers.set_month_size(id, 10)
-    if drawn[at].past is :never_seen { continue }
+    if situations[at].past is :never_seen { continue }
     write_plan([due_in(id, 1h)])
     expect pull().exit_code == 0
-    past = drawn[at].past
+    past = situations[at].past
     if past is :saved_and_edited | :ledger_moved_and_edited {
       Peers.edit_entry(id, month: 1, cents: 1)
     }
@@ -1203,7 +1206,7 @@ fn prepare(ids: [Text], drawn: [Drawn]) {
 
   wait(9m)
   for at, id in ids {
-    if drawn[at].past is not :just_saved { continue }
+    if situations[at].past is not :just_saved { continue }
     write_plan([due_in(id, 1h)])
     expect pull().exit_code == 0
   }
@@ -1212,10 +1215,10 @@ fn prepare(ids: [Text], drawn: [Drawn]) {
 }
 
 // Who should get each request of the quota.
-fn fair_line(ids: [Text], drawn: [Drawn]) -> List<Text> {
+fn fair_line(ids: [Text], situations: [Situation]) -> List<Text> {
   var first = List<Text>(), by_deadline = List<Text>(), last = List<Text>()
-  for at in List.filled_by(ids.size, at => at).sorted_by(at => (drawn[at].days_left, at)) {
-    past = drawn[at].past
+  for at in List.filled_by(ids.size, at => at).sorted_by(at => (situations[at].days_left, at)) {
+    past = situations[at].past
     for request in 0..past.requests {
       match past {
         :never_seen if request == 0 => first.push(ids[at])
@@ -1229,26 +1232,26 @@ fn fair_line(ids: [Text], drawn: [Drawn]) -> List<Text> {
 }
 
 test "whatever earlier runs left, each minute's quota goes to the earliest deadlines" (
-  drawn: [Drawn; 4],
+  situations: [Situation; 4],
   per_minute: Few,
   has_slow_answers: Bool,
 ) {
   ids: List<Text> = ["a", "b", "c", "d"]
   with_servers(() => {
-    prepare(ids, drawn)
+    run_earlier_pulls(ids, situations)
     set_limits(firm: per_minute, client: 99, seconds: 60)
     Peers.delay_ms = if has_slow_answers { 200 } else { 0 }
     earlier = Peers.calls.size
     start = Clock.now()
     write_plan(List.filled_by(ids.size, at => Client {
       id: ids[at],
-      deadline: start + 24h * drawn[at].days_left,
+      deadline: start + 24h * situations[at].days_left,
     }))
 
     expect pull().exit_code == 0 and ids.all(id => is_current(id))
     minutes = Peers.calls[earlier..].chunks_by(call => (call.at - start) / 1m)
     expect minutes.map(calls => calls.map(call => call.client).sorted())
-      == fair_line(ids, drawn).chunks(per_minute).map(turns => turns.sorted())
+      == fair_line(ids, situations).chunks(per_minute).map(turns => turns.sorted())
   })
 }
 
@@ -1270,7 +1273,7 @@ test "an urgent client that has grown since a run got its counts doesn't wait fo
   })
 }
 
-test "nor does one that has grown since its ledger was moved out of the folder" {
+test "an urgent client that has grown since its ledger was moved doesn't wait for the next window" {
   // The simulated disk takes about half a second to log sixty requests, so it's only with the
   // slower answers that they could all be sent before the first is back.
   (delay_ms, within) = each((100, 3s), (1000, 9s))
@@ -1369,9 +1372,9 @@ fn write_files(files: [(Text, Text)]) {
 }
 
 // There are no servers, and none of the four variables is set.
-fn offline(scene: fn()) {
+fn offline(folder: [(Text, Text)], scene: fn()) {
   scenarios.run(main, autostart: false, () => {
-    write_files(past_folders.before_sign_offs)
+    write_files(folder)
     scene()
   })
 }
@@ -1398,7 +1401,7 @@ fn edit_file(path: Str, was: Str, now: Str) {
 }
 
 test "a ledger that an earlier build saved is signed off, with no servers or variables" {
-  offline(() => {
+  offline(past_folders.before_sign_offs, () => {
     expect run_with("--sign-off acme") == CommandResult {
       stdout: "acme: signed off 2026-01 to 2026-02\n",
       stderr: "month-end: acme's ledger last matched the service's totals at "
@@ -1410,7 +1413,7 @@ test "a ledger that an earlier build saved is signed off, with no servers or var
 const changes_header = "change,id,date,account,memo,debit,credit\n"
 
 test "a ledger that's just been signed off has no changes, and another client's is refused" {
-  offline(() => {
+  offline(past_folders.before_sign_offs, () => {
     signing = run_with("--sign-off acme")
     expect run_with("--changes acme")
       == CommandResult { stdout: changes_header, stderr: signing.stderr }
@@ -1418,7 +1421,7 @@ test "a ledger that's just been signed off has no changes, and another client's 
   })
 }
 
-// What `--changes` lists once the old folder has its edited files.
+// What `--changes` lists once acme has made those edits, which `past_folders.acme_edits` has too.
 const edited_rows = changes_header
   + "removed,e10,2026-01-20,Bank,January,0.00,50.00\n"
   + "added,e11,2026-01-31,Bank,Fee,0.00,0.01\n"
@@ -1437,7 +1440,7 @@ const edited_accounts = by_account_header
   + "2026-02,Bank,0.00,50.00\n"
 
 test "changes are listed until they're accepted" {
-  offline(() => {
+  offline(past_folders.before_sign_offs, () => {
     expect run_with("--sign-off acme").exit_code == 0
     write_files(past_folders.acme_edits)
     stderr = "month-end: acme's ledger last matched the service's totals at 2027-01-07T14:30:00Z\n"
@@ -1454,7 +1457,7 @@ test "changes are listed until they're accepted" {
 }
 
 test "a ledger that was saved without its time says that it's unknown" {
-  offline(() => {
+  offline(past_folders.before_sign_offs, () => {
     totals_file = "out/months/acme/totals-2026-01_2026-02.json"
     edit_file(totals_file, `,"matched_at":"2027-01-05T09:00:00Z"`, "")
     for command in ["--sign-off", "--changes"] {
@@ -1466,7 +1469,7 @@ test "a ledger that was saved without its time says that it's unknown" {
 
 test "a client, a ledger or a month that isn't there is refused, as are other options" {
   command = each("--sign-off", "--changes")
-  offline(() => {
+  offline(past_folders.before_sign_offs, () => {
     expect run_with("--sign-off acme").exit_code == 0
     expect is_refused("{command} cedar", "isn't in the plan")
     expect is_refused("{command} ../acme", "isn't in the plan")
@@ -1486,8 +1489,7 @@ test "a client, a ledger or a month that isn't there is refused, as are other op
 }
 
 test "naming two clients is refused, and neither is signed off" {
-  scenarios.run(main, autostart: false, () => {
-    write_files(past_folders.before_checksums)
+  offline(past_folders.before_checksums, () => {
     expect is_refused("--changes acme --changes cedar", "--changes")
     expect is_refused("--sign-off birch --sign-off acme", "--sign-off")
     expect read_file("out/sign-offs/birch.json") is none
@@ -1520,7 +1522,7 @@ test "an option with a value can't be repeated, even with the same value" {
 
 test "a sign-off that's killed or fails changes all of its months or none" {
   is_first = each(true, false)
-  offline(() => {
+  offline(past_folders.before_sign_offs, () => {
     if not is_first { expect run_with("--sign-off acme").exit_code == 0 }
     write_files(past_folders.acme_edits)
     scenarios.check_all_or_nothing("plan.json out --sign-off acme", ignored_files: [
@@ -1530,7 +1532,7 @@ test "a sign-off that's killed or fails changes all of its months or none" {
 }
 
 test "a damaged sign-off is refused by name, and left as it is" {
-  offline(() => {
+  offline(past_folders.before_sign_offs, () => {
     expect run_with("--sign-off acme").exit_code == 0
     edit_file(sign_off_file, "12000", each("12001", "?"))
     expect are_both_refused(
@@ -1544,15 +1546,8 @@ test "a damaged sign-off is refused by name, and left as it is" {
 
 // ## A folder whose months have checksums
 
-fn offline_with_checksums(scene: fn()) {
-  scenarios.run(main, autostart: false, () => {
-    write_files(past_folders.with_checksums)
-    scene()
-  })
-}
-
 test "an emptied month's accounts are listed, and a row with a negative amount is quoted" {
-  offline_with_checksums(() => {
+  offline(past_folders.with_checksums, () => {
     expect run_with("--changes acme --by-account") == CommandResult {
       exit_code: 4,
       stdout: by_account_header
@@ -1567,7 +1562,7 @@ test "an emptied month's accounts are listed, and a row with a negative amount i
 }
 
 test "an edited memo has no row by account, but is a change that signing off accepts" {
-  offline_with_checksums(() => {
+  offline(past_folders.with_checksums, () => {
     expect gives("--changes birch --by-account", 4, by_account_header)
     accepted = "birch: signed off 2026-01 to 2026-02, accepting 0 added, 0 removed, 1 edited\n"
     expect gives("--sign-off birch", 0, accepted)
@@ -1575,7 +1570,7 @@ test "an edited memo has no row by account, but is a change that signing off acc
 }
 
 test "a month and a ledger that have the same damage can't be signed off" {
-  offline_with_checksums(() => {
+  offline(past_folders.with_checksums, () => {
     expect is_refused("--changes cedar", "none of the plan's months is signed off")
     for file in [month_file("cedar", 2), "out/ledgers/2026-01_2026-02/cedar.csv"] {
       edit_file(file, "Bank", "Rank")
@@ -1587,14 +1582,14 @@ test "a month and a ledger that have the same damage can't be signed off" {
 }
 
 test "a sign-off that's out by a cent is refused as damaged, and left as it is" {
-  offline_with_checksums(() => {
+  offline(past_folders.with_checksums, () => {
     edit_file(sign_off_file, `"debit_cents":12000`, `"debit_cents":12001`)
     expect is_refused("--sign-off acme", "damaged")
   })
 }
 
 test "a plan with two ids that differ only in case is refused" {
-  offline_with_checksums(() => {
+  offline(past_folders.with_checksums, () => {
     edit_file("plan.json", "cedar", "ACME")
     expect is_refused("--changes birch", "same id")
   })
@@ -1630,7 +1625,8 @@ fn plan_period(first: Int, last: Int, file: Str = "plan.json") {
   write_plan(both, page_size: 100, file)
 }
 
-// The service has the old folder's books at the same revisions, and acme's are signed off.
+// It starts with the folder from before sign-offs, and signs off acme. The service has the same
+// entries as that folder, and acme's at the same revisions.
 fn after_sign_off(scene: fn()) {
   with_servers(() => {
     write_files(past_folders.before_sign_offs)
@@ -1825,7 +1821,7 @@ test "a month that was empty is refused once another plan has read entries for i
 }
 
 test "an earlier build's ledger is signed off without the entries of a month that was emptied" {
-  offline(() => {
+  offline(past_folders.before_sign_offs, () => {
     write_files(past_folders.acme_edits.filter(((path, _)) => path == month_file("acme", 2)))
     expect run_with("--sign-off acme").exit_code == 0
     write_files(past_folders.acme_edits)
@@ -1834,8 +1830,7 @@ test "an earlier build's ledger is signed off without the entries of a month tha
 }
 
 test "both commands go on with an older ledger once another plan has seen a month emptied" {
-  scenarios.run(main, autostart: false, () => {
-    write_files(past_folders.emptied_february)
+  offline(past_folders.emptied_february, () => {
     matched = "month-end: acme's ledger last matched the service's totals at"
     stderr = "{matched} 2027-01-05T09:00:00Z\n"
     expect run_with("--sign-off acme")
@@ -2235,7 +2230,8 @@ type Action = pull | killed_pull(tenths: Few) | sign_off | pull_and_sign_off
 // For each of three ids, a month either lacks that entry or has it with this account and amount.
 type DrawnMonth = [(Bool, Few)?; 3]
 
-data Turn { edited: [DrawnMonth?; 3], span: Span, action: Action }
+// One step of a history: the client edits some months, and then the firm acts on a plan for `span`.
+data HistoryStep { edited: [DrawnMonth?; 3], span: Span, action: Action }
 
 fn drawn_entries(month: Int, drawn: DrawnMonth) -> List<Entry> {
   [2, 0, 1].filter_map(at => {
@@ -2295,13 +2291,13 @@ fn expect_changes(signed: Map<Int, List<List<Text>>>, span: Span) {
 }
 
 test "whatever ran in between, the changes lead from the sign-off to the ledger's file" (
-  turns: [Turn; 5],
+  history: [HistoryStep; 5],
 ) {
   with_servers(() => {
     for id in ["acme", "birch"] { Peers.set_month_size(id, 0) }
     Peers.delay_ms = 100
     var signed = Map<Int, List<List<Text>>>()
-    for Turn { edited, span, action } in turns {
+    for HistoryStep { edited, span, action } in history {
       for at, drawn in edited {
         if drawn is some(month) {
           Peers.set_entries("acme", at + 1, drawn_entries(at + 1, month))

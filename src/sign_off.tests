@@ -33,7 +33,7 @@ test "a sign-off that's cut short anywhere isn't missing" {
   }
 }
 
-test "nor is one that no longer adds up, repeats a month or has none" {
+test "a sign-off that no longer adds up, repeats a month or has none isn't missing" {
   sign_off([1], count: 3)
   sign_off([2, 3], count: 0)
   contents = io.read_text(acme_path)
@@ -48,7 +48,7 @@ test "nor is one that no longer adds up, repeats a month or has none" {
   expect acme().load() fails :damaged(_)
 }
 
-test "nor is one that can't be read" {
+test "a sign-off that can't be read isn't missing" {
   if each(true, false) {
     io.make_folders(acme_path)
   } else {
@@ -83,7 +83,7 @@ test "a sign-off is only missing if sign-offs leads to a folder, or there's no s
   }
 }
 
-test "nor is a sign-off missing if its own file is a broken link" {
+test "a sign-off whose own file is a broken link isn't missing" {
   io.make_folders("out/sign-offs")
   file_details.make_symlink("elsewhere.json", acme_path)
   expect acme().load() fails :unreadable(_)
