@@ -185,3 +185,22 @@ fn Service.page(self, client: Str, month: Int, request: PeerRequest) -> Text {
 fn number_in(request: PeerRequest, name: Str) -> Int {
   request.query.get(name)?.to_int() else panic("a page needs an offset and a limit")
 }
+
+// ## Answers that a test can put in place of the usual ones
+
+// The ways in which either server may fail to serve a request.
+pub type Blockage = forbidden | token_refused | broken | garbled | cut_off | hanging | throttled
+
+pub table response_for(blockage: Blockage) -> FakeResponse {
+  :forbidden     => FakeResponse { status: 403 }
+  :token_refused => FakeResponse { status: 401 }
+  :broken        => FakeResponse { status: 500 }
+  :garbled       => FakeResponse { body: "<html>" }
+  :cut_off       => FakeResponse { status: 0 }
+  :hanging       => FakeResponse { delay_ms: 45_000 }
+  :throttled     => FakeResponse { status: 429, headers: [("retry-after", "120")] }
+}
+
+pub fn told_to_wait(time: Duration) -> FakeResponse {
+  FakeResponse { status: 429, headers: [("retry-after", "{time.seconds()}")] }
+}

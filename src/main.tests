@@ -6,58 +6,39 @@ import file_details
 import json
 import sim
 import tasks
-import time
 import server/scenarios {
-  CommandResult, FakeResponse, HostProcess, Peers, peer_address, read_file, remove_file,
-  run_command, set_peer, start_command, wait, write_file,
+  CommandResult, FakeResponse, HostProcess, Peers, read_file, remove_file, run_command, set_peer,
+  start_command, wait, write_file,
 }
-import ./fake_service { Edit, Service }
+import ./fake_service { Blockage, Edit, Service, response_for, told_to_wait }
 import ./ledger { Entry }
 import ./past_folders
 import ./plan { Client }
 import ./quota { Limit, Positive }
 import ./samples
+import ./scenes/helpers/acme {
+  after_sign_off, by_account_header, changes_header, edit_both_months, edited_accounts, edited_rows,
+  edited_status, entry, january, unchanged_status,
+}
+import ./scenes/helpers/commands {
+  are_both_refused, gives, is_refused, offline, pull, pull_until_killed, result_of, run_with,
+  wait_until_said, with_servers,
+}
+import ./scenes/helpers/folder {
+  edit_file, is_current, month_file, saved_ledger, sign_off_file, write_files,
+}
+import ./scenes/helpers/output {
+  came_true, expected_at, finished_at, is_done_within, last_row, status_of, table_times, tables_in,
+}
+import ./scenes/helpers/plans {
+  Few, clients, due_in, plan_alike, plan_period, set_limits, write_plan,
+}
 
 with scenarios, Peers = Service()
 
-// The clients of the plan that `with_servers` starts with, the most urgent first.
-const clients: List<Text> = ["acme", "birch", "cedar"]
-
-fn with_servers(scene: fn()) {
-  variables: [Str] = [
-    "BOOKS_URL={peer_address("books")}",
-    "TOKEN_URL={peer_address("login")}",
-    "TOKEN_CLIENT_ID=firm",
-    "TOKEN_CLIENT_SECRET=placeholder",
-  ]
-  scenarios.run(main, autostart: false, settings: variables, () => {
-    out_of_order = [
-      due_at("cedar", "2027-03-01T09:06:00Z"),
-      due_at("acme", "2027-03-01T09:02:00Z"),
-      due_at("birch", "2027-03-01T09:04:00Z"),
-    ]
-    write_plan(out_of_order, page_size: 2)
-    scene()
-  })
-}
-
-fn pull() -> CommandResult { run_command("plan.json out") }
-
-fn saved_ledger(id: Str) -> Text? {
-  read_file("out/ledgers/2026-01_2026-0{Peers.months.size}/{id}.csv")
-}
-
-// Whether the saved ledger has just the entries that the service has now.
-fn is_current(id: Str) -> Bool {
-  var expected = "id,date,account,memo,debit,credit\r\n"
-  for entry in Peers.months.flat_map(month => Peers.entries(id, month)) {
-    amounts = [entry.debit_cents, entry.credit_cents].map(
-      cents => "{cents / 100}.{(cents % 100).zero_pad(2)}"
-    )
-    expected += "{entry.id},{entry.date},{entry.account},{entry.memo},{amounts.join(",")}\r\n"
-  }
-
-  saved_ledger(id)?.replace(`"`, "") == expected
+// Only this file can name `main`. `variables` are written as NAME=value.
+pub fn with_program(variables: [Str], scene: fn()) {
+  scenarios.run(main, autostart: false, settings: variables, scene)
 }
 
 test "every ledger is saved, the most urgent first, and no token is used once it has expired" {
@@ -106,40 +87,6 @@ test "an address that can't be used is named before either server is called" {
   })
 }
 
-// `rows` has a line for each client.
-data Table { printed_at: Moment, rows: List<Text> = [] }
-
-fn tables_in(result: CommandResult) -> List<Table> {
-  var tables = List<Table>()
-  for line in result.stdout.lines() {
-    if line.cut_text(" complete at ").1 is some(at) {
-      tables.push(Table { printed_at: time.parse(at) else panic("a table begins with its time") })
-    } else if not line.is_empty() and not line.starts_with("CLIENT ") {
-      tables[tables.size - 1].rows.push(line)
-    }
-  }
-
-  tables
-}
-
-// The client's line of the last table.
-fn last_row(result: CommandResult, id: Str) -> Text {
-  row = tables_in(result).last()?.rows.first_where(line => line.starts_with("{id} "))
-  row else panic("every client has a row")
-}
-
-fn expected_at(row: Str) -> Moment? { time.parse(try row.cut_text("expected ").1?.words().first()) }
-
-fn finished_at(id: Str) -> Moment {
-  Peers.calls.last_where(call => call.client == id)?.at else panic("every client is asked for")
-}
-
-fn came_true(rows: [Text], within: Duration) -> Bool {
-  rows.all(
-    row => expected_at(row) is some(at) and (at - finished_at(row.cut(' ').0)).abs() < within
-  )
-}
-
 test "the forecast is printed at the start, and comes true" {
   with_servers(() => {
     edit_file("plan.json", "09:02", "09:01")
@@ -174,15 +121,6 @@ test "a run that finds the quota used up sends nothing, and still gives a foreca
     expect result.exit_code == 1 and Peers.calls.size == 10
     expect clients.all(id => expected_at(last_row(result, id)) is not none)
   })
-}
-
-// ## Restarts
-
-fn pull_until_killed(after: Duration) {
-  process = start_command("plan.json out")
-  wait(after)
-  process.signal(:kill)
-  expect process.wait_for_exit(1s) == 137
 }
 
 test "a restart keeps the verified months, and the quota that was used" {
@@ -304,8 +242,6 @@ test "no request is sent once it can't be logged" {
   })
 }
 
-// ## Edits and failures
-
 test "whenever a month is edited, the ledger has the edit and no other month is reread" {
   change = Edit { client: "acme", before_request: each(2..=8), month: 2, cents: each(0, 1) }
   with_servers(() => {
@@ -335,18 +271,6 @@ test "whichever request fails, the client's last one is for the totals" {
     calls = Peers.calls.filter(call => call.client == "acme")
     expect calls.size == 9 and calls[8].month is none
   })
-}
-
-type Blockage = forbidden | token_refused | broken | garbled | cut_off | hanging | throttled
-
-table response_for(blockage: Blockage) -> FakeResponse {
-  :forbidden     => FakeResponse { status: 403 }
-  :token_refused => FakeResponse { status: 401 }
-  :broken        => FakeResponse { status: 500 }
-  :garbled       => FakeResponse { body: "<html>" }
-  :cut_off       => FakeResponse { status: 0 }
-  :hanging       => FakeResponse { delay_ms: 45_000 }
-  :throttled     => FakeResponse { status: 429, headers: [("retry-after", "120")] }
 }
 
 test "the most urgent client is blocked, and the others don't wait for it" {
@@ -468,46 +392,6 @@ test "whatever fails, no limit is exceeded, no ledger is wrong, and no saved mon
   })
 }
 
-fn month_file(id: Str, month: Int) -> Text { "out/months/{id}/2026-0{month}.json" }
-
-// ## Sharing the quota
-// These tests set their own limits and sizes, and write a plan to match.
-
-fn set_limits(firm: Positive, client: Positive, seconds: Positive = 1) {
-  Peers.firm_limit = Limit { requests: firm, seconds }
-  Peers.client_limit = Limit { requests: client, seconds }
-}
-
-fn due_in(id: Str, time_left: Duration) -> Client {
-  Client { id, deadline: Clock.now() + time_left }
-}
-
-fn due_at(id: Str, deadline: Str) -> Client {
-  Client { id, deadline: time.parse(deadline) else panic("that's a time") }
-}
-
-// The plan has the service's months and limits, so set those first.
-fn write_plan(wanted: [Client], page_size: Positive = 5, file: Str = "plan.json") {
-  written = Plan {
-    first_month: samples.month(Peers.months[0]),
-    last_month: samples.month(Peers.months[Peers.months.size - 1]),
-    firm_limit: Peers.firm_limit,
-    client_limit: Peers.client_limit,
-    page_size,
-    clients: copy wanted,
-  }
-
-  write_file(file, json.encode(written))
-}
-
-// Writes a plan for clients of one size, and returns their ids, the most urgent first.
-fn plan_alike(count: Size, month_size: Size, page_size: Positive = 5) -> List<Text> {
-  ids = List.filled_by(count, rank => "client-{rank}")
-  for id in ids { Peers.set_month_size(id, month_size) }
-  write_plan(List.filled_by(count, rank => due_in(ids[rank], 1h * (rank + 1))), page_size)
-  ids
-}
-
 test "a request that's never answered keeps its place in the firm's limit" {
   with_servers(() => {
     set_limits(firm: 1, client: 1)
@@ -520,10 +404,6 @@ test "a request that's never answered keeps its place in the firm's limit" {
     expect process.wait_for_exit(2m) == 0
     expect 30s < Peers.calls[1].at - Peers.calls[0].at < 32s
   })
-}
-
-fn is_done_within(id: Str, time: Duration) -> Bool {
-  is_current(id) and finished_at(id) - Peers.calls[0].at < time
 }
 
 test "however the most urgent client's requests fail, the others have the rest of the quota" {
@@ -724,8 +604,6 @@ test "under a limit per second, the most urgent client keeps its pace, and other
   })
 }
 
-// ## Short pages
-
 fn send_pages_of(size: Size) {
   Peers.max_page = size
   Peers.delay_ms = 100
@@ -871,9 +749,6 @@ test "whatever size the pages are, a restart's table has the requests that are r
   })
 }
 
-// ## Limits across restarts
-// The service's own count fails these tests if a limit is exceeded.
-
 test "a restart counts earlier requests for the longer of the two periods" {
   brief = Limit { requests: 10, seconds: 1 }
   hourly = Limit { requests: 3, seconds: 3600 }
@@ -1013,8 +888,6 @@ test "whatever plans are run in between, a limit of up to a day isn't exceeded" 
   })
 }
 
-// ## The table
-
 test "the table has a row for a client in each state" {
   with_servers(() => {
     set_limits(firm: 5, client: 5, seconds: 60)
@@ -1041,11 +914,6 @@ test "the table has a row for a client in each state" {
       "large   2027-03-01T09:03:30Z         6  expected 2027-03-01T09:04:00Z (late)",
     ]
   })
-}
-
-// How long after the first request each table came.
-fn table_times(result: CommandResult) -> List<Duration> {
-  tables_in(result).map(printed => printed.printed_at - Peers.calls[0].at.round_down(1s))
 }
 
 test "a table is printed every ten minutes, even during a long wait for quota" {
@@ -1078,10 +946,6 @@ test "a run that never has to wait still prints its table" {
     expect table_times(pull()).map(after => after / 1m)[..2] == [0, 10]
   })
 }
-
-// ## Saved ledgers
-// `urgent` has five entries, and its ledger is saved by a first run. `big` is new, and takes 302
-// requests, which is 30 s of the quota.
 
 fn save_urgent() {
   set_limits(firm: 10, client: 10)
@@ -1176,8 +1040,6 @@ table Past                | requests: Size {
   saved_and_edited        | 4
   just_saved              | 1
 }
-
-type Few = Int where 1 <= it <= 4
 
 // What the folder has of a client as a pull starts, and how soon that client is due.
 data Situation { past: Past, days_left: Few }
@@ -1362,44 +1224,6 @@ test "a slow service doesn't get its rechecks one at a time" {
   })
 }
 
-// ## Sign-offs
-// These tests start from the old folder, whose plan has acme and birch for January and February.
-
-const sign_off_file = "out/sign-offs/acme.json"
-
-fn write_files(files: [(Text, Text)]) {
-  for (path, contents) in files { write_file(path, contents) }
-}
-
-// There are no servers, and none of the four variables is set.
-fn offline(folder: [(Text, Text)], scene: fn()) {
-  scenarios.run(main, autostart: false, () => {
-    write_files(folder)
-    scene()
-  })
-}
-
-fn run_with(options: Str) -> CommandResult { run_command("plan.json out {options}") }
-
-fn is_refused(options: Str, reason: Str) -> Bool {
-  earlier = read_file(sign_off_file)
-  result = run_with(options)
-  result.exit_code == 2
-    and result.stdout.is_empty()
-    and result.stderr.contains(reason)
-    and read_file(sign_off_file) == earlier
-}
-
-fn are_both_refused(reason: Str) -> Bool {
-  is_refused("--sign-off acme", reason) and is_refused("--changes acme", reason)
-}
-
-// Replaces the first `was` in the file.
-fn edit_file(path: Str, was: Str, now: Str) {
-  (before, after) = (read_file(path) else panic("there's such a file")).cut_text(was)
-  write_file(path, before + now + (after else panic("the file has that text")))
-}
-
 test "a ledger that an earlier build saved is signed off, with no servers or variables" {
   offline(past_folders.before_sign_offs, () => {
     expect run_with("--sign-off acme") == CommandResult {
@@ -1410,8 +1234,6 @@ test "a ledger that an earlier build saved is signed off, with no servers or var
   })
 }
 
-const changes_header = "change,id,date,account,memo,debit,credit\n"
-
 test "a ledger that's just been signed off has no changes, and another client's is refused" {
   offline(past_folders.before_sign_offs, () => {
     signing = run_with("--sign-off acme")
@@ -1420,24 +1242,6 @@ test "a ledger that's just been signed off has no changes, and another client's 
     expect is_refused("--changes birch", "none of the plan's months is signed off")
   })
 }
-
-// What `--changes` lists once acme has made those edits, which `past_folders.acme_edits` has too.
-const edited_rows = changes_header
-  + "removed,e10,2026-01-20,Bank,January,0.00,50.00\n"
-  + "added,e11,2026-01-31,Bank,Fee,0.00,0.01\n"
-  + "was,e2,2026-01-05,Sales,Invoice 7,0.00,120.00\n"
-  + "now,e2,2026-01-05,Sales,Invoice 7a,0.00,120.00\n"
-  + "was,e9,2026-01-20,Rent,January,50.00,0.00\n"
-  + "now,e9,2026-01-20,Office,January,50.00,0.00\n"
-  + "added,e10,2026-02-01,Bank,January,0.00,50.00\n"
-
-const by_account_header = "month,account,debit,credit\n"
-
-const edited_accounts = by_account_header
-  + "\"2026-01\",\"Bank\",\"0.00\",\"-49.99\"\n"
-  + "2026-01,Office,50.00,0.00\n"
-  + "\"2026-01\",\"Rent\",\"-50.00\",\"0.00\"\n"
-  + "2026-02,Bank,0.00,50.00\n"
 
 test "changes are listed until they're accepted" {
   offline(past_folders.before_sign_offs, () => {
@@ -1544,8 +1348,6 @@ test "a damaged sign-off is refused by name, and left as it is" {
   })
 }
 
-// ## A folder whose months have checksums
-
 test "an emptied month's accounts are listed, and a row with a negative amount is quoted" {
   offline(past_folders.with_checksums, () => {
     expect run_with("--changes acme --by-account") == CommandResult {
@@ -1594,68 +1396,6 @@ test "a plan with two ids that differ only in case is refused" {
     expect is_refused("--changes birch", "same id")
   })
 }
-
-// ## Pulls after a sign-off
-
-fn entry(
-  id: Str,
-  date: Str,
-  account: Str,
-  memo: Str,
-  debit_cents: Int,
-  credit_cents: Int,
-) -> Entry {
-  day = time.Date.read(date) else panic("that's a date")
-  Entry { id, date: day, account, memo, debit_cents, credit_cents }
-}
-
-const january: List<Entry> = [
-  entry("e1", "2026-01-05", "Bank", "Invoice 7", 12_000, 0),
-  entry("e2", "2026-01-05", "Sales", "Invoice 7", 0, 12_000),
-  entry("e9", "2026-01-20", "Rent", "January", 5000, 0),
-  entry("e10", "2026-01-20", "Bank", "January", 0, 5000),
-]
-
-// Has the service give totals for these months, and writes a plan to match. Its clients and limits
-// are those of the folder from before sign-offs.
-fn plan_period(first: Int, last: Int, file: Str = "plan.json") {
-  set_limits(firm: 100, client: 20)
-  Peers.months = List.filled_by(last - first + 1, at => first + at)
-  both = [due_at("acme", "2027-01-11T09:00:00Z"), due_at("birch", "2027-01-12T17:00:00Z")]
-  write_plan(both, page_size: 100, file)
-}
-
-// It starts with the folder from before sign-offs, and signs off acme. The service has the same
-// entries as that folder, and acme's at the same revisions.
-fn after_sign_off(scene: fn()) {
-  with_servers(() => {
-    write_files(past_folders.before_sign_offs)
-    plan_period(1, 2)
-    for id in ["acme", "birch"] { Peers.set_month_size(id, 0) }
-    Peers.set_entries("acme", 1, january)
-    Peers.set_entries("acme", 2, [])
-    Peers.set_entries("birch", 2, [entry("b1", "2026-02-10", "Bank", "", 700, 0)])
-    expect run_with("--sign-off acme").exit_code == 0
-    scene()
-  })
-}
-
-fn edit_both_months() {
-  Peers.set_entries("acme", 1, [
-    january[0],
-    Entry { ..january[1], memo: "Invoice 7a" },
-    Entry { ..january[2], account: "Office" },
-    entry("e11", "2026-01-31", "Bank", "Fee", 0, 1),
-  ])
-  Peers.set_entries("acme", 2, [Entry { ..january[3], date: samples.month(2).first_day() }])
-}
-
-fn status_of(result: CommandResult, id: Str) -> Text {
-  last_row(result, id).words().list()[3..].join(" ")
-}
-
-const edited_status = "complete, changed since sign-off: 2 added, 1 removed, 2 edited"
-const unchanged_status = "complete, signed-off months unchanged"
 
 test "each pull says what has changed since the sign-off, until the edits are undone" {
   after_sign_off(() => {
@@ -1844,8 +1584,6 @@ test "both commands go on with an older ledger once another plan has seen a mont
   })
 }
 
-// ## Damaged files
-
 const bank_ledger_file = "out/ledgers/2026-01_2026-02/a.csv"
 
 // `a` has been pulled, with three entries in January and three in February, all in one account.
@@ -1907,8 +1645,6 @@ test "a damaged ledger is mended from its saved months" {
   })
 }
 
-// ## Runs at the same time
-
 fn is_busy(result: CommandResult, id: Str) -> Bool {
   result == CommandResult { exit_code: 2, stderr: "month-end: another run is working on {id}\n" }
 }
@@ -1924,22 +1660,6 @@ test "a client that a pull is working on is refused, until the pull has ended" {
     expect are_both_busy("cedar") and read_file("out/sign-offs/cedar.json") is none
     expect process.wait_for_exit(10m) == 0 and run_with("--sign-off cedar").exit_code == 0
   })
-}
-
-fn wait_until_said(process: HostProcess, words: Str) {
-  while not process.stderr().contains(words) {
-    expect process.exit_code() is none
-    wait(10ms)
-  }
-}
-
-fn result_of(process: HostProcess) -> CommandResult {
-  exit_code = process.wait_for_exit(10m) else panic("none of these pulls takes that long")
-  CommandResult { exit_code, stdout: process.stdout(), stderr: process.stderr() }
-}
-
-fn told_to_wait(time: Duration) -> FakeResponse {
-  FakeResponse { status: 429, headers: [("retry-after", "{time.seconds()}")] }
 }
 
 test "the most urgent client can be signed off while the pull goes on with the rest" {
@@ -1961,11 +1681,6 @@ test "the most urgent client can be signed off while the pull goes on with the r
     expect Peers.calls.size == 170 and 16s <= Clock.now() - start < 18s
     expect status_of(pull(), "c0") == unchanged_status
   })
-}
-
-fn gives(options: Str, exit_code: Int, stdout: Str) -> Bool {
-  result = run_with(options)
-  result.exit_code == exit_code and result.stdout == stdout
 }
 
 // All three were pulled for two months at 09:00, and acme has been signed off and then edited.
@@ -2216,8 +1931,6 @@ test "wherever a sign-off has got to, another of that client can't undo it" {
     )
   })
 }
-
-// ## Any history of edits, pulls and sign-offs
 
 table Span | first: Int | last: Int {
   early    | 1          | 2
