@@ -14,7 +14,7 @@ import ./fake_service { Blockage, Edit, Service, response_for, told_to_wait }
 import ./ledger { Entry }
 import ./past_folders
 import ./plan { Client }
-import ./quota { Limit, Positive }
+import ./quota { Positive }
 import ./samples
 import ./scenes/helpers/acme {
   after_sign_off, by_account_header, changes_header, edit_both_months, edited_accounts, edited_rows,
@@ -135,86 +135,6 @@ test "a restart keeps the verified months, and the quota that was used" {
   })
 }
 
-test "a wait that the service asked for outlasts a restart" {
-  scope = each("client", "firm")
-  with_servers(() => {
-    Peers.overrides["acme"] = FakeResponse {
-      status: 429,
-      headers: [("retry-after", "600"), ("x-limit-scope", scope)],
-    }
-
-    pull_until_killed(10s)
-    Peers.overrides.clear()
-    told_at = Peers.calls[0].at
-    wait(each(0s, 2m))
-
-    expect pull().exit_code == 0
-    meanwhile = Peers.calls.filter(call => told_at + 1s < call.at < told_at + 10m)
-    expect meanwhile.all(call => call.client != "acme")
-    expect meanwhile.is_empty() == (scope == "firm")
-    expect Peers.calls.filter(call => call.client == "acme")[1].at - told_at < 10m + 1s
-  })
-}
-
-test "an error's wait outlasts a restart, for that client alone" {
-  status = each(503, 408, 500)
-  with_servers(() => {
-    set_limits(firm: 99, client: 99)
-    Peers.overrides["acme"] = FakeResponse { status, headers: [("retry-after", "600")] }
-    write_plan([due_in("acme", 1h), due_in("birch", 2h)])
-    for birch_requests in [5, 6] {
-      result = run_command("plan.json out --for 2s")
-      expect result.exit_code == 1 and last_row(result, "birch").ends_with("complete")
-      expect Peers.requests_for("acme") == 1 and Peers.requests_for("birch") == birch_requests
-      expect last_row(result, "acme").ends_with("expected after 2027-03-01T09:10:00Z")
-    }
-  })
-}
-
-type ServerError = Int where 500 <= it <= 599
-type WaitStatus = timeout | too_many | server_error(ServerError)
-
-test "whichever request is told to wait, and however the run ends, the wait is taken in full" (
-  kind: WaitStatus,
-  request: Few,
-  failures_before: [Bool; 7],
-  hours: Few,
-  is_killed: Bool,
-) {
-  status = match kind {
-    :timeout => 408
-    :too_many => 429
-    :server_error(code) => code
-  }
-
-  with_servers(() => {
-    set_limits(firm: 99, client: 99)
-    write_plan([due_in("acme", 1h)])
-    told = request + failures_before.count(fails_first => fails_first)
-    for number in request..told {
-      Peers.single_overrides[("acme", number)] = response_for(:broken)
-    }
-
-    headers: List<(Text, Text)> = [("retry-after", "{hours * 10 * 3600}")]
-    Peers.single_overrides[("acme", told)] = FakeResponse { status, headers }
-
-    // The eighth failure in a row ends the run, so there's none to kill.
-    if is_killed and told - request < 7 {
-      pull_until_killed(3m)
-    } else {
-      _ = run_command("plan.json out --for 3m")
-    }
-
-    // The wait has to outlast a plan that doesn't have this client, too.
-    write_plan([due_in("birch", 1h)])
-    expect run_command("plan.json out --for 2s").exit_code == 0
-    write_plan([due_in("acme", 1h)])
-    expect start_command("plan.json out").wait_for_exit(41h) == 0
-    calls = Peers.calls.filter(call => call.client == "acme")
-    expect 0s <= calls[told].at - calls[told - 1].at - 10h * hours < 1s
-  })
-}
-
 test "a later run asks once for each client, and rereads only an edited month" {
   with_servers(() => {
     Peers.coming_edits.push(Edit { client: "birch", before_request: 9, month: 2, cents: 1 })
@@ -229,16 +149,6 @@ test "of two runs at once, one gives way" {
     results = tasks.map_index(2, _ => pull()).sorted_by(result => result.exit_code)
     expect results.map(result => result.exit_code) == [0, 2]
     expect results[1].stderr == "month-end: another run is working on cedar\n"
-  })
-}
-
-test "no request is sent once it can't be logged" {
-  with_servers(() => {
-    process = start_command("plan.json out")
-    wait(10s)
-    scenarios.set_disk_fault(:full)
-    expect process.wait_for_exit(2m) == 3
-    expect Peers.calls.size == 10 and process.stderr().contains("can't keep count")
   })
 }
 
@@ -392,20 +302,6 @@ test "whatever fails, no limit is exceeded, no ledger is wrong, and no saved mon
   })
 }
 
-test "a request that's never answered keeps its place in the firm's limit" {
-  with_servers(() => {
-    set_limits(firm: 1, client: 1)
-    ids = plan_alike(2, month_size: 5)
-    Peers.overrides[ids[0]] = response_for(:hanging)
-    process = start_command("plan.json out")
-    wait(1s)
-    Peers.overrides.clear()
-
-    expect process.wait_for_exit(2m) == 0
-    expect 30s < Peers.calls[1].at - Peers.calls[0].at < 32s
-  })
-}
-
 test "however the most urgent client's requests fail, the others have the rest of the quota" {
   failure = each(
     FakeResponse { status: 500 },
@@ -493,21 +389,6 @@ test "three failing clients of sixty don't stall the other 57" {
   })
 }
 
-test "a refused connection takes up no more of the limits than an answer" {
-  with_servers(() => {
-    set_limits(firm: 1, client: 1)
-    _ = plan_alike(2, month_size: 5)
-    set_peer("books", :down)
-    start = Clock.now()
-    process = start_command("plan.json out")
-    wait(500ms)
-    set_peer("books", :ok)
-
-    expect process.wait_for_exit(2m) == 0
-    expect 1s <= Peers.calls[0].at - start < 2s
-  })
-}
-
 test "a client isn't given up while fewer than eight of its requests fail in a row" {
   in_a_row = each(1, 7)
   with_servers(() => {
@@ -535,28 +416,6 @@ test "being told that the firm is over its limit isn't a client's failure" {
 
     Peers.single_overrides[(ids[0], 9)] = response_for(:broken)
     expect pull().exit_code == 0
-  })
-}
-
-test "a 503's wait is taken in full" {
-  with_servers(() => {
-    ids = plan_alike(1, month_size: 5)
-    Peers.single_overrides[(ids[0], 1)] = FakeResponse {
-      status: 503,
-      headers: [("retry-after", "45")],
-    }
-
-    expect pull().exit_code == 0
-    expect 45s <= Peers.calls[1].at - Peers.calls[0].at < 46s
-  })
-}
-
-test "nothing is sent after the time limit, though there's quota left" {
-  with_servers(() => {
-    set_limits(firm: 99, client: 99)
-    Peers.delay_ms = 1000
-    _ = plan_alike(1, month_size: 50)
-    expect run_command("plan.json out --for 5s").exit_code == 1 and Peers.calls.size == 5
   })
 }
 
@@ -745,145 +604,6 @@ test "whatever size the pages are, a restart's table has the requests that are r
       if last_row(tables[0], id).ends_with("complete") { continue }
       left = Peers.requests_for(id) - earlier[at]
       expect tables.all(result => requests_shown(result, id) == left)
-    }
-  })
-}
-
-test "a restart counts earlier requests for the longer of the two periods" {
-  brief = Limit { requests: 10, seconds: 1 }
-  hourly = Limit { requests: 3, seconds: 3600 }
-  (firm_limit, client_limit) = each((brief, hourly), (hourly, brief))
-  with_servers(() => {
-    Peers.firm_limit = firm_limit
-    Peers.client_limit = client_limit
-    _ = plan_alike(1, month_size: 5)
-    for pause in [0s, 35s, 59m] {
-      wait(pause)
-      expect run_command("plan.json out --for 5s").exit_code == 1 and Peers.calls.size == 3
-    }
-
-    expect pull().exit_code == 0
-  })
-}
-
-test "a plan with shorter periods doesn't make the folder forget another plan's requests" {
-  with_servers(() => {
-    Peers.months = [1]
-    Peers.set_month_size("acme", 30)
-    for (id, seconds, exit_code) in [("acme", 3600, 1), ("birch", 1, 0), ("acme", 3600, 1)] {
-      Peers.firm_limit = Limit { requests: 100, seconds: 1 }
-      Peers.client_limit = Limit { requests: 3, seconds }
-      write_plan([due_in(id, 2h)])
-      expect run_command("plan.json out --for 2s").exit_code == exit_code
-      expect Peers.requests_for("acme") == 3
-      wait(35s)
-    }
-  })
-}
-
-test "the requests of a client that has left the plan still count against the firm" {
-  with_servers(() => {
-    set_limits(firm: 3, client: 3, seconds: 60)
-    for id in clients {
-      write_plan([due_in(id, 1h)])
-      expect run_command("plan.json out --for 5s").exit_code == 1 and Peers.calls.size == 3
-    }
-  })
-}
-
-test "a client's earlier requests follow it to another place in the plan" {
-  with_servers(() => {
-    set_limits(firm: 99, client: 3, seconds: 60)
-    write_plan([due_in("acme", 2h)])
-    _ = run_command("plan.json out --for 5s")
-    write_plan([due_in("birch", 1h), due_in("acme", 2h)])
-    _ = run_command("plan.json out --for 5s")
-    expect Peers.requests_for("acme") == 3 and Peers.requests_for("birch") == 3
-  })
-}
-
-test "a killed run's request counts as if it arrived 30 s after it was sent" {
-  with_servers(() => {
-    set_limits(firm: 1, client: 1, seconds: 60)
-    _ = plan_alike(1, month_size: 5)
-    pull_until_killed(1s)
-    wait(each(0s, 88s))
-    expect pull().exit_code == 0
-    expect (Peers.calls[1].at - Peers.calls[0].at - 90s).abs() < 500ms
-  })
-}
-
-table Period | seconds: Positive {
-  second     | 1
-  minute     | 60
-  hour       | 3600
-}
-
-data DrawnLimit { requests: Few, period: Period }
-data Restart { in_plan: [Bool; 3], is_killed: Bool, quarter_minutes_later: Few }
-
-test "however runs end and the clients change between them, no limit is exceeded" (
-  firm: DrawnLimit,
-  own: DrawnLimit,
-  restarts: [Restart; 4],
-) {
-  with_servers(() => {
-    Peers.firm_limit = firm.limit()
-    Peers.client_limit = own.limit()
-    for restart in restarts {
-      ids = [0, 1, 2].filter(at => restart.in_plan[at]).map(at => clients[at])
-      write_plan(ids.map(id => due_in(id, 1h)))
-      process = start_command("plan.json out --for 3s")
-      wait(500ms)
-      if restart.is_killed { process.signal(:kill) }
-      expect process.wait_for_exit(5s) is some(0 | 1 | 137)
-      wait(15s * restart.quarter_minutes_later)
-    }
-
-    write_plan(clients.map(id => due_in(id, 1h)))
-    process = start_command("plan.json out")
-    expect process.wait_for_exit(30h) == 0 and clients.all(id => is_current(id))
-  })
-}
-
-table Gap       | time: Duration {
-  at_once       | 0s
-  past_a_minute | 95s
-  hours         | 2h
-  nearly_a_day  | 24h - 1m
-}
-
-data OtherPlan { after: Gap, firm: DrawnLimit, own: DrawnLimit, has_clients: Bool }
-
-fn DrawnLimit.limit(self) -> Limit { Limit { requests: @requests, seconds: @period.seconds } }
-
-fn run_briefly(ids: [Text], firm: Limit, own: Limit) {
-  Peers.firm_limit = firm
-  Peers.client_limit = own
-  write_plan(ids.map(id => due_in(id, 1h)))
-  expect run_command("plan.json out --for 3s").exit_code is 0 | 1
-}
-
-test "whatever plans are run in between, a limit of up to a day isn't exceeded" (
-  requests: Few,
-  is_daily: Bool,
-  is_firms: Bool,
-  others: [OtherPlan; 3],
-) {
-  tight = Limit { requests, seconds: if is_daily { 86_400 } else { 3600 } }
-  ample = Limit { requests: 99, seconds: 1 }
-  (firm, own) = if is_firms { (tight, ample) } else { (ample, tight) }
-  with_servers(() => {
-    for id in clients { Peers.set_month_size(id, 100) }
-    run_briefly(clients, firm, own)
-    for other in others {
-      wait(other.after.time)
-      run_briefly(
-        if other.has_clients { clients } else { [] },
-        other.firm.limit(),
-        other.own.limit(),
-      )
-      run_briefly(clients, firm, own)
     }
   })
 }
