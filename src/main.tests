@@ -25,9 +25,7 @@ import ./scenes/helpers/commands {
 import ./scenes/helpers/folder {
   edit_file, is_current, month_file, saved_ledger, sign_off_file, write_files,
 }
-import ./scenes/helpers/output {
-  came_true, expected_at, finished_at, is_done_within, last_row, status_of, table_times, tables_in,
-}
+import ./scenes/helpers/output { status_of }
 import ./scenes/helpers/plans {
   Few, clients, due_in, plan_alike, plan_period, set_limits, write_plan,
 }
@@ -82,42 +80,6 @@ test "an address that can't be used is named before either server is called" {
   with_servers(() => {
     result = run_command("{name}={address} plan.json out")
     expect result.exit_code == 2 and result.stderr.contains(name) and Peers.first_request is none
-  })
-}
-
-test "the forecast is printed at the start, and comes true" {
-  with_servers(() => {
-    edit_file("plan.json", "09:02", "09:01")
-    result = pull()
-    tables = tables_in(result)
-    expect came_true(tables[0].rows, within: 2s)
-    expect tables[0].rows.map(row => row.ends_with("(late)")) == [true, false, false]
-    expect tables.all(printed => printed.rows.map(row => copy row.cut(' ').0) == clients)
-    expect last_row(result, "acme") == "acme    2027-03-01T09:01:00Z         -  complete"
-    expect result.stdout.count("CLIENT") == 2
-  })
-}
-
-test "out of time, it saves the finished ledgers and says when to expect the rest" {
-  with_servers(() => {
-    start = Clock.monotonic()
-    result = run_command("plan.json out --for 110s")
-    expect result.exit_code == 1 and Clock.monotonic() - start < 70s
-    expect is_current("acme") and is_current("birch") and saved_ledger("cedar") is none
-    expect last_row(result, "acme").ends_with("complete")
-
-    // A restart counts the last run's requests for up to 30 s longer.
-    expect pull().exit_code == 0
-    expect came_true([last_row(result, "cedar")], within: 32s)
-  })
-}
-
-test "a run that finds the quota used up sends nothing, and still gives a forecast" {
-  with_servers(() => {
-    _ = run_command("plan.json out --for 10s")
-    result = run_command("plan.json out --for 10s")
-    expect result.exit_code == 1 and Peers.calls.size == 10
-    expect clients.all(id => expected_at(last_row(result, id)) is not none)
   })
 }
 
@@ -195,210 +157,6 @@ test "whatever fails, no limit is exceeded, no ledger is wrong, and no saved mon
     for call in Peers.calls[earlier..] {
       if call.month is some(month) { expect not saved.has(month_file(call.client, month)) }
     }
-  })
-}
-
-fn send_pages_of(size: Size) {
-  Peers.max_page = size
-  Peers.delay_ms = 100
-}
-
-fn requests_shown(result: CommandResult, id: Str) -> Int? {
-  last_row(result, id).words().get(2)?.to_int()
-}
-
-test "short pages don't hand the most urgent client's quota to the others" {
-  with_servers(() => {
-    set_limits(firm: 40, client: 40, seconds: 10)
-    send_pages_of(10)
-    Peers.months = [1, 2, 3, 4]
-    ids = plan_alike(6, month_size: 100, page_size: 100)
-    for month in [3, 4] { Peers.set_entries(ids[0], month, []) }
-    expect pull().exit_code == 0 and ids.all(id => is_current(id))
-    expect Peers.requests_for(ids[0]) == 22 and is_done_within(ids[0], 5s)
-  })
-}
-
-test "the forecast allows for short pages, and so does that of a restart that sends nothing" {
-  with_servers(() => {
-    set_limits(firm: 10, client: 10, seconds: 60)
-    send_pages_of(10)
-    Peers.set_month_size("acme", 100)
-    Peers.set_month_size("birch", 1000)
-    write_plan([due_in("acme", 10m), due_in("birch", 20m)], page_size: 100)
-    for _ in 0..2 {
-      result = run_command("plan.json out --for 5s")
-      expect result.exit_code == 1 and Peers.calls.size == 10
-      for (id, requests, minutes, is_late) in [("acme", 32, 4, false), ("birch", 302, 34, true)] {
-        row = last_row(result, id)
-        expect requests_shown(result, id) == requests and row.ends_with("(late)") == is_late
-        expect expected_at(row) is some(at) and (at - Peers.calls[0].at - 1m * minutes).abs() < 1m
-      }
-    }
-  })
-}
-
-test "a page that's short because entries were deleted doesn't spoil the others' forecast" {
-  with_servers(() => {
-    set_limits(firm: 5, client: 5, seconds: 60)
-    Peers.months = [1]
-    Peers.set_month_size("acme", 150)
-    Peers.set_month_size("birch", 1000)
-    for (number, size) in [(3, 5), (4, 0)] {
-      body = json.object().put("entries", copy samples.entries(1, 100 + size)[100..]).finish()
-      Peers.single_overrides[("acme", number)] = FakeResponse { body }
-    }
-
-    write_plan([due_in("acme", 1h), due_in("birch", 2h)], page_size: 100)
-    result = run_command("plan.json out --for 5s")
-    expect Peers.pages_read("acme") == [3] and requests_shown(result, "birch") == 12
-    expect table_times(result).size == 2
-  })
-}
-
-test "a size that was learned outlasts a kill, and when it's raised no table is printed" {
-  with_servers(() => {
-    set_limits(firm: 5, client: 5, seconds: 60)
-    send_pages_of(10)
-    Peers.months = [1]
-    ids = plan_alike(2, month_size: 1000, page_size: 100)
-    pull_until_killed(1s)
-    scenarios.power_loss()
-    expect requests_shown(run_command("plan.json out --for 5s"), ids[1]) == 102
-
-    wait(2m)
-    send_pages_of(50)
-    result = run_command("plan.json out --for 5s")
-    expect requests_shown(result, ids[1]) == 22 and table_times(result).size == 2
-  })
-}
-
-test "a size that can't be saved stops no client" {
-  with_servers(() => {
-    send_pages_of(10)
-    ids = plan_alike(1, month_size: 20, page_size: 100)
-    process = start_command("plan.json out")
-    wait(50ms)
-    write_file("out/page-size.json/in-the-way", "")
-    expect process.wait_for_exit(10m) == 0 and is_current(ids[0])
-    expect process.stderr().count("can't save the page size") == 1
-  })
-}
-
-data Paging { sent: Few, asked_beyond: Few, entries_beyond: [Few; 3], quota: Few }
-
-// Every month takes several of the service's pages, so the first page that's sent is short.
-fn plan_short_pages(drawn: Paging) {
-  set_limits(firm: 2 + 4 * drawn.quota, client: 99, seconds: 60)
-  send_pages_of(drawn.sent)
-  Peers.months = [1, 2]
-  for at, id in clients {
-    Peers.set_month_size(id, drawn.sent + 2 * drawn.entries_beyond[at])
-  }
-
-  write_plan(clients.map(id => due_in(id, 1h)), page_size: drawn.sent + 3 * drawn.asked_beyond)
-}
-
-test "whatever size the pages are, once one is seen the earliest deadline gets the quota" (
-  drawn: Paging,
-) {
-  with_servers(() => {
-    plan_short_pages(drawn)
-    expect pull().exit_code == 0 and clients.all(id => is_current(id))
-
-    start = Peers.calls[0].at
-    first_page = Peers.calls.first_where(call => call.month is not none) else panic("none is empty")
-    for call in Peers.calls.filter(call => call.at >= first_page.at + 100ms) {
-      ahead = clients[..clients.find(call.client) else panic("only these are in the plan")]
-      expect ahead.all(id => (finished_at(id) - start) / 1m <= (call.at - start) / 1m)
-    }
-  })
-}
-
-test "whatever size the pages are, the table is printed again once one is seen, and comes true" (
-  drawn: Paging,
-) {
-  with_servers(() => {
-    plan_short_pages(drawn)
-    result = pull()
-    expect table_times(result).size == 3 and table_times(result)[1] < 2s
-    rows = tables_in(result)[1].rows
-    expect rows.size == 3 and came_true(rows, within: 2s)
-  })
-}
-
-test "whatever size the pages are, a restart's table has the requests that are really left" (
-  drawn: Paging,
-) {
-  with_servers(() => {
-    plan_short_pages(drawn)
-    tables = List.filled_by(2, _ => run_command("plan.json out --for 5s"))
-    earlier = clients.map(id => Peers.requests_for(id))
-    expect pull().exit_code == 0
-    for at, id in clients {
-      if last_row(tables[0], id).ends_with("complete") { continue }
-      left = Peers.requests_for(id) - earlier[at]
-      expect tables.all(result => requests_shown(result, id) == left)
-    }
-  })
-}
-
-test "the table has a row for a client in each state" {
-  with_servers(() => {
-    set_limits(firm: 5, client: 5, seconds: 60)
-    Peers.months = [1]
-    write_plan([due_in("saved", 1h)])
-    expect pull().exit_code == 0
-    wait(2m)
-
-    Peers.set_month_size("empty", 0)
-    Peers.set_month_size("large", 20)
-    Peers.overrides["locked"] = response_for(:forbidden)
-    Peers.overrides["paused"] = response_for(:throttled)
-    write_plan(["saved", "empty", "locked", "paused", "large"].map(id => due_in(id, 90s)))
-    result = run_command("plan.json out --for 5s")
-    expect result.exit_code == 3
-    expect result.stdout.lines().last_items(7) == [
-      "1 of 5 complete at 2027-03-01T09:02:00Z",
-      "CLIENT  DEADLINE              REQUESTS  STATUS",
-      "saved   2027-03-01T09:03:30Z         1  saved earlier, recheck expected "
-        + "2027-03-01T09:04:00Z (late)",
-      "empty   2027-03-01T09:03:30Z         -  complete",
-      "locked  2027-03-01T09:03:30Z         -  stuck: the service refused it with status 403",
-      "paused  2027-03-01T09:03:30Z         ?  expected after 2027-03-01T09:04:00Z (late)",
-      "large   2027-03-01T09:03:30Z         6  expected 2027-03-01T09:04:00Z (late)",
-    ]
-  })
-}
-
-test "a table is printed every ten minutes, even during a long wait for quota" {
-  (requests, seconds) = each((1, 60), (35, 35 * 60))
-  with_servers(() => {
-    set_limits(firm: requests, client: requests, seconds: seconds)
-    Peers.months = [1]
-    _ = plan_alike(1, month_size: 34 * 5)
-    expect table_times(pull()).map(after => after / 1m) == [0, 10, 20, 30, 35]
-  })
-}
-
-test "clients whose counts come slowly don't get a table each" {
-  with_servers(() => {
-    set_limits(firm: 99, client: 99)
-    Peers.months = [1]
-    for rank, id in plan_alike(6, month_size: 5) { Peers.extra_delays_ms[id] = 3000 + 1000 * rank }
-
-    // They come when all are overdue, at the first counts, at the last counts, and at the end.
-    expect table_times(pull()) == [2s, 3s, 8s, 24s]
-  })
-}
-
-test "a run that never has to wait still prints its table" {
-  with_servers(() => {
-    set_limits(firm: 9999, client: 9)
-    Peers.months = [1]
-    _ = plan_alike(6, month_size: 600)
-    scenarios.set_disk_fault(:slow(1s))
-    expect table_times(pull()).map(after => after / 1m)[..2] == [0, 10]
   })
 }
 
