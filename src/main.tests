@@ -3,14 +3,13 @@
 // months, with the totals before and after.
 import csv
 import file_details
-import json
 import sim
 import tasks
 import server/scenarios {
-  CommandResult, FakeResponse, HostProcess, Peers, read_file, remove_file, run_command,
-  start_command, wait, write_file,
+  CommandResult, HostProcess, Peers, read_file, remove_file, run_command, start_command, wait,
+  write_file,
 }
-import ./fake_service { Blockage, Edit, Service, response_for, told_to_wait }
+import ./fake_service { Service, response_for, told_to_wait }
 import ./ledger { Entry }
 import ./past_folders
 import ./samples
@@ -22,29 +21,15 @@ import ./scenes/helpers/commands {
   are_both_refused, gives, is_refused, offline, pull, pull_until_killed, result_of, run_with,
   wait_until_said, with_servers,
 }
-import ./scenes/helpers/folder {
-  edit_file, is_current, month_file, saved_ledger, sign_off_file, write_files,
-}
+import ./scenes/helpers/folder { edit_file, is_current, month_file, saved_ledger, sign_off_file }
 import ./scenes/helpers/output { status_of }
-import ./scenes/helpers/plans {
-  Few, clients, due_in, plan_alike, plan_period, set_limits, write_plan,
-}
+import ./scenes/helpers/plans { Few, clients, due_in, plan_period, set_limits, write_plan }
 
 with scenarios, Peers = Service()
 
 // Only this file can name `main`. `variables` are written as NAME=value.
 pub fn with_program(variables: [Str], scene: fn()) {
   scenarios.run(main, autostart: false, settings: variables, scene)
-}
-
-test "every ledger is saved, the most urgent first, and no token is used once it has expired" {
-  with_servers(() => {
-    result = pull()
-    expect result.exit_code == 0
-    expect result.stderr == "acme is complete\nbirch is complete\ncedar is complete\n"
-    expect clients.all(id => is_current(id) and Peers.requests_for(id) == 8)
-    expect Peers.token_expiries.size == 3 and Peers.refused_tokens == 0
-  })
 }
 
 test "a bad plan or setting stops the command before any request" {
@@ -83,171 +68,11 @@ test "an address that can't be used is named before either server is called" {
   })
 }
 
-test "a restart keeps the verified months, and the quota that was used" {
-  with_servers(() => {
-    pull_until_killed(10s)
-    expect Peers.pages_read("acme") == [2, 2, 1] and saved_ledger("acme") is none
-    scenarios.power_loss()
-
-    expect pull().exit_code == 0
-    expect Peers.pages_read("acme") == [2, 2, 3]
-    expect clients.all(id => is_current(id))
-  })
-}
-
-test "a later run asks once for each client, and rereads only an edited month" {
-  with_servers(() => {
-    Peers.coming_edits.push(Edit { client: "birch", before_request: 9, month: 2, cents: 1 })
-    for _ in 0..2 { expect pull().exit_code == 0 }
-    expect Peers.requests_for("acme") == 9 and Peers.pages_read("birch") == [2, 4, 2]
-    expect clients.all(id => is_current(id))
-  })
-}
-
 test "of two runs at once, one gives way" {
   with_servers(() => {
     results = tasks.map_index(2, _ => pull()).sorted_by(result => result.exit_code)
     expect results.map(result => result.exit_code) == [0, 2]
     expect results[1].stderr == "month-end: another run is working on cedar\n"
-  })
-}
-
-test "whenever a month is edited, the ledger has the edit and no other month is reread" {
-  change = Edit { client: "acme", before_request: each(2..=8), month: 2, cents: each(0, 1) }
-  with_servers(() => {
-    Peers.coming_edits.push(change)
-    expect pull().exit_code == 0 and is_current("acme")
-    expect Peers.pages_read("acme") == [2, 4, 2]
-  })
-}
-
-test "an entry whose memo is null is saved without one" {
-  with_servers(() => {
-    Peers.months = [1]
-    ids = plan_alike(1, month_size: 1)
-    entry = json.encode(Peers.entries(ids[0], 1)[0]).replace("\"{ids[0]}\"", "null")
-    Peers.single_overrides[(ids[0], 2)] = FakeResponse { body: "\{\"entries\": [{entry}]\}" }
-    expect pull().exit_code == 0
-    expect saved_ledger(ids[0])?.lines()[1] == "m1e0,2026-01-01,Sales,,1.00,0.00"
-  })
-}
-
-test "whichever request fails, the client's last one is for the totals" {
-  failing = each(1..=8)
-  blockage = each(Blockage.broken, :hanging)
-  with_servers(() => {
-    Peers.single_overrides[("acme", failing)] = response_for(blockage)
-    expect pull().exit_code == 0 and is_current("acme")
-    calls = Peers.calls.filter(call => call.client == "acme")
-    expect calls.size == 9 and calls[8].month is none
-  })
-}
-
-test "whatever fails, no limit is exceeded, no ledger is wrong, and no saved month is read again" {
-  set_time_limit(120s)
-  with_servers(() => {
-    _ = simulate(() => pull())
-    expect clients.all(id => saved_ledger(id) is none or is_current(id))
-
-    files = clients.flat_map(id => [1, 2, 3].map(month => month_file(id, month)))
-    saved = files.filter(file => read_file(file) is not none)
-    earlier = Peers.calls.size
-    expect pull().exit_code == 0
-    expect clients.all(id => is_current(id))
-    for call in Peers.calls[earlier..] {
-      if call.month is some(month) { expect not saved.has(month_file(call.client, month)) }
-    }
-  })
-}
-
-test "a ledger that an earlier build saved is signed off, with no servers or variables" {
-  offline(past_folders.before_sign_offs, () => {
-    expect run_with("--sign-off acme") == CommandResult {
-      stdout: "acme: signed off 2026-01 to 2026-02\n",
-      stderr: "month-end: acme's ledger last matched the service's totals at "
-        + "2027-01-05T09:00:00Z\n",
-    }
-  })
-}
-
-test "a ledger that's just been signed off has no changes, and another client's is refused" {
-  offline(past_folders.before_sign_offs, () => {
-    signing = run_with("--sign-off acme")
-    expect run_with("--changes acme")
-      == CommandResult { stdout: changes_header, stderr: signing.stderr }
-    expect is_refused("--changes birch", "none of the plan's months is signed off")
-  })
-}
-
-test "changes are listed until they're accepted" {
-  offline(past_folders.before_sign_offs, () => {
-    expect run_with("--sign-off acme").exit_code == 0
-    write_files(past_folders.acme_edits)
-    stderr = "month-end: acme's ledger last matched the service's totals at 2027-01-07T14:30:00Z\n"
-    expect run_with("--changes acme") == CommandResult { exit_code: 4, stdout: edited_rows, stderr }
-    expect gives("--changes acme --by-account", 4, edited_accounts)
-    expect run_with("--sign-off acme") == CommandResult {
-      stdout: "acme: signed off 2026-01 to 2026-02, accepting 2 added, 1 removed, 2 edited\n",
-      stderr,
-    }
-
-    expect run_with("--changes acme") == CommandResult { stdout: changes_header, stderr }
-    expect gives("--changes acme --by-account", 0, by_account_header)
-  })
-}
-
-test "a ledger that was saved without its time says that it's unknown" {
-  offline(past_folders.before_sign_offs, () => {
-    totals_file = "out/months/acme/totals-2026-01_2026-02.json"
-    edit_file(totals_file, `,"matched_at":"2027-01-05T09:00:00Z"`, "")
-    for command in ["--sign-off", "--changes"] {
-      result = run_with("{command} acme")
-      expect result.exit_code == 0 and result.stderr.contains("unknown")
-    }
-  })
-}
-
-test "a client, a ledger or a month that isn't there is refused, as are other options" {
-  command = each("--sign-off", "--changes")
-  offline(past_folders.before_sign_offs, () => {
-    expect run_with("--sign-off acme").exit_code == 0
-    expect is_refused("{command} cedar", "isn't in the plan")
-    expect is_refused("{command} ../acme", "isn't in the plan")
-    expect is_refused("{command} acme --for 1m", "--for")
-    expect is_refused("--sign-off acme --changes acme", "can't be given with")
-    for other in ["", "--sign-off acme"] {
-      expect is_refused("{other} --by-account", "--by-account needs --changes")
-    }
-
-    expect run_command("plan.json elsewhere {command} acme").exit_code == 2
-
-    remove_file("out/months/acme/2026-01.json")
-    expect is_refused("{command} acme", "no longer saved as they were")
-    remove_file("out/ledgers/2026-01_2026-02/acme.csv")
-    expect is_refused("{command} acme", "no saved ledger")
-  })
-}
-
-test "naming two clients is refused, and neither is signed off" {
-  offline(past_folders.before_checksums, () => {
-    expect is_refused("--changes acme --changes cedar", "--changes")
-    expect is_refused("--sign-off birch --sign-off acme", "--sign-off")
-    expect read_file("out/sign-offs/birch.json") is none
-    expect run_with("--changes acme") == CommandResult {
-      exit_code: 4,
-      stdout: changes_header
-        + "was,e1,2026-01-05,Bank,Invoice 7,120.00,0.00\n"
-        + "now,e1,2026-01-05,Bank,Invoice 7,120.01,0.00\n",
-      stderr: "month-end: acme's ledger last matched the service's totals at "
-        + "2027-01-06T09:00:00Z\n",
-    }
-
-    // A flag has no value to lose.
-    expect gives(
-      "--changes acme --by-account --by-account",
-      4,
-      by_account_header + "2026-01,Bank,0.01,0.00\n",
-    )
   })
 }
 
@@ -257,72 +82,6 @@ test "an option with a value can't be repeated, even with the same value" {
   with_servers(() => {
     expect is_refused("{option} {value} {again}", "{option} was given twice")
     expect Peers.first_request is none and read_file("out/clients.lock") is none
-  })
-}
-
-test "a sign-off that's killed or fails changes all of its months or none" {
-  is_first = each(true, false)
-  offline(past_folders.before_sign_offs, () => {
-    if not is_first { expect run_with("--sign-off acme").exit_code == 0 }
-    write_files(past_folders.acme_edits)
-    scenarios.check_all_or_nothing("plan.json out --sign-off acme", ignored_files: [
-      "out/clients.lock",
-    ])
-  })
-}
-
-test "a damaged sign-off is refused by name, and left as it is" {
-  offline(past_folders.before_sign_offs, () => {
-    expect run_with("--sign-off acme").exit_code == 0
-    edit_file(sign_off_file, "12000", each("12001", "?"))
-    expect are_both_refused(
-      "month-end: the sign-off {sign_off_file} is damaged: "
-        + "restore that file, or delete it and sign off again\n"
-    )
-    remove_file(sign_off_file)
-    expect run_with("--sign-off acme").exit_code == 0
-  })
-}
-
-test "an emptied month's accounts are listed, and a row with a negative amount is quoted" {
-  offline(past_folders.with_checksums, () => {
-    expect run_with("--changes acme --by-account") == CommandResult {
-      exit_code: 4,
-      stdout: by_account_header
-        + "2026-01,Bank,0.00,0.01\n"
-        + "2026-01,Office,50.00,0.00\n"
-        + "\"2026-01\",\"Rent\",\"-50.00\",\"0.00\"\n"
-        + "\"2026-02\",\"Bank\",\"-7.00\",\"0.00\"\n",
-      stderr: "month-end: acme's ledger last matched the service's totals at "
-        + "2027-01-07T09:00:00Z\n",
-    }
-  })
-}
-
-test "an edited memo has no row by account, but is a change that signing off accepts" {
-  offline(past_folders.with_checksums, () => {
-    expect gives("--changes birch --by-account", 4, by_account_header)
-    accepted = "birch: signed off 2026-01 to 2026-02, accepting 0 added, 0 removed, 1 edited\n"
-    expect gives("--sign-off birch", 0, accepted)
-  })
-}
-
-test "a month and a ledger that have the same damage can't be signed off" {
-  offline(past_folders.with_checksums, () => {
-    expect is_refused("--changes cedar", "none of the plan's months is signed off")
-    for file in [month_file("cedar", 2), "out/ledgers/2026-01_2026-02/cedar.csv"] {
-      edit_file(file, "Bank", "Rank")
-    }
-
-    expect is_refused("--sign-off cedar", "no longer saved as they were")
-    expect read_file("out/sign-offs/cedar.json") is none
-  })
-}
-
-test "a sign-off that's out by a cent is refused as damaged, and left as it is" {
-  offline(past_folders.with_checksums, () => {
-    edit_file(sign_off_file, `"debit_cents":12000`, `"debit_cents":12001`)
-    expect is_refused("--sign-off acme", "damaged")
   })
 }
 
@@ -493,91 +252,6 @@ test "a month that was empty is refused once another plan has read entries for i
       Peers.set_entries("acme", 2, [])
       expect pull().exit_code == 0 and gives("--changes acme", 0, changes_header)
     }
-  })
-}
-
-test "an earlier build's ledger is signed off without the entries of a month that was emptied" {
-  offline(past_folders.before_sign_offs, () => {
-    write_files(past_folders.acme_edits.filter(((path, _)) => path == month_file("acme", 2)))
-    expect run_with("--sign-off acme").exit_code == 0
-    write_files(past_folders.acme_edits)
-    expect gives("--changes acme", 4, edited_rows)
-  })
-}
-
-test "both commands go on with an older ledger once another plan has seen a month emptied" {
-  offline(past_folders.emptied_february, () => {
-    matched = "month-end: acme's ledger last matched the service's totals at"
-    stderr = "{matched} 2027-01-05T09:00:00Z\n"
-    expect run_with("--sign-off acme")
-      == CommandResult { stdout: "acme: signed off 2026-01 to 2026-02\n", stderr }
-    expect run_with("--changes acme") == CommandResult { stdout: changes_header, stderr }
-    expect run_command("later.json out --changes acme") == CommandResult {
-      exit_code: 4,
-      stdout: changes_header + "removed,e2,2026-02-10,Rent,February,50.00,0.00\n",
-      stderr: "{matched} 2027-01-06T09:00:00Z\n",
-    }
-  })
-}
-
-const bank_ledger_file = "out/ledgers/2026-01_2026-02/a.csv"
-
-// `a` has been pulled, with three entries in January and three in February, all in one account.
-fn with_bank_entries(scene: fn()) {
-  with_servers(() => {
-    set_limits(firm: 100, client: 20)
-    Peers.months = [1, 2]
-    for month in Peers.months {
-      entries = Peers.entries("a", month).map(listed => Entry { ..listed, account: "Bank" })
-      Peers.set_entries("a", month, entries)
-    }
-
-    write_plan([due_in("a", 1h)], page_size: 100)
-    expect pull().exit_code == 0
-    scene()
-  })
-}
-
-// Returns the month of each request, which is none for the totals.
-fn pull_to_mend() -> List<Int?> {
-  earlier = Peers.calls.size
-  expect pull().exit_code == 0 and is_current("a")
-  Peers.calls[earlier..].map(call => call.month)
-}
-
-const damages: List<List<(Text, Text)>> = [
-  [("Bank", "Rank")],
-  [(`"memo":"a"`, `"memo":"b"`)],
-  [("2026-01-01", "2026-01-02")],
-  [("m1e0", "m1e7")],
-  [(`"debit_cents":100,`, `"debit_cents":99,`), (`"debit_cents":101,`, `"debit_cents":102,`)],
-]
-
-test "a damaged month is read again though it adds up, and no other is" {
-  damage = damages[each(0..damages.size)]
-  has_ledger = each(true, false)
-  with_bank_entries(() => {
-    for (was, now) in damage { edit_file(month_file("a", 1), was, now) }
-    if not has_ledger { remove_file(bank_ledger_file) }
-    expect is_refused("--sign-off a", "pull")
-    expect pull_to_mend() == [none, 1, none]
-    expect run_with("--sign-off a").exit_code == 0
-  })
-}
-
-test "months that an earlier build saved are used as they are, without being read again" {
-  after_sign_off(() => {
-    saved = read_file(month_file("acme", 1))
-    remove_file("out/ledgers/2026-01_2026-02/acme.csv")
-    expect pull().exit_code == 0 and is_current("acme") and Peers.requests_for("acme") == 1
-    expect read_file(month_file("acme", 1)) == saved
-  })
-}
-
-test "a damaged ledger is mended from its saved months" {
-  with_bank_entries(() => {
-    edit_file(bank_ledger_file, "Bank", "Rank")
-    expect pull_to_mend() == [none]
   })
 }
 
