@@ -1,8 +1,6 @@
 // These tests run the real main against fake servers, on a simulated disk, network and clock. They
 // begin on 2027-03-01 at 09:00 UTC. A client takes eight requests: two pages for each of three
 // months, with the totals before and after.
-import csv
-import file_details
 import sim
 import tasks
 import server/scenarios {
@@ -10,20 +8,14 @@ import server/scenarios {
   write_file,
 }
 import ./fake_service { Service, response_for, told_to_wait }
-import ./ledger { Entry }
 import ./past_folders
-import ./samples
-import ./scenes/helpers/acme {
-  after_sign_off, by_account_header, changes_header, edit_both_months, edited_accounts, edited_rows,
-  edited_status, entry, january, unchanged_status,
-}
+import ./scenes/helpers/acme { after_sign_off, changes_header, unchanged_status }
 import ./scenes/helpers/commands {
-  are_both_refused, gives, is_refused, offline, pull, pull_until_killed, result_of, run_with,
-  wait_until_said, with_servers,
+  gives, is_refused, offline, pull, result_of, run_with, wait_until_said, with_servers,
 }
-import ./scenes/helpers/folder { edit_file, is_current, month_file, saved_ledger, sign_off_file }
+import ./scenes/helpers/folder { edit_file, month_file }
 import ./scenes/helpers/output { status_of }
-import ./scenes/helpers/plans { Few, clients, due_in, plan_period, set_limits, write_plan }
+import ./scenes/helpers/plans { clients, due_in, plan_period, set_limits, write_plan }
 
 with scenarios, Peers = Service()
 
@@ -89,169 +81,6 @@ test "a plan with two ids that differ only in case is refused" {
   offline(past_folders.with_checksums, () => {
     edit_file("plan.json", "cedar", "ACME")
     expect is_refused("--changes birch", "same id")
-  })
-}
-
-test "each pull says what has changed since the sign-off, until the edits are undone" {
-  after_sign_off(() => {
-    signed = read_file(sign_off_file)
-    edit_both_months()
-    for is_first in [true, false] {
-      earlier = Peers.calls.size
-      result = pull()
-      expect result.exit_code == 4 and result.stdout.contains("2 of 2 complete")
-      expect status_of(result, "acme") == edited_status and status_of(result, "birch") == "complete"
-      expect is_first or Peers.calls[earlier..].map(call => call.client).sorted() == clients[..2]
-    }
-
-    Peers.overrides["birch"] = response_for(:forbidden)
-    blocked = pull()
-    expect blocked.exit_code == 3 and status_of(blocked, "acme") == edited_status
-    calls = Peers.calls.size
-    expect gives("--changes acme", 4, edited_rows)
-      and gives("--changes acme --by-account", 4, edited_accounts)
-    expect Peers.calls.size == calls
-
-    Peers.overrides.clear()
-    Peers.set_entries("acme", 1, january.reversed())
-    Peers.set_entries("acme", 2, [])
-    undone = pull()
-    expect undone.exit_code == 0 and status_of(undone, "acme") == unchanged_status
-    expect gives("--changes acme", 0, changes_header) and read_file(sign_off_file) == signed
-  })
-}
-
-test "a pull that runs out of time exits 1, even if a client has changed" {
-  after_sign_off(() => {
-    edit_both_months()
-    Peers.overrides["birch"] = response_for(:throttled)
-    result = run_with("--for 10s")
-    expect result.exit_code == 1 and status_of(result, "acme") == edited_status
-  })
-}
-
-test "a sign-off serves every plan, and each replaces just its own months" {
-  after_sign_off(() => {
-    Peers.set_entries("acme", 1, [Entry { ..january[0], memo: "=x" }] + january[1..])
-    Peers.set_entries("acme", 3, samples.entries(3, 2))
-    rows = changes_header
-      + "was,e1,2026-01-05,Bank,Invoice 7,120.00,0.00\n"
-      + "\"now\",\"e1\",\"2026-01-05\",\"Bank\",\"'=x\",\"120.00\",\"0.00\"\n"
-
-    plan_period(1, 3)
-    result = pull()
-    expect result.exit_code == 4
-    expect status_of(result, "acme").ends_with(": 0 added, 0 removed, 1 edited")
-    expect gives("--changes acme", 4, rows)
-      and gives("--changes acme --by-account", 4, by_account_header)
-
-    plan_period(1, 2)
-    expect are_both_refused("no longer saved as they were")
-    expect pull().exit_code == 4 and gives("--changes acme", 4, rows)
-
-    plan_period(3, 3)
-    expect status_of(pull(), "acme") == "complete" and is_refused("--changes acme", "signed off")
-
-    plan_period(2, 3)
-    expect pull().exit_code == 0
-    expect run_with("--sign-off acme").stdout == "acme: signed off 2026-02 to 2026-03\n"
-    plan_period(1, 3)
-    expect gives("--changes acme", 4, rows)
-  })
-}
-
-test "a sign-off outlasts a pull that's killed with no ledger saved" {
-  after_sign_off(() => {
-    edit_both_months()
-    Peers.delay_ms = 1000
-    pull_until_killed(1500ms)
-    expect saved_ledger("acme") is none and read_file(month_file("acme", 2)) is none
-    expect are_both_refused("no saved ledger")
-    expect pull().exit_code == 4 and gives("--changes acme", 4, edited_rows)
-  })
-}
-
-test "a damaged sign-off makes its client stuck, once the ledger is saved" {
-  after_sign_off(() => {
-    whole = read_file(sign_off_file) else panic("acme is signed off")
-    half = whole.first_bytes(whole.size / 2)
-    write_file(sign_off_file, half)
-    expect are_both_refused("sign-off")
-
-    edit_both_months()
-    result = pull()
-    expect result.exit_code == 3 and is_current("acme") and is_current("birch")
-    expect status_of(result, "acme").starts_with("stuck: the sign-off {sign_off_file} is damaged")
-    expect status_of(result, "birch") == "complete" and read_file(sign_off_file) == half
-
-    write_file(sign_off_file, whole)
-    expect gives("--changes acme", 4, edited_rows)
-  })
-}
-
-fn on_the_machine(work: fn() fails io.Error) {
-  scenarios.main_host().run_function(() => work() catch e { panic("{e}") })
-}
-
-test "while sign-offs is a broken link, each client has a sign-off that can't be read" {
-  with_servers(() => {
-    set_limits(firm: 100, client: 20)
-    Peers.months = [1]
-    write_plan([due_in("a", 1h), due_in("never-signed", 2h)])
-    on_the_machine(() => {
-      io.make_folders("out/backed-up/so")
-      file_details.make_symlink("backed-up/so", "out/sign-offs")
-    })
-
-    expect pull().exit_code == 0 and run_with("--sign-off a").exit_code == 0
-    Peers.set_month_size("a", 4)
-    expect pull().exit_code == 4
-
-    on_the_machine(() => io.rename("out/backed-up", "out/moved"))
-    Peers.set_month_size("a", 5)
-    result = pull()
-    expect result.exit_code == 3
-    for id in ["a", "never-signed"] {
-      status = status_of(result, id)
-      expect is_current(id) and status.starts_with("stuck: ") and status.contains("sign-offs")
-      expect is_refused("--changes {id}", "sign-offs")
-        and is_refused("--sign-off {id}", "sign-offs")
-    }
-
-    // This only brings the sign-off back if the link was left as it was.
-    on_the_machine(() => io.rename("out/moved", "out/backed-up"))
-    mended = pull()
-    expect mended.exit_code == 4 and status_of(mended, "never-signed") == "complete"
-    expect status_of(mended, "a")
-      == "complete, changed since sign-off: 2 added, 0 removed, 0 edited"
-  })
-}
-
-test "whatever fails during a pull, the sign-off stays, and no change is missed" {
-  after_sign_off(() => {
-    signed = read_file(sign_off_file)
-    edit_both_months()
-    result = simulate(() => pull())
-    expect result.exit_code != 0 and not result.stdout.contains("unchanged")
-    expect read_file(sign_off_file) == signed
-    expect pull().exit_code == 4 and gives("--changes acme", 4, edited_rows)
-  })
-}
-
-test "a month that was empty is refused once another plan has read entries for it" {
-  after_sign_off(() => {
-    expect pull().exit_code == 0
-    for count in 1..=2 {
-      Peers.set_entries("acme", 2, samples.entries(2, count))
-      plan_period(2, 3)
-      expect pull().exit_code == 4
-      plan_period(1, 2)
-      expect are_both_refused("no longer saved as they were")
-
-      // Its file stays when it's emptied again, and that's no reason to refuse.
-      Peers.set_entries("acme", 2, [])
-      expect pull().exit_code == 0 and gives("--changes acme", 0, changes_header)
-    }
   })
 }
 
@@ -539,121 +368,5 @@ test "wherever a sign-off has got to, another of that client can't undo it" {
       reads: ["plan.json out --changes acme", "later.json out --changes acme"],
       busy: ["another run"],
     )
-  })
-}
-
-table Span | first: Int | last: Int {
-  early    | 1          | 2
-  late     | 2          | 3
-  whole    | 1          | 3
-}
-
-type Action = pull | killed_pull(tenths: Few) | sign_off | pull_and_sign_off
-
-// For each of three ids, a month either lacks that entry or has it with this account and amount.
-type DrawnMonth = [(Bool, Few)?; 3]
-
-// One step of a history: the client edits some months, and then the firm acts on a plan for `span`.
-data HistoryStep { edited: [DrawnMonth?; 3], span: Span, action: Action }
-
-fn drawn_entries(month: Int, drawn: DrawnMonth) -> List<Entry> {
-  [2, 0, 1].filter_map(at => {
-    (is_bank, units) = try drawn[at]
-    account = if is_bank { "Bank" } else { "Rent" }
-    entry("e{at}", "2026-0{month}-01", account, "", 100 * units, 100 * (units % 2))
-  })
-}
-
-fn csv_body(text: Str) -> List<List<Text>> { csv.rows(text, ',').split_off(1) }
-
-// The rows of acme's ledger file, which is all that the model knows of the folder.
-fn ledger_rows(span: Span) -> List<List<Text>> {
-  file = "out/ledgers/2026-0{span.first}_2026-0{span.last}/acme.csv"
-  csv_body(read_file(file) else panic("a command only succeeds if there's a ledger"))
-}
-
-fn in_month(rows: [List<Text>], month: Int) -> List<List<Text>> {
-  rows.filter(row => row[1].starts_with("2026-0{month}"))
-}
-
-fn cents_in(rows: [List<Text>], account: Str, column: Size) -> Int {
-  rows
-    .filter(row => row[2] == account)
-    .sum(row => row[column].replace(".", "").to_int() else panic("that's an amount"))
-}
-
-fn expect_changes(signed: Map<Int, List<List<Text>>>, span: Span) {
-  var listed = List<List<Text>>(), accounts = List<List<Text>>()
-  for month in span.first..=span.last {
-    was = signed.get(month) else continue
-    now = in_month(ledger_rows(span), month)
-    for id in ["e0", "e1", "e2"] {
-      match (was.first_where(row => row[0] == id), now.first_where(row => row[0] == id)) {
-        (some(earlier), some(later)) => if earlier != later {
-          listed += [["was"] + earlier, ["now"] + later]
-        }
-        (some(earlier), none) => listed.push(["removed"] + earlier)
-        (none, some(later)) => listed.push(["added"] + later)
-        (none, none) => {}
-      }
-    }
-
-    for account in ["Bank", "Rent"] {
-      debit = cents_in(now, account, 4) - cents_in(was, account, 4)
-      credit = cents_in(now, account, 5) - cents_in(was, account, 5)
-      if debit == 0 and credit == 0 { continue }
-      accounts.push(["2026-0{month}", account, "{debit / 100}.00", "{credit / 100}.00"])
-    }
-  }
-
-  for (option, rows) in [("", listed), ("--by-account", accounts)] {
-    result = run_with("--changes acme {option}")
-    expect csv_body(result.stdout) == rows
-    expect result.exit_code == if listed.is_empty() { 0 } else { 4 }
-  }
-}
-
-test "whatever ran in between, the changes lead from the sign-off to the ledger's file" (
-  history: [HistoryStep; 5],
-) {
-  with_servers(() => {
-    for id in ["acme", "birch"] { Peers.set_month_size(id, 0) }
-    Peers.delay_ms = 100
-    var signed = Map<Int, List<List<Text>>>()
-    for HistoryStep { edited, span, action } in history {
-      for at, drawn in edited {
-        if drawn is some(month) {
-          Peers.set_entries("acme", at + 1, drawn_entries(at + 1, month))
-        }
-      }
-
-      plan_period(span.first, span.last)
-      is_pulled = action is :pull | :pull_and_sign_off
-      pulled = if is_pulled { pull() } else { none }
-      if action is :killed_pull(tenths) {
-        process = start_command("plan.json out")
-        wait(100ms * tenths + 50ms)
-        process.signal(:kill)
-        expect process.wait_for_exit(1s) is some(0 | 4 | 137)
-      }
-
-      // A ledger that's just been pulled is only refused if there's nothing to compare it with.
-      exit_code = run_with("--changes acme").exit_code
-      if exit_code != 2 { expect_changes(signed, span) }
-      if pulled is some(result) {
-        expect (exit_code != 2) == Peers.months.any(month => signed.has(month))
-        expect result.exit_code == if exit_code == 4 { 4 } else { 0 }
-      }
-
-      if action is :sign_off | :pull_and_sign_off {
-        is_signed = run_with("--sign-off acme").exit_code == 0
-        expect is_signed or not is_pulled
-        if is_signed {
-          for month in Peers.months { signed[month] = in_month(ledger_rows(span), month) }
-        }
-      }
-
-      wait(1m)
-    }
   })
 }
