@@ -10,12 +10,12 @@ import ./job { Job }
 import ./locks { Locks }
 import ./page_size { PageSize }
 import ./plan { Plan }
-import ./pull { Query }
 import ./quota { Window }
 import ./report
 import ./request_log { Event, Record, RequestLog }
 import ./schedule { Need, Schedule }
 import ./tokens { Renewal, Token, TokenServer, Tokens }
+import ./workers { Done, Errand, Replies, Reply, Work, replies }
 
 // A client is given up after this many failed requests in a row.
 const max_failures = 8
@@ -64,22 +64,6 @@ spec fn Run.is_in_step(self) -> Bool {
 }
 
 fn Run.need_of(self, lane: Size) -> Need { @jobs[lane].need(@page_size.expected()) }
-
-data Errand { lane: Size, client: Text, query: Query, token: Token, expires: MonotonicTime }
-data Reply { errand: Errand, sent: web.SendResult, ended: MonotonicTime }
-
-// The last moment at which the request can have reached the service, as far as we can know.
-fn Reply.arrived_by(self) -> MonotonicTime {
-  got_no_response = @sent is :timed_out | :canceled(none) | :not_sent(:timed_out)
-  if got_no_response { max(@ended, @errand.expires) } else { @ended }
-}
-
-type Work = errand(Errand) | renewal
-type Done = reply(Reply) | renewal(Renewal)
-
-shared port Replies = queue.Queue<Done> { handle }
-
-fn replies(take request: queue.Request<Done>) -> queue.Response<Done> { Replies.handle(request) }
 
 pub fn Run.new(plan: Plan, folder: Path, time_limit: Duration) -> Run {
   claim if succeeds {
@@ -222,7 +206,7 @@ fn Run.lane_of(self, client: Str) -> Size? {
 
 pub fn Run.pull_from(edit self, service: Books, token_server: TokenServer) {
   proved require @is_in_step()
-  claim never uses Books.send except [carry_out]
+  claim never uses Books.send except [workers.send_errand]
   claim never uses Locks.release except [release_if_finished]
 
   // Each client has one request at a time, as does the token server, so neither queue can fill up.
@@ -231,7 +215,7 @@ pub fn Run.pull_from(edit self, service: Books, token_server: TokenServer) {
     queue.Queue<Work>.new(capacity).feed_workers(
       max_tasks: tasks.unlimited,
       hand_out => @coordinate(service, hand_out),
-      work => do_work(service, token_server, work),
+      work => workers.do_work(service, token_server, work),
     )
   }
 
@@ -240,30 +224,6 @@ pub fn Run.pull_from(edit self, service: Books, token_server: TokenServer) {
     job.interrupt()
     @schedule.set_need(lane, job.need_on_restart(@page_size.expected(), Clock.now()))
   }
-}
-
-fn do_work(service: Books, token_server: TokenServer, take work: Work) {
-  claim Books.send.calls.size <= 1
-
-  done: Done = match take work {
-    :errand(errand) => :reply(carry_out(service, errand))
-    :renewal => :renewal(token_server.fetch())
-  }
-
-  if not queue.try_put(replies, done) { panic("the queue has room for every reply") }
-}
-
-fn carry_out(service: Books, take errand: Errand) -> Reply {
-  claim Books.send.calls.size <= 1
-  claim before Books.send(_, _, client, query) {
-    client == (old errand).client and query == (old errand).query
-  }
-
-  sent = tasks.limit_waits(
-    errand.expires - Clock.monotonic(),
-    () => service.send(errand.token, errand.client, errand.query),
-  )
-  Reply { errand, sent, ended: Clock.monotonic() }
 }
 
 fn Run.coordinate(edit self, service: Books, hand_out: fn(take Work) -> Bool) {
