@@ -14,13 +14,12 @@ import ./quota { Window }
 import ./report
 import ./request_log { Event, Record, RequestLog }
 import ./schedule { Need, Schedule }
+import ./table_timer { TableTimer }
 import ./tokens { Renewal, Token, TokenServer, Tokens }
 import ./workers { Done, Errand, Replies, Reply, Work, replies }
 
 // A client is given up after this many failed requests in a row.
 const max_failures = 8
-
-const report_interval = 10m
 
 // Logged requests are kept for a limit with this period, in case a later plan has one.
 const min_logged_period = 24h
@@ -35,8 +34,7 @@ pub type Run {
   request_log: RequestLog,
   locks: Locks,
   stop_at: MonotonicTime,  // no request is sent after this
-  report_due: MonotonicTime = MonotonicTime.distant_past(),
-  has_counts: Bool = false,  // of every client that wasn't blocked
+  table_timer: TableTimer = TableTimer(),
 }
   claim @jobs.size == @schedule.lanes.size
   claim are_by_deadline(@jobs)
@@ -287,25 +285,15 @@ fn Run.wait_for_token(edit self, lane: Size) {
 
 fn Run.wait_for_change(edit self) {
   @report_if_due()
-  change = @schedule.next_change()
-  wake_at = if @report_due > @schedule.now() { min(change, @report_due) } else { change }
+  wake_at = min(@schedule.next_change(), @table_timer.next_alarm(@schedule.now()))
   _ = tasks.limit_waits(wake_at - Clock.monotonic(), () => queue.wait_for_item(replies))
 }
 
+// Once nothing more is sent, the next table is the one at the end.
 fn Run.report_if_due(edit self) {
-  // A forecast is much better once the first answers have shown the sizes and the service's speed.
-  if @report_due <= @schedule.now() and @is_sending() and not @schedule.awaits_a_first_answer() {
+  if @table_timer.should_print(@schedule) and @is_sending() {
     Console.print(@report())
-    @report_due = @schedule.now() + report_interval
-  }
-}
-
-// A table is due once only blocked clients lack their counts, and then not again until none does.
-fn Run.note_counts(edit self) {
-  are_all_sized = @schedule.lanes.all(lane => lane.need is not :sizing)
-  if are_all_sized or not (@has_counts or @schedule.is_sizing()) {
-    @has_counts = true
-    @report_due = @schedule.now()
+    @table_timer.note_printed(@schedule.now())
   }
 }
 
@@ -532,7 +520,7 @@ fn Run.note_page(edit self, entries: Size, leaves_month_unfinished: Bool) {
   if @page_size.expected() != earlier { @reckon_again() }
 
   // Only a run's first short page can lower it.
-  if @page_size.expected() < earlier { @report_due = @schedule.now() }
+  if @page_size.expected() < earlier { @table_timer.note_smaller_pages(@schedule.now()) }
 }
 
 fn Run.reckon_again(edit self) {
@@ -564,7 +552,7 @@ fn Run.note_progress(edit self, lane: Size) {
     :pulling | :unconfirmed => {}
   }
 
-  if is_newly_sized { @note_counts() }
+  if is_newly_sized { @table_timer.note_counts(@schedule) }
 }
 
 // `wait` is what the service asked for, if anything, and the next run has to take it too.

@@ -44,7 +44,9 @@ fn Lane.is_ready(self, now: MonotonicTime) -> Bool {
 // When the request in flight will have taken so long that the client counts as blocked.
 fn Lane.overdue_at(self) -> MonotonicTime? { @sent_at.map(sent => sent + 2s + @latency * 2) }
 
-fn Lane.is_in_trouble(self, now: MonotonicTime) -> Bool {
+// It's failing, paused or overdue. A client is blocked if it's stalled, or if it has used up a
+// limit of its own that lasts at least as long as the firm's.
+pub fn Lane.is_stalled(self, now: MonotonicTime) -> Bool {
   @failures > 0 or @paused_until > now or (@overdue_at() is some(at) and at <= now)
 }
 
@@ -56,7 +58,7 @@ fn Lane.reserve(self, now: MonotonicTime, quickest_answer: Duration?) -> Int {
   claim if @is_blocked(now) or @need is :nothing | :deferred_recheck { result == 0 }
   claim result <= @could_use(now)
 
-  if @is_in_trouble(now) { return 0 }
+  if @is_stalled(now) { return 0 }
   by_need = match @need {
     // Only its answer will show how much there is to read.
     :sizing | :recount(_) | :recheck => Int.max_value()
@@ -160,16 +162,6 @@ pub spec fn Schedule.has_limits(self, firm_limit: Limit, client_limit: Limit) ->
 pub fn Schedule.now(self) -> MonotonicTime { @firm.now }
 
 pub fn Schedule.has_work(self) -> Bool { @lanes.any(lane => lane.need is not :nothing) }
-
-pub fn Schedule.is_sizing(self) -> Bool {
-  @lanes.any(lane => lane.need is :sizing and not lane.is_in_trouble(@now()))
-}
-
-pub fn Schedule.awaits_a_first_answer(self) -> Bool {
-  @lanes.any(
-    lane => lane.sent_at is not none and lane.answers == 0 and not lane.is_in_trouble(@now())
-  )
-}
 
 pub fn Schedule.set_need(edit self, client: Size, need: Need) { @lanes[client].need = need }
 
