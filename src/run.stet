@@ -1,7 +1,7 @@
 // One pull, from its start to its end. One task owns all the state, and hands each request to a
 // worker, so that it never waits for any one client, or for a token that only one client needs.
 // This file has that state, and each part does one job with it.
-part run/recall, run/sending, run/answers, run/pages
+part run/recall, run/sending, run/answers, run/answer_rules, run/pages
 
 import queue
 import system
