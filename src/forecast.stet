@@ -11,7 +11,7 @@ pub type Estimate =
 // Supposes that from now on nothing fails or is edited, and that answers take as long as they have.
 pub fn estimates(take ahead: Schedule, step_limit: Int = max_steps) -> List<Estimate> {
   start = ahead.now()
-  latencies = expected_latencies(ahead)
+  answer_times = ahead.lanes.map(lane => lane.speed.time_to_expect(ahead.speed))
   var known: List<Estimate?> =
     ahead.lanes.map(lane => if lane.need is :nothing { Estimate.done_in(0s) } else { none })
   for _ in 0..step_limit {
@@ -19,7 +19,7 @@ pub fn estimates(take ahead: Schedule, step_limit: Int = max_steps) -> List<Esti
     while ahead.start_next() is not none {}
 
     change = ahead.next_change()
-    if first_answer(ahead, latencies) is some((at, client)) and at <= change {
+    if first_answer(ahead, answer_times) is some((at, client)) and at <= change {
       ahead.advance(max(at, ahead.now()))
       known[client] = answer(edit ahead, client, ahead.now() - start)
     } else {
@@ -30,16 +30,10 @@ pub fn estimates(take ahead: Schedule, step_limit: Int = max_steps) -> List<Esti
   known.map(estimate => estimate else :more_than(ahead.now() - start))
 }
 
-// A client's first answer is its totals, which may take much longer than a page. Until it has had
-// more, the service's recent speed is a better guide.
-fn expected_latencies(now: Schedule) -> List<Duration> {
-  now.lanes.map(lane => if lane.answers > 1 { lane.latency } else { now.latency })
-}
-
-fn first_answer(ahead: Schedule, latencies: [Duration]) -> (MonotonicTime, Size)? {
+fn first_answer(ahead: Schedule, answer_times: [Duration]) -> (MonotonicTime, Size)? {
   var first: (MonotonicTime, Size)? = none
   for client, lane in ahead.lanes {
-    due = (lane.sent_at else continue) + latencies[client]
+    due = (lane.sent_at else continue) + answer_times[client]
     if first is some((earliest, _)) and earliest <= due { continue }
     first = (due, client)
   }

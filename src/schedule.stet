@@ -2,6 +2,7 @@
 // the lanes are in order of deadline. The time is passed in, so this can also be run ahead.
 import backoff
 import ./quota { Limit, Window }
+import ./speed { ClientSpeed, ServiceSpeed }
 
 pub type Need =
   | sizing  // one request, for the record counts
@@ -24,11 +25,9 @@ table stage(need: Need) -> Int {
 pub type Lane {
   pub readonly need: Need,
   pub readonly own: Window,
-  share: Window,                        // this client's part of the firm's window
-  pub readonly latency: Duration = 0s,  // a moving average, or 0s before the first answer
-  pace: Duration? = none,               // the lesser of that and its last page's time
+  share: Window,  // this client's part of the firm's window
+  pub readonly speed: ClientSpeed = ClientSpeed(),
   pub readonly paused_until: MonotonicTime,
-  pub readonly answers: Size = 0,
   pub readonly sent_at: MonotonicTime? = none,
   pub readonly failures: Size = 0,  // in a row
 }
@@ -42,7 +41,7 @@ fn Lane.is_ready(self, now: MonotonicTime) -> Bool {
 }
 
 // When the request in flight will have taken so long that the client counts as blocked.
-fn Lane.overdue_at(self) -> MonotonicTime? { @sent_at.map(sent => sent + 2s + @latency * 2) }
+fn Lane.overdue_at(self) -> MonotonicTime? { @sent_at.map(sent => sent + @speed.patience()) }
 
 // It's failing, paused or overdue. A client is blocked if it's stalled, or if it has used up a
 // limit of its own that lasts at least as long as the firm's.
@@ -53,7 +52,7 @@ pub fn Lane.is_stalled(self, now: MonotonicTime) -> Bool {
 // How much of the firm's room is kept for this client. Without that, the others would use it all up
 // while this one waited for an answer. It's only what the client can really use in one of the
 // firm's periods, so that the others can have the rest.
-fn Lane.reserve(self, now: MonotonicTime, quickest_answer: Duration?) -> Int {
+fn Lane.reserve(self, now: MonotonicTime, service: ServiceSpeed) -> Int {
   claim 0 <= result <= @share.limit.requests
   claim if @is_blocked(now) or @need is :nothing | :deferred_recheck { result == 0 }
   claim result <= @could_use(now)
@@ -66,9 +65,7 @@ fn Lane.reserve(self, now: MonotonicTime, quickest_answer: Duration?) -> Int {
     :deferred_recheck | :nothing => return 0
   }
 
-  // If every client with no pace of its own were taken to be instant, each could keep all the room,
-  // and a slow service would get its rechecks one at a time.
-  pace = if @need is :sizing { 0s } else { @pace else quickest_answer else 0s }
+  pace = if @need is :sizing { 0s } else { @speed.time_for_room(service) }
   by_speed = most_counted(@share.limit.period(), pace) - @share.used()
   min(by_need, min(by_speed, @allowance())).clamp(0, @share.limit.requests)
 }
@@ -90,7 +87,7 @@ fn Lane.allowance(self) -> Int {
 spec fn Lane.is_blocked(self, now: MonotonicTime) -> Bool {
   @failures > 0
     or @paused_until > now
-    or (@sent_at is some(sent) and sent + 2s + @latency * 2 <= now)
+    or (@sent_at is some(sent) and sent + 2s + @speed.average * 2 <= now)
     or (@own.used() >= @own.limit.requests and @own.limit.seconds >= @share.limit.seconds)
 }
 
@@ -118,8 +115,7 @@ pub type Schedule {
   pub readonly firm: Window,
   pub readonly paused_until: MonotonicTime,
   pub readonly lanes: List<Lane>,
-  pub readonly latency: Duration = 0s,  // as in a lane, but over all of them
-  quickest_answer: Duration? = none,    // of any lane
+  pub readonly speed: ServiceSpeed = ServiceSpeed(),
 }
   claim every lane in @lanes {
     lane.own.now == @firm.now and lane.share.limit == @firm.limit
@@ -210,7 +206,7 @@ pub fn Schedule.next(self) -> Size? {
     :deferred_recheck | :nothing => @lanes.size
   }
 
-  reserved = @lanes[..ahead].sum(lane => lane.reserve(@now(), @quickest_answer))
+  reserved = @lanes[..ahead].sum(lane => lane.reserve(@now(), @speed))
   prove reserved <= @lanes[..ahead].sum(lane => lane.could_use(@now()))
   if @firm.room() > reserved { client } else { none }
 }
@@ -293,21 +289,10 @@ pub fn Schedule.end_in_success(edit self, client: Size, answered_at: MonotonicTi
 
   edit lane = @lanes[client]
   taken = answered_at - (lane.sent_at else panic("only a turn that was started can end"))
-  was_overdue = lane.overdue_at() is some(at) and at <= answered_at
-  lane.latency = moving_average(lane.latency, taken)
-
-  // The first answer is the totals, which may take much longer than a page. It only sets the pace
-  // if it was overdue, so that a slow client doesn't hold up the others for a second answer.
-  if lane.answers > 0 or was_overdue { lane.pace = min(taken, lane.latency) }
-  lane.answers += 1
+  lane.speed.note_answer(taken)
   lane.failures = 0
-  @quickest_answer = min(@quickest_answer else taken, taken)
-  @latency = moving_average(@latency, taken)
+  @speed.note_answer(taken)
   @end_turn(client, answered_at)
-}
-
-fn moving_average(so_far: Duration, latest: Duration) -> Duration {
-  if so_far == 0s { latest } else { (so_far * 3 + latest) / 4 }
 }
 
 // Pauses this client alone, for longer after each failure, and at least for as long as `wait`.

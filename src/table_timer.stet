@@ -28,7 +28,9 @@ pub fn TableTimer.should_print(self, schedule: Schedule) -> Bool {
 
 fn awaits_a_first_answer(schedule: Schedule) -> Bool {
   schedule.lanes.any(
-    lane => lane.sent_at is not none and lane.answers == 0 and not lane.is_stalled(schedule.now())
+    lane => lane.sent_at is not none
+      and lane.speed.answered is :nothing
+      and not lane.is_stalled(schedule.now())
   )
 }
 
