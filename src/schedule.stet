@@ -1,5 +1,7 @@
 // Decides whose request goes next. Each client has a lane, which carries one request at a time, and
 // the lanes are in order of deadline. The time is passed in, so this can also be run ahead.
+part schedule/room
+
 import backoff
 import ./quota { Limit, Window }
 import ./speed { ClientSpeed, ServiceSpeed }
@@ -38,77 +40,6 @@ pub spec fn Lane.differs_only_in_need(self, other: Lane) -> Bool {
 
 fn Lane.is_ready(self, now: MonotonicTime) -> Bool {
   @need is not :nothing and @sent_at is none and @paused_until <= now and @own.room() > 0
-}
-
-// When the request in flight will have taken so long that the client counts as blocked.
-fn Lane.overdue_at(self) -> MonotonicTime? { @sent_at.map(sent => sent + @speed.patience()) }
-
-// It's failing, paused or overdue. A client is blocked if it's stalled, or if it has used up a
-// limit of its own that lasts at least as long as the firm's.
-pub fn Lane.is_stalled(self, now: MonotonicTime) -> Bool {
-  @failures > 0 or @paused_until > now or (@overdue_at() is some(at) and at <= now)
-}
-
-// How much of the firm's room is kept for this client. Without that, the others would use it all up
-// while this one waited for an answer. It's only what the client can really use in one of the
-// firm's periods, so that the others can have the rest.
-fn Lane.reserve(self, now: MonotonicTime, service: ServiceSpeed) -> Int {
-  claim 0 <= result <= @share.limit.requests
-  claim if @is_blocked(now) or @need is :nothing | :deferred_recheck { result == 0 }
-  claim result <= @could_use(now)
-
-  if @is_stalled(now) { return 0 }
-  by_need = match @need {
-    // Only its answer will show how much there is to read.
-    :sizing | :recount(_) | :recheck => Int.max_value()
-    :requests(left) => left - @own.in_flight
-    :deferred_recheck | :nothing => return 0
-  }
-
-  pace = if @need is :sizing { 0s } else { @speed.time_for_room(service) }
-  by_speed = most_counted(@share.limit.period(), pace) - @share.used()
-  min(by_need, min(by_speed, @allowance())).clamp(0, @share.limit.requests)
-}
-
-// How many of a client's requests count at once if it never has to wait: those that were answered
-// in the last period, and the one that it's sending.
-fn most_counted(period: Duration, pace: Duration) -> Int {
-  period.micros().ceil_div(max(pace, 1ms).micros()) + 1
-}
-
-// How many more requests the client's own limit allows within the firm's window.
-fn Lane.allowance(self) -> Int {
-  periods = @share.limit.seconds.ceil_div(@own.limit.seconds)
-  if periods == 1 { @own.room() } else { @own.limit.requests * periods - @share.used() }
-}
-
-// Its last request failed, it's paused, its answer is overdue, or it has used up a limit of its own
-// that lasts at least as long as the firm's.
-spec fn Lane.is_blocked(self, now: MonotonicTime) -> Bool {
-  @failures > 0
-    or @paused_until > now
-    or (@sent_at is some(sent) and sent + 2s + @speed.average * 2 <= now)
-    or (@own.used() >= @own.limit.requests and @own.limit.seconds >= @share.limit.seconds)
-}
-
-// The most that it could use of the firm's window: no more than it needs, or than its limit allows.
-spec fn Lane.could_use(self, now: MonotonicTime) -> Int {
-  claim result >= 0
-
-  own = @own.limit
-  firm = @share.limit
-  allowed = if own.seconds >= firm.seconds {
-    own.requests - @own.used()
-  } else {
-    own.requests * firm.seconds.ceil_div(own.seconds) - @share.used()
-  }
-
-  if allowed <= 0 or @is_blocked(now) { return 0 }
-  match @need {
-    :requests(left) => min(max(left - @own.in_flight, 0), allowed)
-    :sizing | :recount(_) | :recheck => allowed
-    :deferred_recheck | :nothing => 0
-  }
 }
 
 pub type Schedule {
