@@ -10,6 +10,7 @@ import json { Json }
 import time { YearMonth }
 import xxh
 import ./ledger { Entry, Ledger, Totals, VerifiedMonth }
+import ./saved_file
 
 pub type Archive {
   client: Text,
@@ -45,19 +46,9 @@ pub fn Archive.new(folder: Path, client: Str, first: YearMonth, last: YearMonth)
   }
 }
 
-// A damaged file counts as missing, since the service can send all of it again.
-pub fn load<T: Json + Owned>(file: Path) -> T? {
-  contents = try read_if_saved(file)
-  json.try_decode<T>(try contents.utf8())
-}
-
-fn read_if_saved(file: Path) -> List<u8>? {
-  io.read(file) catch io.Error { reason: :missing, .. } { return none }
-}
-
 // The month is verified again, in case the file has been altered.
 pub fn Archive.load_month(self, month: YearMonth) -> VerifiedMonth? {
-  contents = try read_if_saved("{@months_folder}/{month.text()}.json")
+  contents = try saved_file.read("{@months_folder}/{month.text()}.json")
 
   // If unknown names were skipped, damage to the checksum's would pass for an earlier build's file.
   SavedMonth { totals, entries, checksum } = json.decode_strict<SavedMonth>(contents) catch _ {
@@ -84,7 +75,9 @@ pub fn Archive.save_month(self, month: VerifiedMonth) {
   io.save("{@months_folder}/{month.totals.month.text()}.json", json.encode(saved))
 }
 
-pub fn Archive.load_totals(self) -> List<Totals>? { load<SavedTotals>(@totals_file)?.months }
+pub fn Archive.load_totals(self) -> List<Totals>? {
+  saved_file.load<SavedTotals>(@totals_file)?.months
+}
 
 // If the totals have changed, the ledger is no longer complete, so it's removed first.
 pub fn Archive.save_totals(self, latest: [Totals]) {
@@ -96,7 +89,9 @@ pub fn Archive.save_totals(self, latest: [Totals]) {
   io.save(@totals_file, json.encode(SavedTotals { months: copy latest }))
 }
 
-pub fn Archive.load_matched_at(self) -> Moment? { load<SavedTotals>(@totals_file)?.matched_at }
+pub fn Archive.load_matched_at(self) -> Moment? {
+  saved_file.load<SavedTotals>(@totals_file)?.matched_at
+}
 
 // Records that the ledger matched the service's `latest` totals, until `save_totals` gets others.
 pub fn Archive.save_matched_at(self, latest: [Totals], matched_at: Moment) {
@@ -122,13 +117,13 @@ pub fn Archive.save_ledger(self, latest: [Totals]) -> Ledger? {
 // The ledger's file doesn't have each cell exactly, so the entries come from the saved months.
 // Returns none unless those still give the rows that the file has.
 pub fn Archive.load_ledger(self) -> Ledger? {
-  SavedTotals { months, leftovers, .. } = try load<SavedTotals>(@totals_file)
+  SavedTotals { months, leftovers, .. } = try saved_file.load<SavedTotals>(@totals_file)
   if leftovers is some(known) and @leftovers(months).any(found => not known.has(found)) {
     return none
   }
 
   saved = try @assemble(months)
-  contents = try read_if_saved(@ledger_file)
+  contents = try saved_file.read(@ledger_file)
   rows = csv.rows(try contents.utf8(), ',') catch _ { return none }
   expected = csv.rows(saved.to_csv(), ',') catch _ { panic("a ledger is written as valid CSV") }
   if rows == expected { saved } else { none }

@@ -2,8 +2,8 @@
 // size serves all clients, and is saved for the next run.
 import io
 import json { Json }
-import ./archive
 import ./quota { Positive }
+import ./saved_file
 
 pub type PageSize {
   file: Path,
@@ -19,7 +19,7 @@ SavedPageSize is Json { is_saved = true }
 
 pub fn PageSize.new(folder: Path, asked: Positive) -> PageSize {
   file: Path = "{folder}/page-size.json"
-  PageSize { file, asked, learned: archive.load<SavedPageSize>(file)?.entries }
+  PageSize { file, asked, learned: saved_file.load<SavedPageSize>(file)?.entries }
 }
 
 // The size by which requests are reckoned.

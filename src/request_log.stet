@@ -3,6 +3,7 @@
 import io
 import json { Json }
 import time
+import ./saved_file
 
 pub data Record { at: Moment, event: Event }
 
@@ -70,7 +71,7 @@ pub fn RequestLog.recover(self, now: Moment, request_lifetime: Duration) -> List
 }
 
 fn RequestLog.read(self) -> List<Record> {
-  contents = io.read(@file) catch io.Error { reason: :missing, .. } { return [] }
+  contents = saved_file.read(@file) else return []
 
   // A crash can tear the last line, and then its request was never sent.
   contents.split('\n').filter_map(line => json.try_decode<Record>(line.utf8_lossy()))
