@@ -26,10 +26,10 @@ data SavedMonth {
   checksum: Text? = none,  // earlier builds saved none
 }
 
-data SavedTotals {
+pub data SavedTotals {
   months: List<Totals>,
-  matched_at: Moment? = none,
-  leftovers: List<Totals>? = none,  // as they were at that time, if the build recorded them
+  matched_at: Moment? = none,       // when the ledger was last found to match the service's
+  leftovers: List<Totals>? = none,  // see `has_refilled_month`
 }
 
 SavedMonth is Json { is_saved = true }
@@ -75,34 +75,22 @@ pub fn Archive.save_month(self, month: VerifiedMonth) {
   io.save("{@months_folder}/{month.totals.month.text()}.json", json.encode(saved))
 }
 
-pub fn Archive.load_totals(self) -> List<Totals>? {
-  saved_file.load<SavedTotals>(@totals_file)?.months
-}
+pub fn Archive.load_totals(self) -> SavedTotals? { saved_file.load<SavedTotals>(@totals_file) }
 
 // If the totals have changed, the ledger is no longer complete, so it's removed first.
 pub fn Archive.save_totals(self, latest: [Totals]) {
   claim before io.save(_, _, _) { io.remove returned _ }
 
-  if @load_totals() is some(saved) and saved == latest { return }
+  if @load_totals() is some(saved) and saved.months == latest { return }
   io.remove(@ledger_file)
   io.make_folders(@months_folder)
   io.save(@totals_file, json.encode(SavedTotals { months: copy latest }))
-}
-
-pub fn Archive.load_matched_at(self) -> Moment? {
-  saved_file.load<SavedTotals>(@totals_file)?.matched_at
 }
 
 // Records that the ledger matched the service's `latest` totals, until `save_totals` gets others.
 pub fn Archive.save_matched_at(self, latest: [Totals], matched_at: Moment) {
   saved = SavedTotals { months: copy latest, matched_at, leftovers: @leftovers(latest) }
   io.save(@totals_file, json.encode(saved))
-}
-
-// What's saved for the months that are empty in `latest`. An emptied month keeps its old file, so
-// only a new one shows that another plan has found entries there.
-fn Archive.leftovers(self, latest: [Totals]) -> List<Totals> {
-  latest.filter(totals => totals.is_empty()).filter_map(totals => @load_month(totals.month)?.totals)
 }
 
 pub fn Archive.has_ledger(self) -> Bool { io.exists(@ledger_file) }
@@ -114,19 +102,35 @@ pub fn Archive.save_ledger(self, latest: [Totals]) -> Ledger? {
   complete
 }
 
-// The ledger's file doesn't have each cell exactly, so the entries come from the saved months.
-// Returns none unless those still give the rows that the file has.
-pub fn Archive.load_ledger(self) -> Ledger? {
-  SavedTotals { months, leftovers, .. } = try saved_file.load<SavedTotals>(@totals_file)
-  if leftovers is some(known) and @leftovers(months).any(found => not known.has(found)) {
-    return none
-  }
+pub data SavedLedger { ledger: Ledger, matched_at: Moment? }
 
-  saved = try @assemble(months)
+// The ledger's file doesn't have each cell exactly, so the entries come from the saved months.
+// Returns none unless those are still as they were, and give the rows that the file has.
+pub fn Archive.load_ledger(self) -> SavedLedger? {
+  totals = try @load_totals()
+  if @has_refilled_month(since: totals) { return none }
+
+  saved = try @assemble(totals.months)
   contents = try saved_file.read(@ledger_file)
   rows = csv.rows(try contents.utf8(), ',') catch _ { return none }
   expected = csv.rows(saved.to_csv(), ',') catch _ { panic("a ledger is written as valid CSV") }
-  if rows == expected { saved } else { none }
+  if rows == expected { SavedLedger { ledger: saved, matched_at: totals.matched_at } } else { none }
+}
+
+// Whether another plan has read entries for a month that's empty in this ledger.
+//
+// `assemble` can't tell, since an empty month is never read, and has no file to compare. Nor is it
+// enough to find a file for it, since a month that's emptied keeps its old one: a *leftover*. So
+// the leftovers are recorded whenever the ledger matches, and any other such file must be newer.
+// Builds without sign-offs recorded none, and then there's no telling.
+fn Archive.has_refilled_month(self, since: SavedTotals) -> Bool {
+  known = since.leftovers else return false
+  @leftovers(since.months).any(found => not known.has(found))
+}
+
+// The totals of whatever is saved for the months that are empty in `latest`.
+fn Archive.leftovers(self, latest: [Totals]) -> List<Totals> {
+  latest.filter(totals => totals.is_empty()).filter_map(totals => @load_month(totals.month)?.totals)
 }
 
 // Puts the ledger together from the saved months. Returns none if they don't match `latest`.

@@ -27,7 +27,7 @@ test "a ledger lasts until the totals change" {
   archive.save_totals(latest_totals(revision: 1))
   expect archive.save_ledger(latest_totals(revision: 1)) is none
   expect not archive.has_ledger()
-  expect archive.load_totals() == latest_totals(revision: 1)
+  expect archive.load_totals()?.months == latest_totals(revision: 1)
 }
 
 test "a month that was damaged or altered on the disk is no longer verified" {
@@ -113,7 +113,7 @@ test "a ledger reads back exactly, whatever its cells hold" (id: Text, account: 
   archive.save_month(ledger.verify(totals, entries) else panic("these totals are the entries' own"))
   expect archive.load_ledger() is none
   expect archive.save_ledger([totals]) is not none
-  expect archive.load_ledger() is some(saved) and saved.months[0].entries == entries
+  expect archive.load_ledger() is some(saved) and saved.ledger.months[0].entries == entries
 }
 
 test "a ledger doesn't read back once it, its months or its totals have been altered" {

@@ -57,8 +57,9 @@ pub fn Job.new(plan: Plan, client: Client, folder: Path, run_start: Moment) -> J
 
 fn Job.resume(edit self, plan: Plan) {
   verified = plan.months().filter_map(month => @archive.load_month(month)?.totals)
-  @pull = Pull(@archive.load_totals(), verified)
-  @matched_at = @archive.load_matched_at()
+  saved = @archive.load_totals()
+  @pull = Pull(saved?.months, verified)
+  @matched_at = saved?.matched_at
   if @archive.has_ledger() { @state = :unconfirmed }
 }
 
