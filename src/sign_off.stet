@@ -79,16 +79,32 @@ pub fn SignOffFile.load(self) -> SignOff {
   }
 
   contents = io.read(@file) catch e {
-    if e.reason is not :missing { fail Unusable.unreadable(e) }
-
-    // A link to nothing reads as missing too, whether it's the folder or the file.
-    is_unreachable = is_broken_link(@folder) catch _ { fail Unusable.unreadable(e) }
-    if is_unreachable { fail Unusable.broken_link(@folder.display()) }
-    if (io.exists(@file) catch _ { true }) { fail Unusable.unreadable(e) }
+    if @fault_behind(e) is some(fault) { fail fault }
     return SignOff { months: Map() }
   }
 
   parse(contents) else fail Unusable.damaged(@file.display())
+}
+
+// Says why the file couldn't be read, or returns none if the client has never been signed off.
+fn SignOffFile.fault_behind(self, read_error: io.Error) -> Unusable? {
+  // A check that fails leaves the sign-off unreadable. Its own error is dropped, since it may be
+  // about the folder, and the read's error names the file that the user is told to restore.
+  unreadable = Unusable.unreadable(read_error)
+  if read_error.reason is not :missing { return unreadable }
+  match (@explain_absence() catch _ { return unreadable }) {
+    :never_saved => none
+    :broken_folder_link => :broken_link(@folder.display())
+    :broken_file_link => unreadable
+  }
+}
+
+// A link to nothing reads as missing too, whether it's the folder or the file.
+type Absence = never_saved | broken_folder_link | broken_file_link
+
+fn SignOffFile.explain_absence(self) -> Absence {
+  if is_broken_link(@folder) { return :broken_folder_link }
+  if io.exists(@file) { :broken_file_link } else { :never_saved }
 }
 
 // In the other order, a folder that another run made between the two would look like one.
