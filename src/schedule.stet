@@ -219,10 +219,10 @@ pub fn Schedule.end_in_success(edit self, client: Size, answered_at: MonotonicTi
   claim @has_counted(client, answered_at, since: old self)
 
   edit lane = @lanes[client]
-  taken = answered_at - (lane.sent_at else panic("only a turn that was started can end"))
-  lane.speed.note_answer(taken)
+  sent_at = lane.sent_at else panic("only a turn that was started can end")
+  lane.speed.note_answer(sent_at, answered_at)
   lane.failures = 0
-  @speed.note_answer(taken)
+  @speed.note_answer(answered_at - sent_at)
   @end_turn(client, answered_at)
 }
 

@@ -1,6 +1,6 @@
 // How fast the service answers. Three things depend on that, and each has its own measure.
 //
-//     when an answer is overdue       `patience`        goes by the client's average
+//     when an answer is overdue       `overdue_at`      goes by the client's average
 //     how much room a client keeps    `time_for_room`   goes by its pace, or the quickest answer
 //     when a client will be finished  `time_to_expect`  goes by its average, or the service's
 //
@@ -34,15 +34,17 @@ pub type ClientSpeed {
 
 pub fn ClientSpeed.new() -> ClientSpeed { ClientSpeed {} }
 
-pub fn ClientSpeed.note_answer(edit self, taken: Duration) {
-  was_overdue = taken >= @patience()
+pub fn ClientSpeed.note_answer(edit self, sent_at: MonotonicTime, answered_at: MonotonicTime) {
+  taken = answered_at - sent_at
+  was_overdue = @overdue_at(sent_at) <= answered_at
   @answered = if @answered is :nothing { :first_totals } else { :more }
   @average = moving_average(@average, taken)
   if @answered is :more or was_overdue { @pace = min(taken, @average) }
 }
 
-// An answer that takes this long is overdue.
-pub fn ClientSpeed.patience(self) -> Duration { 2s + @average * 2 }
+pub fn ClientSpeed.overdue_at(self, sent_at: MonotonicTime) -> MonotonicTime {
+  sent_at + 2s + @average * 2
+}
 
 // This errs on the quick side, since a client that keeps too little room may lose a whole window.
 // But if each client with no pace were taken to be instant, each could keep all the room, and a

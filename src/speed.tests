@@ -2,8 +2,9 @@
 fn speeds_after(times: [Duration]) -> (ClientSpeed, ServiceSpeed) {
   var client = ClientSpeed(), service = ServiceSpeed()
   service.note_answer(100ms)
+  now = Clock.monotonic()
   for taken in times {
-    client.note_answer(taken)
+    client.note_answer(now, now + taken)
     service.note_answer(taken)
   }
 
@@ -13,7 +14,8 @@ fn speeds_after(times: [Duration]) -> (ClientSpeed, ServiceSpeed) {
 test "a client's first totals are no guide to its pages" {
   (client, service) = speeds_after([1700ms])
   expect client.time_for_room(service) == 100ms and client.time_to_expect(service) == 500ms
-  expect client.patience() == 5400ms
+  now = Clock.monotonic()
+  expect client.overdue_at(now) == now + 5400ms
 }
 
 test "first totals that were overdue set the pace, but not the forecast" {

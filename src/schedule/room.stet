@@ -27,7 +27,7 @@ pub fn Lane.is_stalled(self, now: MonotonicTime) -> Bool {
   @failures > 0 or @paused_until > now or (@overdue_at() is some(at) and at <= now)
 }
 
-fn Lane.overdue_at(self) -> MonotonicTime? { @sent_at.map(sent => sent + @speed.patience()) }
+fn Lane.overdue_at(self) -> MonotonicTime? { @sent_at.map(sent => @speed.overdue_at(sent)) }
 
 // How many more of its requests would count at once if it never had to wait.
 fn Lane.room_by_speed(self, service: ServiceSpeed) -> Int {
