@@ -1,4 +1,4 @@
-#!/usr/bin/env python3
+#!/usr/bin/env -S python3 -B
 # Asking again won't make a certificate acceptable, so each client is stuck at its first try. It
 # takes real sockets to show, since the fakes have no TLS.
 import os
@@ -9,9 +9,8 @@ import subprocess
 import sys
 import threading
 
-sys.dont_write_bytecode = True
-sys.path.insert(0, str(pathlib.Path(__file__).resolve().parent.parent / "demo"))
-import service as demo
+import harness
+from harness import demo
 
 if not shutil.which("openssl"):
     pathlib.Path(os.environ["SKIP_FILE"]).write_text("it needs openssl to make a certificate")
@@ -24,28 +23,13 @@ context.load_cert_chain("cert.pem", "key.pem")
 
 demo.CLIENTS = ["acme", "birch"]
 
-port = int(os.environ["PORT"])
-books = demo.Server(("127.0.0.1", port), demo.Handler)
-books.service = demo.start([port + 1])
+books = demo.Server(("127.0.0.1", harness.BOOKS_PORT), demo.Handler)
+books.service = harness.serve(ports=[harness.TOKEN_PORT])
 books.socket = context.wrap_socket(books.socket, server_side=True)
 threading.Thread(target=books.serve_forever, daemon=True).start()
-demo.write_plan("plan.json")
-settings = {
-    "BOOKS_URL": f"https://127.0.0.1:{port}",
-    "TOKEN_URL": f"http://127.0.0.1:{port + 1}/token",
-    "TOKEN_CLIENT_ID": "firm",
-    "TOKEN_CLIENT_SECRET": "placeholder",
-}
-run = subprocess.run(
-    [os.environ["PROGRAM"], "plan.json", "books", "--for", "10s"],
-    env={**os.environ, **settings},
-    capture_output=True,
-    text=True,
-    timeout=120,
-)
 
-assert run.returncode == 3, run.stderr
-for row in run.stdout.splitlines()[-2:]:
-    assert "certificate" in row.partition("stuck: ")[2], run.stdout
-logged = pathlib.Path("books/requests.jsonl").read_text().splitlines()
-assert len(logged) == 2, logged
+over_tls = {**harness.ENVIRONMENT, "BOOKS_URL": f"https://127.0.0.1:{harness.BOOKS_PORT}"}
+output, _ = harness.run("--for", "10s", env=over_tls, exit_code=3)
+for row in output.splitlines()[-2:]:
+    assert "certificate" in row.partition("stuck: ")[2], output
+assert harness.requests_logged() == 2

@@ -1,14 +1,8 @@
-#!/usr/bin/env python3
+#!/usr/bin/env -S python3 -B
 # A 429 asks for its wait in the headers, which count even if its body then breaks off. It takes
 # real sockets to show, since the fakes always send a whole body.
-import os
-import pathlib
-import subprocess
-import sys
-
-sys.dont_write_bytecode = True
-sys.path.insert(0, str(pathlib.Path(__file__).resolve().parent.parent / "demo"))
-import service as demo
+import harness
+from harness import demo
 
 asked = []  # the client of each request, or "token"
 
@@ -30,17 +24,8 @@ class CuttingHandler(demo.Handler):
 demo.Handler = CuttingHandler
 demo.CLIENTS, demo.MONTHS = ["acme", "birch"], ["2026-01"]
 demo.FIRM_LIMIT = 1
-
-port = int(os.environ["PORT"])
-service = demo.start([port, port + 1])
+service = harness.serve()
 service.admits = lambda client: True  # The cases would share a window.
-demo.write_plan("plan.json")
-settings = {
-    "BOOKS_URL": f"http://127.0.0.1:{port}",
-    "TOKEN_URL": f"http://127.0.0.1:{port + 1}/token",
-    "TOKEN_CLIENT_ID": "firm",
-    "TOKEN_CLIENT_SECRET": "placeholder",
-}
 
 for refused, scope, expected in [
     ("acme", "client", ["acme", "birch", "birch", "birch", "birch"]),
@@ -48,13 +33,6 @@ for refused, scope, expected in [
     ("token", "firm", []),
 ]:
     asked.clear()
-    run = subprocess.run(
-        [os.environ["PROGRAM"], "plan.json", f"{refused}-{scope}", "--for", "60s"],
-        env={**os.environ, **settings},
-        capture_output=True,
-        text=True,
-        timeout=120,
-    )
-
+    harness.run("--for", "60s", folder=f"{refused}-{scope}", exit_code=1)
     assert [who for who in asked if who != "token"] == expected, asked
-    assert asked.count(refused) == 1 and run.returncode == 1, run.stderr
+    assert asked.count(refused) == 1, asked

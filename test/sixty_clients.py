@@ -1,40 +1,21 @@
-#!/usr/bin/env python3
+#!/usr/bin/env -S python3 -B
 # Pulls a year of sixty clients' books with the built program, over real sockets and in real time.
 import csv
 import decimal
-import os
 import pathlib
-import subprocess
-import sys
 
-sys.dont_write_bytecode = True
-sys.path.insert(0, str(pathlib.Path(__file__).resolve().parent.parent / "demo"))
-import service as demo
+import harness
+from harness import demo
 
-port = int(os.environ["PORT"])
-service = demo.start([port, port + 1])
-demo.write_plan("plan.json")
-settings = {
-    "BOOKS_URL": f"http://127.0.0.1:{port}",
-    "TOKEN_URL": f"http://127.0.0.1:{port + 1}/token",
-    "TOKEN_CLIENT_ID": "firm",
-    "TOKEN_CLIENT_SECRET": "placeholder",
-}
-run = subprocess.run(
-    [os.environ["PROGRAM"], "plan.json", "books"],
-    env={**os.environ, **settings},
-    capture_output=True,
-    text=True,
-    timeout=240,
-)
+service = harness.serve()
+output, log = harness.run(exit_code=3, timeout=240)
 
-assert run.returncode == 3, run.stderr
-assert "59 of 60 complete" in run.stdout, run.stdout
+assert "59 of 60 complete" in output, output
 assert service.over_limit == 0
 assert len(service.token_expiries) > 1
 assert {key: n for key, n in service.reads.items() if n != 1} == {(demo.EDITED, "2026-03"): 2}
 
-finished = [line.split()[0] for line in run.stderr.splitlines() if line.endswith("is complete")]
+finished = [line.split()[0] for line in log.splitlines() if line.endswith("is complete")]
 assert max(finished[:10]) < min(finished[-10:]), finished
 
 ledgers = pathlib.Path("books/ledgers/2026-01_2026-12")

@@ -1,18 +1,12 @@
-#!/usr/bin/env python3
+#!/usr/bin/env -S python3 -B
 # Signs off a year of sixty large clients with the built program, and times what follows.
 import csv
 import decimal
 import io
-import json
-import os
-import pathlib
-import subprocess
-import sys
 import time
 
-sys.dont_write_bytecode = True
-sys.path.insert(0, str(pathlib.Path(__file__).resolve().parent.parent / "demo"))
-import service as demo
+import harness
+from harness import demo
 
 demo.FIRM_LIMIT = demo.CLIENT_LIMIT = 100_000
 demo.ENTRIES_PER_MONTH = 2000
@@ -23,55 +17,36 @@ demo.entries = lambda client, month, revision: [
     {**entry, "debit_cents": entry["debit_cents"] + revision}
     for entry in first_entries(client, month, 0)
 ]
-
-port = int(os.environ["PORT"])
-service = demo.start([port, port + 1])
-demo.write_plan("plan.json")
-plan = pathlib.Path("plan.json")
-plan.write_text(json.dumps({**json.loads(plan.read_text()), "page_size": 2000}))
-settings = {
-    "BOOKS_URL": f"http://127.0.0.1:{port}",
-    "TOKEN_URL": f"http://127.0.0.1:{port + 1}/token",
-    "TOKEN_CLIENT_ID": "firm",
-    "TOKEN_CLIENT_SECRET": "placeholder",
-}
+service = harness.serve(page_size=2000)
 
 
-def run(*options, exit_code, within=240):
+def timed_run(*options, exit_code, within=240):
     """Only a pull is given the four variables."""
     start = time.monotonic()
-    done = subprocess.run(
-        [os.environ["PROGRAM"], "plan.json", "books", *options],
-        env={} if options else settings,
-        capture_output=True,
-        text=True,
-        timeout=240,
-    )
+    env = {} if options else harness.ENVIRONMENT
+    output, _ = harness.run(*options, env=env, exit_code=exit_code, timeout=240)
     seconds = time.monotonic() - start
-    assert done.returncode == exit_code, done.stderr
     assert seconds < within, (options, seconds)
-    return done.stdout
+    return output
 
 
-def requests_logged():
-    return len(pathlib.Path("books/requests.jsonl").read_text().splitlines())
-
-
-run(exit_code=0)
+timed_run(exit_code=0)
 for client in demo.CLIENTS:
-    assert run("--sign-off", client, exit_code=0) == f"{client}: signed off 2026-01 to 2026-12\n"
+    said = timed_run("--sign-off", client, exit_code=0)
+    assert said == f"{client}: signed off 2026-01 to 2026-12\n"
 
-earlier = requests_logged()
-table = run(exit_code=0, within=10).splitlines()[-60:]
+earlier = harness.requests_logged()
+table = timed_run(exit_code=0, within=10).splitlines()[-60:]
 assert all(row.endswith("complete, signed-off months unchanged") for row in table), table
-assert requests_logged() - earlier == 60
+assert harness.requests_logged() - earlier == 60
 
 edited = demo.CLIENTS[7]
 for month in demo.MONTHS:
     service.revisions[edited, month] = 1
-assert "0 added, 0 removed, 24000 edited" in run(exit_code=4)
+assert "0 added, 0 removed, 24000 edited" in timed_run(exit_code=4)
 
-rows = list(csv.DictReader(io.StringIO(run("--changes", edited, exit_code=4, within=5))))
+listing = timed_run("--changes", edited, exit_code=4, within=5)
+rows = list(csv.DictReader(io.StringIO(listing)))
 assert [(row["change"], row["id"]) for row in rows] == [
     (change, id)
     for month in demo.MONTHS
@@ -80,5 +55,6 @@ assert [(row["change"], row["id"]) for row in rows] == [
 ]
 assert len(rows) == 48_000
 
-rows = csv.DictReader(io.StringIO(run("--changes", edited, "--by-account", exit_code=4, within=5)))
+listing = timed_run("--changes", edited, "--by-account", exit_code=4, within=5)
+rows = csv.DictReader(io.StringIO(listing))
 assert sum(decimal.Decimal(row["debit"]) for row in rows) == decimal.Decimal("240.00")
