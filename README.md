@@ -1,14 +1,15 @@
 # Month End Under Quota
 
-Pulls many clients' ledgers from one bookkeeping service, under a request limit for each client and
-another for the whole firm. It finishes the earliest deadlines first, checks each month against the
-service's totals, rereads the months that were edited meanwhile, and says when to expect the rest.
-Once a ledger has been signed off, it also shows what the client has changed since.
+This command is for an accounting firm that needs fresh ledgers for many clients at month end. It
+pulls them from one bookkeeping service, which limits the requests for each client and for the whole
+firm. It finishes the earliest deadlines first, checks every month against the service's totals, and
+says when to expect the rest. Once you've signed off a ledger, it also shows what the client has
+changed since.
 
 ## Try it
 
-demo/service.py stands in for both servers, and writes a plan for its sixty clients. One of them has
-withdrawn access, so this ends with 59 ledgers in tmp/books/ledgers/, after about 20 seconds.
+demo/service.py stands in for the service and its token server, and writes a plan for sixty clients.
+Run this from the project's folder. Once it's built, the pull takes about 20 seconds.
 
     stet build
     python3 demo/service.py tmp/plan.json &
@@ -18,10 +19,21 @@ withdrawn access, so this ends with 59 ledgers in tmp/books/ledgers/, after abou
     tmp/main tmp/plan.json tmp/books
     kill $!
 
-## Use it
+It soon prints a table that begins like this, with your own times.
 
-A pull takes `PLAN FOLDER`, and the four variables above. A plan looks like this, and may also
-have a `page_size`, which is 100 by default.
+    0 of 60 complete at 2027-01-08T20:27:11Z
+    CLIENT     DEADLINE              REQUESTS  STATUS
+    client-01  2027-01-08T21:27:10Z        24  expected 2027-01-08T20:27:14Z
+    client-02  2027-01-08T22:27:10Z         -  stuck: the service refused it with status 403
+    client-03  2027-01-08T23:27:10Z        24  expected 2027-01-08T20:27:14Z
+
+`client-02` has withdrawn the firm's access, so the last table says `59 of 60 complete`, and the
+exit code is 3. The other clients' ledgers are in tmp/books/ledgers/2026-01_2026-12/.
+
+## Pull your ledgers
+
+First write a plan, which gives the months, the service's two limits and each client's deadline. It
+may also have a `page_size`, which is how many entries to ask for at once, and is 100 by default.
 
     {
       "first_month": "2026-01",
@@ -34,75 +46,47 @@ have a `page_size`, which is 100 by default.
       ]
     }
 
-It prints a table of the clients once it has their record counts, about every ten minutes while it
-works, and at the end. Each is `complete`, `stuck` with a reason, or has a count of the requests left
-and the time when it's `expected`, with `(late)` if that's past its deadline.
+Then set the four variables, as in the demo, to your servers' addresses and the firm's credentials.
+Run `tmp/main PLAN FOLDER`, and use the same folder every time. Each complete ledger is saved there
+as a CSV file, such as `ledgers/2026-01_2026-12/acme.csv`.
 
-The service may send fewer entries than `page_size`. A page is short if it isn't empty, has fewer
-entries than were asked for, and leaves its month unfinished. From a run's first short page on, the
-requests left and the forecasts go by the largest page that the run has received, and the table is
-printed again if that lowers the size. One size serves all clients, and **forecasts may be early
-until it's known**. The next run on the folder starts from that size, or `page_size` if that's
-smaller, and a larger page raises it. Each request still asks for `page_size`.
+With `--for 30m` it stops sending after that long, or sooner if no more quota will come by then.
+It's also safe to kill. Run it again to carry on, or to bring the ledgers up to date. It only reads
+the months that it lacks, or that have changed.
 
-With `--for 30m` it stops sending after that long, or sooner if no more quota will come by then. It's
-also safe to kill. Run it again on the same folder to carry on, or to bring the ledgers up to date.
-A restart keeps only whole verified months, so **`--for` has to leave time for the largest month**.
-Otherwise each run starts that month again, and none finishes it.
+The table is printed once the clients' record counts are in, about every ten minutes, and at the
+end. REQUESTS is how many a client still needs, or `?` if that isn't known yet. Times are in UTC.
 
-A saved ledger is rechecked in its turn by deadline, and its edited months are then reread. But so
-that short runs in quick succession get on with the rest, one that was found to match the service's
-totals less than ten minutes before the run started is rechecked last. If that time is unknown or in
-the future, the ledger goes by deadline. So does a client that has an earlier run's counts but no
-ledger, and its quota is kept until this run has its totals, in case its books have grown.
-
-Each month is saved with a checksum. If its file is damaged, even so that it still adds up, the next
-pull reads that month again. This guards against accidents, and not forgery. **Months that an
-earlier version saved without a checksum are used as they are**, so damage to one that still adds up
-can get into a ledger or a sign-off. To have them read again, delete `FOLDER/months/`.
-
-A complete ledger is saved as `FOLDER/ledgers/2026-01_2026-12/acme.csv`. The rest of the folder
-holds the verified months, the sign-offs, the page size, a log of recent requests and two lock
-files. A ledger for another period is kept as a record, and is only brought up to date by a plan for
-that period.
-
-Ledgers are plain UTF-8, for other programs. A cell that a spreadsheet would run as a formula gets a
-leading `'`, and so does such a part of a cell that follows a comma, a semicolon, a tab or a line
-break. In a spreadsheet, import the ids and accounts as text.
-
-Requests are counted for each folder, so **a firm should use just one**. Every run keeps the logged
-requests for a day and 30 s, or for its plan's longest period and 30 s if that's more. So a limit
-with a period of up to a day holds whatever plans are run in between. A longer one may be exceeded
-if a plan with shorter periods has dropped requests from the log.
+| Status | Meaning |
+|-|-|
+| `complete` | The ledger is saved, and matches the service's totals to the cent. |
+| `expected TIME` | It should be complete then. `(late)` follows if that's past its deadline. |
+| `expected after TIME` | It won't be complete before then, and how much longer it takes isn't known. |
+| `saved earlier, recheck expected TIME` | An earlier run saved a ledger, which this run has yet to check. |
+| `stuck: REASON` | This run has given it up. Mend the cause, and run the command again. |
 
 | Exit code | Meaning |
 |-|-|
 | 0 | Every ledger is complete, and no signed-off month of the period has changed. |
 | 1 | Time ran out. Run it again for the rest. |
-| 2 | It couldn't start: a bad option, plan, setting or folder, or another run is in its way. |
+| 2 | It couldn't start, because of a bad option, plan, setting or folder, or another run. |
 | 3 | A client is stuck, or it couldn't get a token or log its requests. |
 | 4 | Every ledger is complete, but one has changed since its sign-off. |
 
 ## Sign off a ledger
 
-    tmp/main PLAN FOLDER --sign-off acme
-    tmp/main PLAN FOLDER --changes acme
-    tmp/main PLAN FOLDER --changes acme --by-account
+    tmp/main tmp/plan.json tmp/books --sign-off client-01
+    tmp/main tmp/plan.json tmp/books --changes client-01
+    tmp/main tmp/plan.json tmp/books --changes client-01 --by-account
 
 `--sign-off` records the client's saved ledger as the one that you work from, and counts any changes
-that this accepts. Each of the plan's months, empty or not, takes the place of its earlier sign-off,
-and other months keep theirs. A sign-off serves every plan on the folder.
-
-A pull then shows a complete client that has a signed-off month in the period as
+that this accepts. From then on, a pull shows that client as
 `complete, signed-off months unchanged`, or as
-`complete, changed since sign-off: 2 added, 1 removed, 2 edited`. Its tables and exit code go by
-each client's sign-off **as it was when that client became complete**, so signing off afterwards
-shows in the next pull.
+`complete, changed since sign-off: 2 added, 1 removed, 2 edited`. A sign-off can't be fetched again,
+so **back up `FOLDER/sign-offs/`**.
 
-`--changes` compares the saved ledger with the sign-off, in those of the plan's months that have
-one. It exits 4 if there's a change, and else 0. Entries are matched by month and id, so one that
-moves to another month is removed and added. A new revision or order alone is no change. Rows go by
-month and then by the id's bytes, with cells as in a ledger, and each ends in a line feed.
+`--changes` lists how the saved ledger differs from the sign-off. It exits 4 if there's a change,
+and otherwise 0. An edited entry has two rows.
 
     change,id,date,account,memo,debit,credit
     removed,e10,2026-01-20,Bank,January,0.00,50.00
@@ -110,49 +94,179 @@ month and then by the id's bytes, with cells as in a ledger, and each ends in a 
     now,e9,2026-01-20,Office,January,50.00,0.00
     added,e10,2026-02-01,Bank,January,0.00,50.00
 
-With `--by-account` it prints `month,account,debit,credit` instead: the saved sums minus the
-signed-off sums, by month and then by the account's bytes, leaving out rows where both are zero. The
-exit code is the same.
+With `--by-account` it prints `month,account,debit,credit` instead, with the saved sums minus the
+signed-off sums. The exit code is the same.
 
-Neither command sends anything or needs the four variables, so **they're only as fresh as the last
-pull**. Each says on standard error when the ledger last matched the service's totals, or that this
-is unknown. Each refuses, with exit 2, a reason and no output, if:
+Neither command sends anything or needs the four variables, so they're only as fresh as the last
+pull. Each says on standard error when the ledger last matched the service's totals, or that this is
+unknown. You can use them on a client as soon as a running pull has said that it's complete or
+stuck.
 
-- the id isn't in the plan, or another run is working on that client;
-- the period has no saved ledger, or its months are no longer saved as they were, as when another
-  plan has reread one. Pull this plan again;
-- it's given with the other, or with `--for`.
+## Known limits
+
+### A ledger or a sign-off may be wrong
+
+- **A month that an earlier version saved without a checksum is used as it is,** so damage that
+  still adds up can get into a ledger. Delete `FOLDER/months/` to have every month read again.
+- **A sign-off has no checksum,** so damage to one that still adds up shows as a change. If a change
+  surprises you, compare the sign-off with your backup.
+- **A revision that comes back can leave a wrong ledger marked complete.** That takes an edit that's
+  made and undone while its month is being read. Ask the service whether its revisions can repeat,
+  and delete `FOLDER/months/ID/` to have a client that you doubt read again.
+- **`--sign-off` and `--changes` go on with an older ledger after another plan has seen a change,**
+  if the month was emptied, or that pull didn't get to reread it. So `--changes` can exit 0, and a
+  sign-off can have the old entries. Look at the time that they give, and pull this plan again first
+  if it's too old.
+- **Changing an id's case loses its sign-off and its count of requests,** on a disk that tells cases
+  apart. Always spell an id the same way.
+
+### A limit may be exceeded, or a wait cut short
+
+- **Requests are counted for each folder.** Give the firm just one. Other users of the quota only
+  show as 429s, so lower the plan's limits to leave them their share.
+- **A limit with a period of over a day may be exceeded** once a plan with shorter periods has
+  dropped requests from the log. Put that limit in every plan.
+- **It trusts this machine's clock.** Setting it forward between runs makes earlier requests and
+  waits look older, and a `Retry-After` that's a date is cut short if the service's clock is behind.
+  Keep both clocks right.
+- **A 429 isn't acted on until its body ends or times out,** so other clients may go on sending for
+  30 s. If the service often stalls like that, lower the plan's limits so that it sends no 429s.
+
+### A client may be late
+
+- **The most urgent client can lose a whole period of the firm's limit,** since the quota that it
+  isn't expected to need goes to the others. One failed request or slow answer can do that. So can
+  an edit during the pull, or getting smaller pages than the others. If a deadline is tight, pull
+  that client first with a plan of its own.
+- **A client that never answers holds up the rest under a small firm limit,** since each of its
+  requests takes up a place for 30 s more than a period. Take it out of the plan until it's mended.
+- **With slow answers under a limit per second, the whole pull can take about a third longer,**
+  since room that's kept for earlier deadlines is sometimes idle. Start earlier, or raise
+  `page_size` if the service allows it.
+- **Short runs may never finish.** A restart keeps only whole months, so `--for` has to leave time
+  for the largest one. Each run also rechecks the saved ledgers, so it may repeat the same rechecks
+  and never reach the last clients, and exit code 0 takes one run with quota for them all. Leave out
+  `--for`, or take the finished clients out of the plan.
+- **Only one pull works at a time,** even if it's just waiting an hour for one client. Stop it, and
+  start one whose plan has all the clients that you need.
+- **A mistaken `Retry-After` lasts for good,** even one of thirty years. Stop the pull, and delete
+  just that `client_pause` or `firm_pause` line from `FOLDER/requests.jsonl`.
+- **The first forecast can be far too early** if pages are slower than totals, or smaller than
+  `page_size`. Go by a later table, and set `page_size` to what the service really sends.
+- **Forecasts are slow for very large plans.** One takes about 1 s for 500 clients, and 12 s for
+  2,000. Split such a plan by deadline, and pull the parts in turn.
+
+### A run may stall or end early
+
+- **An outage of just over two minutes ends the pull,** with its clients stuck. If you leave a pull
+  overnight, have a script run it again when it exits 3.
+- **Nothing is sent while a token that's near its end is being replaced,** and a hung token server
+  can make `--for 2s` take 10 s. Allow for that in any time limit of your own.
+- **A 400 or a 403 from the token server ends the run,** even while the current token works. Check
+  the credentials, and run it again.
+- **A client can be given up over a revoked token without a new one being asked for.** That happens
+  if it was refused one token, and the next is revoked after it has worked for another client. Run
+  the command again, which gets a new token.
+- **`sign-offs` can't be a link to a place outside FOLDER.** Every client is then stuck, with advice
+  to restore a sign-off that may never have been made. Keep it inside, and copy it for a backup.
+- **A pull exits 101 if it can't write its standard output,** as on a full disk. The ledgers are
+  still saved, so send the output elsewhere and run it again.
+
+## What's proved, and what's only tested
+
+The compiler proves some rules for every input. The rest are tested, mostly against a fake service
+that keeps its own count of requests. Most of the proofs don't rule out a panic.
+
+**Limits.** It's proved that a request only goes out once it's been logged, and only if it fits both
+limits along with those that are counted, including the ones read from the log. It's also proved
+that a wait that's read from an answer is taken in full, and is logged or else the run stops
+sending. Noting the times, reading how long a wait is, and the log's surviving a crash are only
+tested.
+
+**Complete ledgers.** Each month's count and sums are checked on every run, and that check is proved
+exact. It's proved that a client is only complete once a ledger has been written that matches totals
+asked for after its last page, and that a pull chooses exit code 0 or 4 just when every client is
+complete. Parsing the answers, spotting a repeated entry and the CSV's contents are only tested.
+
+**Order.** It's proved that a client that could send now is never passed over for a later deadline,
+except for a new client's counts, or when it only needs the recheck of a ledger that matched in the
+ten minutes before the run. That enough quota is kept for the most urgent client to finish first is
+only tested.
+
+**Blocked clients.** It's proved that no quota is kept for a client that's failing, told to wait or
+overdue, and that an answer to one client changes no other's progress or discards their token. It
+only makes them all wait if it says that the firm is over its limit. That the others then finish
+promptly is only tested.
+
+**Restarts.** It's proved that each month is saved as soon as it's verified, or else its client is
+stuck, and that a run never sets out to read a month that it holds as verified and unchanged. That
+the next run finds those months after a crash, and notices a damaged one, is only tested.
+
+**Sign-offs.** It's proved that only `--sign-off` calls the code that saves one, that it saves one
+file once, and that adding a ledger to a sign-off replaces just that ledger's months. A sign-off is
+proved to count as missing only if nothing is found at its path and `sign-offs` isn't a broken link.
+The saved file's contents, and that a crash leaves all of the old months or all of the new, are only
+tested.
+
+**Changes.** It's proved that the changes found for a month turn its signed-off entries into exactly
+its saved ones, and include no unchanged entry. Its signed-off sums plus its differences by account
+are proved to equal the ledger's totals. How all that is printed, which account a difference goes
+to, and that a change gives exit code 4 are only tested.
+
+**Runs at the same time.** It's proved that a run locks its clients before it reads their files, and
+that a pull only releases one that's complete or stuck. That a lock keeps other runs out is only
+tested.
+
+Renewing tokens, learning the page size, the forecasts and the table are only tested.
+`stet prove --list-claims` lists exactly what's proved.
+
+## Reference
+
+### The folder
+
+Besides the ledgers, it holds the verified months, the sign-offs, the page size, a log of recent
+requests and two lock files. A ledger for another period is kept as a record, and is only brought up
+to date by a plan for that period.
+
+Ledgers are plain UTF-8, for other programs. A cell that a spreadsheet would run as a formula gets a
+leading `'`, and so does such a part of a cell that follows a comma, a semicolon, a tab or a line
+break. In a spreadsheet, import the ids and accounts as text.
+
+Each month is saved with a checksum, which guards against accidents and not forgery. If its file is
+damaged, the next pull reads that month again.
+
+### Sign-offs and changes
+
+A sign-off serves every plan on the folder. Each of the plan's months, empty or not, takes the place
+of its earlier sign-off, and other months keep theirs. A pull's tables and exit code go by each
+sign-off as it was when that client became complete, so signing off later shows in the next pull.
+
+`--changes` compares those of the plan's months that have a sign-off. Entries are matched by month
+and id, so one that moves to another month is removed and added. A new revision or order alone is no
+change. Rows go by month and then by the bytes of the id or account. They have cells as in a ledger,
+and end in a line feed. An account is left out if both of its differences are zero.
+
+Both commands refuse, with exit code 2, a reason and no output, in these cases:
+
+- The id isn't in the plan, or another run is working on that client.
+- The period has no saved ledger, or the ledger or its months are no longer saved as they were, as
+  when another plan has reread one. Pull this plan again.
+- The client's sign-off can't be read or no longer adds up. A pull then saves the ledger, and calls
+  that client stuck. Restore the file, or delete it and sign off again. If `sign-offs` is a broken
+  link, that goes for every client until the folder that it led to is back.
+- They're given together, or with `--for`.
 
 `--changes` also refuses if none of the plan's months is signed off, and `--by-account` is refused
 without it. So is any run that gives `--sign-off`, `--changes` or `--for` more than once.
 
-**Both go on with an older ledger after another plan has seen one of its months emptied**, since an
-empty month isn't reread. Signing that ledger off puts the month's old entries in the sign-off, so
-look at the time that it gives, and pull this plan again first if it's too old.
+### Runs at the same time
 
-A sign-off can't be fetched again, so **back up `FOLDER/sign-offs/`**, which has a file for each
-client. If one can't be read or no longer adds up, both commands refuse, and a pull saves the ledger
-and then calls that client stuck. Restore the file, or delete it and sign off again. If `sign-offs`
-is a broken link, that goes for every client until the folder that it led to is back.
+A run is refused at once, with exit code 2 and no output, if another is working on a client that it
+needs. `--sign-off` and `--changes` work on just their one client. A pull works on each of its
+plan's clients from its start until that client is complete or stuck, and keeps out other pulls
+until it has finished with them all. A run that has ended or was killed works on none.
 
-## Runs at the same time
-
-You can sign off a client, or list its changes, as soon as a pull has said that it's complete or
-stuck, while that pull goes on with the rest. A run is refused as busy if another run on the folder
-is still working on a client that it needs.
-
-- `--sign-off` and `--changes` need and work on just their one client.
-- A pull needs its plan's clients. It works on each from its start until that client is complete or
-  stuck, even while the client waits or has an older ledger saved.
-- A run that has ended, or was killed, works on none.
-
-The refusal comes at once, with exit 2, no output and a reason such as
-`another run is working on birch`.
-
-**Only one pull works at a time**, even if two have no client in common, since together they could
-exceed the firm's limit. The second is refused until the first has finished with all of its clients.
-
-## What it expects of the servers
+### What it expects of the servers
 
 Both addresses have to be https, unless they're on this machine.
 
@@ -162,118 +276,20 @@ Both addresses have to be https, unless they're on this machine.
 - `GET /clients/ID/totals?from=2026-01&to=2026-12` returns `{"months": […]}`, with a `month`,
   `revision`, `count`, `debit_cents` and `credit_cents` for every month. `revision` is a text that
   changes at each edit.
-- `GET /clients/ID/entries?month=2026-01&offset=0&limit=100` returns `{"entries": […]}`, each with an
-  `id`, `date`, `account`, `debit_cents`, `credit_cents` and a `memo`, which may be missing or null.
-  The amounts are whole numbers, and the rest are texts. No two entries of a month share an `id`.
+- `GET /clients/ID/entries?month=2026-01&offset=0&limit=100` returns `{"entries": […]}`, each with
+  an `id`, `date`, `account`, `debit_cents`, `credit_cents` and a `memo`, which may be missing or
+  null. The amounts are whole numbers, and the rest are texts. No two entries of a month share an
+  `id`. A page may have fewer entries than were asked for.
 
 A 429 pauses that client for its `Retry-After`, or every client if it has `X-Limit-Scope: firm`.
 The `Retry-After` of a 408 or a 5xx pauses that client alone. These waits all outlast a restart.
 
-A request that's answered, with any status or body, or whose connection is refused or closed, counts
-against both limits just as one that succeeded at that moment would. One that gets no response at
-all may still be on its way, so it counts as if it arrived 30 s after it was sent. **Meanwhile it
-takes up one place in the firm's limit**, which no other client can use.
+### Working on the program
 
-## What's proved, and what's tested
+NOTES.md has the rules that must always hold, and the finer ones, such as who gets each request.
+src/run.stet and its parts run a pull, and src/schedule.stet decides whose request goes next. Each
+module's tests are beside it. src/scenes/ tests the whole program by subject, and the scripts in
+test/ try the built program in real time.
 
-Here a client's *turn* is its permission to send one request. *Room* is what's left of the firm's
-limit, and some is kept for an urgent client while it waits for an answer or for its own limit.
-
-- **Limits.** It's proved that a turn is only given if that request, and all that were counted in the
-  last period, fit the plan's two limits, and that a request is only prepared once it has a turn and
-  has been logged. It's passed to the HTTP client at most once, marked never to be repeated or
-  redirected. A request that was answered, refused or cut off is counted until just one period
-  after that, whatever the answer, and one that timed out with no response until at least a period
-  after its time limit.
-
-  It's also proved that a 429 is always read as an order to wait, even if its body is cut off. The
-  wait only starts once that body has ended or timed out.
-
-  Noting those times, reading how long the wait is and whom it's for, and that a request reaches the
-  service just once are only tested, against a service that keeps its own count.
-- **Restarts.** It's proved that each request that's read from the log counts until a period and
-  30 s after it was logged. It counts against the firm, and against its client if that's still in
-  the plan. Whatever the plan, a run that starts drops no request of the last day and 30 s from the
-  log. Each wait that's read from a 408, a 429 or a 5xx is logged, or else the run stops sending,
-  and each logged wait that's read back is taken up again.
-
-  Writing and parsing the log, and that it outlasts a kill or a power cut, are only tested.
-- **Complete ledgers.** Each month's count, debits and credits are checked on every run, and it's
-  proved that this check is exact. It's also proved that:
-  - a client is only complete on totals that this run asked for after the client's last page, and
-    once a ledger that matches them has been written;
-  - totals are only accepted if they cover every month;
-  - a pull chooses exit code 0 or 4 just when every client is complete.
-
-  That an answer is of the kind that was last asked for is checked at run time. Getting each answer
-  to the right client, parsing it, spotting a repeated or misdated entry, and the CSV's contents are
-  only tested.
-- **Order.** It's proved that all the plan's clients are lined up by deadline, with ties in the
-  plan's order, and that one that could send right now is never passed over. There are two
-  exceptions: a later deadline goes first to get counts that it lacks, and it goes ahead of the
-  recheck of a ledger that matched in the ten minutes before the run.
-
-  It's also proved that a client's requests left only count as known once this run has its totals.
-
-  That the most urgent client finishes first, or about as fast as it would alone, isn't proved. It
-  depends on keeping enough room for that client, which is only tested, as is saving the time when a
-  ledger matched.
-- **Blocked clients.** A client is blocked if its last request failed, it's told to wait, its answer
-  is overdue, or it has used up a limit of its own that lasts as long as the firm's or longer. It's
-  proved that:
-  - no room is kept for a blocked client. Any other keeps no more than its own limit lets it use,
-    and once it's reading entries, no more than its requests left;
-  - a turn is given whenever a client could send and the firm has more room than those ahead of it
-    could use;
-  - an answer to one client changes no other's progress or wait, and never discards the token that
-    they share. It only makes them all wait if it says that the firm is over its limit;
-  - once a client has been served, no answer to another keeps it from using that token;
-  - a 403, a 404 or a certificate that can't be accepted makes a client stuck at once;
-  - a 401, a 408, a 5xx, a 429 about that client, a timeout or a broken connection makes it stuck
-    just when there are eight of them, in any mix, with no success between.
-
-  Working out the requests left, telling whether any other failure is worth retrying, and that each
-  turn is used promptly, even while a token is being replaced, are only tested.
-- **Short pages.** It's proved that whenever a turn is given, every client's requests left have been
-  worked out with the page size that's then expected.
-
-  Learning that size, and saving it for the next run, are only tested.
-- **Rereading.** It's proved that a run never sets out to read a month that it holds as verified at
-  the current totals, that it forgets no verified month, and that each is saved as soon as it's
-  verified, or else its client is stuck.
-
-  That the next run finds those months, even after a kill, a power cut or a failing disk, and that
-  it notices one that's damaged but still adds up, are only tested.
-- **Sign-offs.** It's proved that adding a ledger to a sign-off replaces just that ledger's months,
-  that `--sign-off` saves once, in one file, and that no other command calls the code that saves
-  one. `--changes` writes no file but a lock's, and neither command uses the network. A sign-off
-  only counts as missing if nothing is found at its path and `sign-offs` isn't a broken link, and a
-  client is only complete once its sign-off has been read or found missing. Each signed-off month's
-  count and sums are checked whenever it's read.
-
-  That the saved file has the ledger's months and keeps the others, that nothing else touches it,
-  and that a kill, a power cut or a failing disk leaves all of the old months or all of the new are
-  only tested.
-- **Changes.** It's proved that:
-  - just the ledger's months that have a sign-off are compared;
-  - the changes that are found for one month turn its signed-off entries into exactly its saved
-    entries. No unchanged entry is among them, and an entry is called edited just when its id is
-    both taken out and put in;
-  - the counts of added, removed and edited are all zero just when no compared month differs;
-  - a month's signed-off sums, plus its differences by account, equal the totals that the ledger
-    matched.
-
-  That the saved months still give the rows in the ledger's file is checked on each command. What
-  you then see is only tested: that every month's changes are listed, in order and with `was` and
-  `now` the right way round; which account a difference goes to; the counts in the table; that a
-  change makes a pull or `--changes` exit 4; and the rest of when to refuse.
-- **Runs at the same time.** It's proved that both commands lock their client before they read its
-  ledger or sign-off, and that a pull locks all of its clients and the quota before it reads their
-  files or the log. A pull releases a client only if it's complete or stuck, and tries to before it
-  logs that it is. Releasing one client never gives up the quota while another is held.
-
-  That a lock keeps other runs out and lasts until then, that no other run is refused, that the
-  commands leave a running pull alone, and that no sign-off is lost to another are only tested.
-- **Renewing tokens, forecasts and the table,** including when it's printed, are only tested.
-
-Most of the proofs are about calls that return, so they don't rule out a panic.
+Check a change with `stet prove --thorough`, and then `stet test --thorough --scripts`. Without
+`--thorough` the scripts get a slower build, which can miss their time limits.
