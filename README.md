@@ -61,8 +61,8 @@ end. REQUESTS is how many a client still needs, or `?` if that isn't known yet. 
 |-|-|
 | `complete` | The ledger is saved, and matches the service's totals to the cent. |
 | `expected TIME` | It should be complete then. `(late)` follows if that's past its deadline. |
-| `expected after TIME` | It won't be complete before then, and how much longer it takes isn't known. |
-| `saved earlier, recheck expected TIME` | An earlier run saved a ledger, which this run has yet to check. |
+| `expected after TIME` | It should take at least that long, but its size isn't known, or is huge. |
+| `saved earlier, recheck expected TIME` | This run has yet to check an earlier run's ledger. |
 | `stuck: REASON` | This run has given it up. Mend the cause, and run the command again. |
 
 | Exit code | Meaning |
